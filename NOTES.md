@@ -1,0 +1,21 @@
+# Notes
+
+## Open questions
+- **Does a lock on an earlier point hold back a later one?** The spec's summary says "once every
+  lock holder has cleared", and its rule says "no lock remains on it". The server follows the rule:
+  a point can come back while locks hang on points that were isolated before it. So a worker is
+  protected only from the points that they have locked, and has to lock every one.
+- **Is permission the same as re-energizing?** The spec has no report that power is back, so a point
+  counts as re-energized from the moment that permission is given.
+- **What if a lock goes on a point that isn't isolated?** The report is refused and isn't recorded.
+  Taking it as an isolation would tell the worker that a point is safe when it may be live.
+- **What about the lock of a worker who has left?** The spec allows no override, so there's none.
+
+## Rules that must always hold
+1. A point is never re-energized while my lock is on it.
+2. Points come back in reverse order: a point waits for every point that was isolated after it.
+3. Nobody but me can take my lock off.
+4. A point can't be isolated again until it has been re-energized.
+5. The panel is told exactly what is blocking, and gets permission when nothing is.
+6. A message that doesn't parse changes nothing, and gets an error line that names the fault.
+7. Once the server has confirmed my lock, a crash or a power failure doesn't make it forget.
