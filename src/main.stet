@@ -1,0 +1,39 @@
+// lock-station --listen HOST:PORT [--data DIR]
+//
+// A server for lockout stations and supervisors' panels. README.md describes its protocol.
+import cli
+import net
+import system
+import tasks
+import server/listener
+import server/saved_state
+import ./roster { Roster }
+import ./state { database }
+import ./talk
+
+data Options is cli.Cli {
+  listen: net.Address,  // where stations and panels connect
+  data: cli.File?,      // the folder that holds the isolations and locks (data by default)
+}
+
+fn serve(address: net.Address, clients: Roster) {
+  has_listened = listener.serve(
+    address.host,
+    address.port,
+    talk.options,
+    port => Console.line("listening on {address.line_with_port(port)}"),
+    connection => talk.handle_connection(edit connection, clients),
+    talk.send_goodbye,
+  )
+  if not has_listened { tasks.quit(1) }
+}
+
+fn main() {
+  system.private_file_modes()  // so that this machine's other users can't read what it saves
+  options = cli.read<Options>("lock-station")
+  clients = roster.from_env()
+  data: Path = options.data?.path() else "data"
+  with saved_state.Store = database.open_in(data) {
+    database.upkeep().run(() => serve(options.listen, clients))
+  }
+}

@@ -1,0 +1,24 @@
+// The saved data: a row for each machine that has ever had a point isolated.
+import server/saved_state
+import server/store
+import ./machine { Machine }
+import ./names { Name }
+
+pub type State { machines: store.Table<Name, Machine> = store.Table() }
+
+pub State is store.Tables
+
+pub State is saved_state.Stored {
+  // Each rule is about one machine, so Machine's own methods keep them.
+  fn rules(_before: State, _after: State, edit _tx: saved_state.Tx) {}
+}
+
+pub const database = saved_state.Database<State>.new()
+
+pub fn State.machine(self, name: Name) -> Machine { @machines.get(name) else Machine.new() }
+
+pub fn State.isolate(edit self, name: Name, point: Name) {
+  var changed = @machine(name)
+  changed.isolate(point)
+  @machines.put(name, changed)
+}

@@ -1,0 +1,73 @@
+// Handles one connection: it signs the client in, and then answers each line.
+import error
+import net
+import server/auth_throttle
+import server/listener
+import server/rules
+import ./machine { Refusal }
+import ./roster { Roster, Station }
+import ./state { database }
+
+const max_line_size = 256
+
+pub const options: listener.Options = listener.Options {
+  request_read_timeout: 30s,
+  shutdown_timeout: 4s,
+}
+
+pub fn handle_connection(edit connection: listener.Connection, roster: Roster) {
+  station = sign_in(edit connection, roster) else return
+  connection.send("OK station {station.machine} {station.point}\n")
+
+  // A station can be silent for days. TCP keepalive drops one that's dead.
+  connection.idle_timeout = forever
+  loop {
+    connection.mark_idle()  // A shutdown doesn't wait for a connection that is between requests.
+    line = connection.read_line(max_line_size)
+    connection.send("{respond(station, line)}\n")
+  }
+}
+
+// Returns none once it has told the client why not. The connection then has to close, since the
+// client may be guessing tokens or speaking some other protocol.
+fn sign_in(edit connection: listener.Connection, roster: Roster) -> Station? {
+  connection.mark_idle()
+  line = connection.read_line(max_line_size).utf8_lossy()
+  token = line.strip_prefix("HELLO ") else {
+    connection.send("ERR hello-expected\n")
+    return none
+  }
+
+  match auth_throttle.verify_token_text(connection.socket, token, roster.tokens) {
+    :valid(name) => return roster.station(name)
+    :invalid => connection.send("ERR bad-token\n")
+    :try_later => connection.send("ERR try-later\n")
+  }
+
+  none
+}
+
+fn respond(station: Station, line: [u8]) -> Text {
+  if line != "ISOLATE" { return "ERR unknown-command" }
+  database.change(
+    rules.no_caller(),
+    (state, _) => state.isolate(station.machine, station.point),
+  ) catch e {
+    return match e {
+      Refusal(:already_isolated) => "ERR already-isolated"
+      error.Error(failure) => {
+        Log.line("can't save a change: {failure}")
+        "ERR down"
+      }
+    }
+  }
+
+  "OK"
+}
+
+pub fn send_goodbye(socket: net.Conn, reason: listener.EndReason) {
+  match reason {
+    :full => _ = Net.write(socket, "ERR try-later\n")
+    :draining | :idle | :too_long | :stopped(_) | :closed | :aborted => {}
+  }
+}
