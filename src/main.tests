@@ -77,3 +77,18 @@ test "a silent station stays connected, and doesn't delay a shutdown" {
     expect checkpoint().at - since.at < 1000
   })
 }
+
+test "a lock outlasts its station's connection, and only its worker can remove it" {
+  with_server(() => {
+    sign_in(["air"])
+    expect send("air", "LOCK red-1 ann") == "ERR not-isolated"
+    expect send("air", "ISOLATE") == "OK"
+    expect send("air", "LOCK red-1 ann") == "OK"
+
+    reconnect(["air"])
+    expect send("air", "UNLOCK red-1 bob") == "ERR not-your-lock ann"
+    expect send("air", "UNLOCK red-1 ann now") == "ERR extra-field"
+    expect send("air", "UNLOCK red-1 ann") == "OK"
+    expect send("air", "UNLOCK red-1 ann") == "ERR no-such-lock"
+  })
+}

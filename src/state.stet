@@ -3,6 +3,8 @@ import server/saved_state
 import server/store
 import ./machine { Machine }
 import ./names { Name }
+import ./protocol { StationMessage }
+import ./roster { Station }
 
 pub type State { machines: store.Table<Name, Machine> = store.Table() }
 
@@ -17,8 +19,13 @@ pub const database = saved_state.Database<State>.new()
 
 pub fn State.machine(self, name: Name) -> Machine { @machines.get(name) else Machine.new() }
 
-pub fn State.isolate(edit self, name: Name, point: Name) {
-  var changed = @machine(name)
-  changed.isolate(point)
-  @machines.put(name, changed)
+pub fn State.record(edit self, station: Station, message: StationMessage) {
+  var changed = @machine(station.machine)
+  match message {
+    :isolate => changed.isolate(station.point)
+    :lock(lock) => changed.place_lock(station.point, lock)
+    :unlock(lock) => changed.remove_lock(station.point, lock)
+  }
+
+  @machines.put(station.machine, changed)
 }

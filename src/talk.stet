@@ -5,6 +5,8 @@ import server/auth_throttle
 import server/listener
 import server/rules
 import ./machine { Refusal }
+import ./protocol
+import ./replies
 import ./roster { Roster, Station }
 import ./state { database }
 
@@ -48,13 +50,10 @@ fn sign_in(edit connection: listener.Connection, roster: Roster) -> Station? {
 }
 
 fn respond(station: Station, line: [u8]) -> Text {
-  if line != "ISOLATE" { return "ERR unknown-command" }
-  database.change(
-    rules.no_caller(),
-    (state, _) => state.isolate(station.machine, station.point),
-  ) catch e {
+  message = protocol.parse_station_message(line) catch fault { return replies.for_fault(fault) }
+  database.change(rules.no_caller(), (state, _) => state.record(station, message)) catch e {
     return match e {
-      Refusal(:already_isolated) => "ERR already-isolated"
+      Refusal(refusal) => replies.for_refusal(refusal)
       error.Error(failure) => {
         Log.line("can't save a change: {failure}")
         "ERR down"

@@ -1,0 +1,45 @@
+const anns_lock = Lock { id: "red-1", worker: "ann" }
+
+fn machine_with(points: [Name]) -> Machine {
+  var machine = Machine.new()
+  for point in points { machine.isolate(point) }
+  machine
+}
+
+test "only the worker who placed a lock can remove it" {
+  var machine = machine_with(["air"])
+  machine.place_lock("air", anns_lock)
+  machine.place_lock("air", Lock { id: "blue-1", worker: "bob" })
+
+  expect machine.remove_lock("air", Lock { id: "red-1", worker: "bob" }) fails :not_your_lock("ann")
+  machine.remove_lock("air", anns_lock)
+  expect machine.remove_lock("air", anns_lock) fails :no_such_lock
+  expect machine.isolated[0].holders.keys() == ["blue-1"]
+}
+
+test "a lock can't be taken over by reporting it again" {
+  var machine = machine_with(["air"])
+  machine.place_lock("air", anns_lock)
+  machine.place_lock("air", anns_lock)
+  expect machine.place_lock("air", Lock { id: "red-1", worker: "bob" }) fails :not_your_lock("ann")
+  expect machine.isolated[0].holders.values() == ["ann"]
+}
+
+test "a lock belongs to one point, which has to be isolated" {
+  var machine = machine_with(["air", "oil"])
+  machine.place_lock("air", anns_lock)
+  expect machine.remove_lock("oil", anns_lock) fails :no_such_lock
+  expect machine.place_lock("power", anns_lock) fails :not_isolated
+  expect machine.remove_lock("power", anns_lock) fails :not_isolated
+}
+
+test "a point takes 200 locks, and a repeated report still works when it's full" {
+  var machine = machine_with(["air"])
+  machine.place_lock("air", anns_lock)
+  for n in 1..200 {
+    machine.place_lock("air", Lock { id: Name("{n}"), worker: "bob" })
+  }
+
+  expect machine.place_lock("air", Lock { id: "200", worker: "bob" }) fails :too_many_locks
+  machine.place_lock("air", anns_lock)
+}

@@ -1,0 +1,54 @@
+// Parses the lines that a client sends once it has signed in. README.md lists the messages.
+import ./machine { Lock }
+import ./names { Name }
+
+pub type StationMessage = isolate | lock(Lock) | unlock(Lock)
+
+// What's wrong with a line that doesn't parse.
+pub type Fault =
+  | empty_line
+  | bad_character
+  | unknown_command
+  | missing(field: Text)
+  | bad(field: Text)
+  | extra_field
+
+pub fn parse_station_message(line: [u8]) -> StationMessage {
+  var words = split_words(line)
+  message: StationMessage = match words.command() {
+    "ISOLATE" => :isolate
+    "LOCK" => :lock(words.lock())
+    "UNLOCK" => :unlock(words.lock())
+    else => fail Fault.unknown_command
+  }
+
+  words.expect_end()
+  message
+}
+
+// The words of a line that haven't been read yet.
+type Words { rest: Deque<Text> }
+
+fn split_words(line: [u8]) -> Words {
+  if not line.all(byte => byte is ' '..='~') { fail Fault.bad_character }
+  var rest = Deque<Text>()
+  for word in line.utf8_lossy().words() { rest.push_back(word) }
+  Words { rest }
+}
+
+fn Words.command(edit self) -> Text { @rest.pop_front() else fail Fault.empty_line }
+
+fn Words.name(edit self, field: Str) -> Name {
+  word = @rest.pop_front() else fail Fault.missing(field)
+  Name.of(word) else fail Fault.bad(field)
+}
+
+fn Words.lock(edit self) -> Lock {
+  id = @name("lock")
+  worker = @name("worker")
+  Lock { id, worker }
+}
+
+fn Words.expect_end(self) {
+  if not @rest.is_empty() { fail Fault.extra_field }
+}

@@ -1,0 +1,43 @@
+import ./replies
+
+expect parse_station_message("ISOLATE") == :isolate
+expect parse_station_message(" LOCK  red-1 ann ") == :lock(Lock { id: "red-1", worker: "ann" })
+expect parse_station_message("UNLOCK red-1 ann") == :unlock(Lock { id: "red-1", worker: "ann" })
+
+fn station_error(line: [u8]) -> Text? {
+  _ = parse_station_message(line) catch fault { return replies.for_fault(fault) }
+  none
+}
+
+test "a station's line that doesn't parse is told its fault" {
+  for (line, error) in [
+    ("", "empty-line"),
+    ("  ", "empty-line"),
+    ("LOCK\tred-1 ann", "bad-character"),
+    ("LOCK red-1 zoë", "bad-character"),
+    ("lock red-1 ann", "unknown-command"),
+    ("LOCK", "missing-field lock"),
+    ("UNLOCK red-1", "missing-field worker"),
+    ("LOCK red/1 ann", "bad-field lock"),
+    ("UNLOCK red-1 Ann", "bad-field worker"),
+    ("LOCK red-1 ann bob", "extra-field"),
+    ("ISOLATE air", "extra-field"),
+  ] {
+    expect station_error(line) == "ERR {error}"
+  }
+}
+
+test "a name has at most 32 characters" {
+  expect station_error("LOCK 1 {"a".repeat(32)}") is none
+  expect station_error("LOCK 1 {"a".repeat(33)}") == "ERR bad-field worker"
+}
+
+test "any lock's report reads back" (lock: Lock) {
+  expect parse_station_message("LOCK {lock.id} {lock.worker}") == :lock(lock)
+  expect parse_station_message("UNLOCK {lock.id} {lock.worker}") == :unlock(lock)
+}
+
+test "whatever a station sends, an error is one printable line" (line: List<u8>) {
+  error = station_error(line) else return
+  expect error.starts_with("ERR ") and error.bytes.all(byte => byte is ' '..='~')
+}
