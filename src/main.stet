@@ -6,7 +6,9 @@ import net
 import system
 import tasks
 import server/listener
+import server/mailbox
 import server/saved_state
+import ./desk { Desk }
 import ./roster { Roster }
 import ./state { database }
 import ./talk
@@ -17,15 +19,18 @@ data Options is cli.Cli {
 }
 
 fn serve(address: net.Address, clients: Roster) {
-  has_listened = listener.serve(
-    address.host,
-    address.port,
-    talk.options,
-    port => Console.line("listening on {address.line_with_port(port)}"),
-    connection => talk.handle_connection(edit connection, clients),
-    talk.send_goodbye,
-  )
-  if not has_listened { tasks.quit(1) }
+  with Desk = mailbox.new() {
+    has_listened = listener.serve(
+      address.host,
+      address.port,
+      talk.options,
+      port => Console.line("listening on {address.line_with_port(port)}"),
+      connection => talk.handle_connection(edit connection, clients),
+      talk.send_goodbye,
+      background: desk.serve,
+    )
+    if not has_listened { tasks.quit(1) }
+  }
 }
 
 fn main() {

@@ -1,5 +1,8 @@
 // These tests run the real main on a simulated network, disk and clock.
-import server/scenarios { checkpoint, power_loss, send_sigterm, start, wait, write_bytes }
+import tasks
+import server/scenarios {
+  set_disk_fault, checkpoint, power_loss, send_sigterm, start, wait, write_bytes,
+}
 
 with scenarios
 
@@ -90,5 +93,61 @@ test "a lock outlasts its station's connection, and only its worker can remove i
     expect send("air", "UNLOCK red-1 ann now") == "ERR extra-field"
     expect send("air", "UNLOCK red-1 ann") == "OK"
     expect send("air", "UNLOCK red-1 ann") == "ERR no-such-lock"
+  })
+}
+
+// Sends each client's line at about the same time, and returns the replies in the same order.
+fn send_together(lines: [(Str, Str)], gap: Duration = 0s) -> List<Text> {
+  tasks.map_index(lines.size, i => {
+    if gap > 0s { wait(gap * i) }
+    send(lines[i].0, lines[i].1)
+  })
+}
+
+test "when two workers report the same lock at once, it belongs to just one" {
+  with_server(() => {
+    sign_in(["air"])
+    expect send("spare", "HELLO air-secret-token") == "OK station press air"
+    expect send("air", "ISOLATE") == "OK"
+
+    replies =
+      simulate(only: [], () => send_together([("air", "LOCK 1 ann"), ("spare", "LOCK 1 bob")]))
+    expect replies == ["OK", "ERR not-your-lock ann"] or replies == ["ERR not-your-lock bob", "OK"]
+  })
+}
+
+test "a report that can't be saved isn't confirmed, and can be sent again" {
+  with_server(() => {
+    sign_in(["air"])
+    expect send("air", "ISOLATE") == "OK"
+    set_disk_fault(:full)
+    expect send("air", "LOCK red-1 ann") == "ERR try-later"
+
+    set_disk_fault(:ok)
+    expect send("air", "UNLOCK red-1 ann") == "ERR no-such-lock"
+    expect send("air", "LOCK red-1 ann") == "OK"
+  })
+}
+
+test "a report whose sync fails is told that it may not have been saved" {
+  with_server(() => {
+    sign_in(["air"])
+    set_disk_fault(:error)
+    expect send("air", "ISOLATE") == "ERR unconfirmed"
+  })
+}
+
+test "a shutdown waits for a report that's being saved" {
+  with_server(() => {
+    sign_in(["air"])
+    set_disk_fault(:slow(1s))
+    (reply, _) = tasks.all(
+      () => send("air", "ISOLATE"),
+      () => {
+        wait(100ms)
+        send_sigterm()
+      },
+    )
+    expect reply == "OK"
   })
 }

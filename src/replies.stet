@@ -1,4 +1,5 @@
 // The text of each reply, without its last newline. README.md lists them.
+import error
 import ./machine { Refusal }
 import ./protocol { Fault }
 
@@ -21,4 +22,9 @@ pub fn for_refusal(refusal: Refusal) -> Text {
     :not_your_lock(holder) => "ERR not-your-lock {holder}"
     :too_many_locks => "ERR too-many-locks"
   }
+}
+
+// For a failure of the server's own, such as a bad disk.
+pub fn for_failure(failure: error.Error) -> Text {
+  if failure.had_no_effect() { "ERR try-later" } else { "ERR unconfirmed" }
 }

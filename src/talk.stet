@@ -1,14 +1,11 @@
 // Handles one connection: it signs the client in, and then answers each line.
-import error
 import net
 import server/auth_throttle
 import server/listener
-import server/rules
-import ./machine { Refusal }
+import ./desk
 import ./protocol
 import ./replies
 import ./roster { Roster, Station }
-import ./state { database }
 
 const max_line_size = 256
 
@@ -51,17 +48,7 @@ fn sign_in(edit connection: listener.Connection, roster: Roster) -> Station? {
 
 fn respond(station: Station, line: [u8]) -> Text {
   message = protocol.parse_station_message(line) catch fault { return replies.for_fault(fault) }
-  database.change(rules.no_caller(), (state, _) => state.record(station, message)) catch e {
-    return match e {
-      Refusal(refusal) => replies.for_refusal(refusal)
-      error.Error(failure) => {
-        Log.line("can't save a change: {failure}")
-        "ERR down"
-      }
-    }
-  }
-
-  "OK"
+  desk.ask(:from_station(station, message))
 }
 
 pub fn send_goodbye(socket: net.Conn, reason: listener.EndReason) {
