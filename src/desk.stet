@@ -5,12 +5,13 @@ import error
 import server/mailbox
 import server/rules
 import ./machine { Refusal }
-import ./protocol { StationMessage }
+import ./names { Name }
+import ./protocol { PanelMessage, StationMessage }
 import ./replies
-import ./roster { Station }
+import ./roster { Roster, Station }
 import ./state { database }
 
-pub type Request = from_station(Station, StationMessage)
+pub type Request = from_station(Station, StationMessage) | from_panel(PanelMessage)
 
 pub shared port Desk = mailbox.Mailbox<Request, Text>
 
@@ -20,9 +21,9 @@ pub fn ask(request: Request) -> Text {
 }
 
 // Answers requests until it's canceled.
-pub fn serve() {
+pub fn serve(roster: Roster) {
   mailbox.serve(Desk, request => {
-    answer(request) catch e {
+    answer(roster, request) catch e {
       match e {
         Refusal(refusal) => replies.for_refusal(refusal)
         error.Error(failure) => {
@@ -34,11 +35,18 @@ pub fn serve() {
   })
 }
 
-fn answer(request: Request) -> Text {
+fn answer(roster: Roster, request: Request) -> Text {
   match request {
     :from_station(station, message) => {
       database.change(rules.no_caller(), (state, _) => state.record(station, message))
       "OK"
     }
+    :from_panel(:machines) => replies.for_machines(roster.machines())
+    :from_panel(:status(name)) =>
+      replies.for_status(database.state().machine(name), points_of(roster, name))
   }
+}
+
+fn points_of(roster: Roster, name: Name) -> List<Name> {
+  roster.points_of(name) else fail Refusal.no_such_machine
 }

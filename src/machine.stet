@@ -20,6 +20,7 @@ pub fn Machine.new() -> Machine { Machine {} }
 
 // Why a request was refused. A refused request changes nothing.
 pub type Refusal =
+  | no_such_machine
   | already_isolated
   | not_isolated
   | no_such_lock

@@ -27,7 +27,7 @@ fn serve(address: net.Address, clients: Roster) {
       port => Console.line("listening on {address.line_with_port(port)}"),
       connection => talk.handle_connection(edit connection, clients),
       talk.send_goodbye,
-      background: desk.serve,
+      background: () => desk.serve(clients),
     )
     if not has_listened { tasks.quit(1) }
   }

@@ -12,6 +12,7 @@ const tokens = [
   "station/press/air:air-secret-token",
   "station/press/oil:oil-secret-token",
   "station/saw/motor:motor-secret-token",
+  "panel/sue:sue-secret-token",
 ].join(",")
 
 fn with_server(scenario: fn()) {
@@ -149,5 +150,52 @@ test "a shutdown waits for a report that's being saved" {
       },
     )
     expect reply == "OK"
+  })
+}
+
+fn report(lines: [(Str, Str)]) {
+  for (station, line) in lines { expect send(station, line) == "OK" }
+}
+
+test "a panel sees each machine's isolation order, and whose locks remain" {
+  with_server(() => {
+    sign_in(["power", "air"])
+    expect send("sue", "HELLO sue-secret-token") == "OK panel sue"
+    report([
+      ("power", "ISOLATE"),
+      ("air", "ISOLATE"),
+      ("power", "LOCK red-1 ann"),
+      ("power", "LOCK green-1 cy"),
+      ("power", "LOCK blue-1 bob"),
+      ("power", "UNLOCK red-1 ann"),
+    ])
+
+    expect send("sue", "MACHINES") == "OK 2\nMACHINE press\nMACHINE saw"
+    expect send("sue", "STATUS press").lines() == [
+      "OK 5",
+      "ISOLATED power",
+      "LOCK power green-1 cy",
+      "LOCK power blue-1 bob",
+      "ISOLATED air",
+      "ENERGIZED oil",
+    ]
+    expect send("sue", "STATUS saw") == "OK 1\nENERGIZED motor"
+    expect send("sue", "STATUS drill") == "ERR no-such-machine"
+  })
+}
+
+test "the server doesn't start with a name in TOKENS that it can't read" {
+  name = each("sue", "station/press", "station/Press/air", "panel/sue/2")
+  scenarios.run(main, autostart: false, settings: ["TOKENS={name}:a-very-secret-token"], () => {
+    result = scenarios.run_command("--listen 127.0.0.1:8090")
+    expect result.exit_code == 2 and result.stderr.contains("a name in TOKENS isn't")
+  })
+}
+
+test "the server doesn't start with over 200 points on a machine" {
+  stations = List.filled_by(201, i => "station/press/{i}:a-very-secret-token-{i}").join(",")
+  scenarios.run(main, autostart: false, settings: ["TOKENS={stations}"], () => {
+    result = scenarios.run_command("--listen 127.0.0.1:8090")
+    expect result.exit_code == 2 and result.stderr.contains("has over 200 points")
   })
 }

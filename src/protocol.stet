@@ -3,12 +3,14 @@ import ./machine { Lock }
 import ./names { Name }
 
 pub type StationMessage = isolate | lock(Lock) | unlock(Lock)
+pub type PanelMessage = machines | status(machine: Name)
 
 // What's wrong with a line that doesn't parse.
 pub type Fault =
   | empty_line
   | bad_character
   | unknown_command
+  | wrong_role  // A station sent a panel's command, or a panel sent a station's.
   | missing(field: Text)
   | bad(field: Text)
   | extra_field
@@ -19,6 +21,20 @@ pub fn parse_station_message(line: [u8]) -> StationMessage {
     "ISOLATE" => :isolate
     "LOCK" => :lock(words.lock())
     "UNLOCK" => :unlock(words.lock())
+    "MACHINES" | "STATUS" => fail Fault.wrong_role
+    else => fail Fault.unknown_command
+  }
+
+  words.expect_end()
+  message
+}
+
+pub fn parse_panel_message(line: [u8]) -> PanelMessage {
+  var words = split_words(line)
+  message: PanelMessage = match words.command() {
+    "MACHINES" => :machines
+    "STATUS" => :status(words.name("machine"))
+    "ISOLATE" | "LOCK" | "UNLOCK" => fail Fault.wrong_role
     else => fail Fault.unknown_command
   }
 

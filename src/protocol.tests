@@ -16,6 +16,7 @@ test "a station's line that doesn't parse is told its fault" {
     ("LOCK\tred-1 ann", "bad-character"),
     ("LOCK red-1 zoë", "bad-character"),
     ("lock red-1 ann", "unknown-command"),
+    ("STATUS press", "wrong-role"),
     ("LOCK", "missing-field lock"),
     ("UNLOCK red-1", "missing-field worker"),
     ("LOCK red/1 ann", "bad-field lock"),
@@ -25,6 +26,14 @@ test "a station's line that doesn't parse is told its fault" {
   ] {
     expect station_error(line) == "ERR {error}"
   }
+}
+
+test "a panel's line that doesn't parse is told its fault" {
+  expect parse_panel_message("STATUS") fails :missing("machine")
+  expect parse_panel_message("STATUS Press") fails :bad("machine")
+  expect parse_panel_message("MACHINES all") fails :extra_field
+  expect parse_panel_message("UNLOCK red-1 ann") fails :wrong_role
+  expect parse_panel_message("HELLO again") fails :unknown_command
 }
 
 test "a name has at most 32 characters" {

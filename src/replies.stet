@@ -1,13 +1,23 @@
 // The text of each reply, without its last newline. README.md lists them.
 import error
-import ./machine { Refusal }
+import ./machine { Machine, Point, Refusal }
+import ./names { Name }
 import ./protocol { Fault }
+import ./roster { Client }
+
+pub fn for_sign_in(client: Client) -> Text {
+  match client {
+    :station(station) => "OK station {station.machine} {station.point}"
+    :panel(name) => "OK panel {name}"
+  }
+}
 
 pub fn for_fault(fault: Fault) -> Text {
   match fault {
     :empty_line => "ERR empty-line"
     :bad_character => "ERR bad-character"
     :unknown_command => "ERR unknown-command"
+    :wrong_role => "ERR wrong-role"
     :missing(field) => "ERR missing-field {field}"
     :bad(field) => "ERR bad-field {field}"
     :extra_field => "ERR extra-field"
@@ -16,6 +26,7 @@ pub fn for_fault(fault: Fault) -> Text {
 
 pub fn for_refusal(refusal: Refusal) -> Text {
   match refusal {
+    :no_such_machine => "ERR no-such-machine"
     :already_isolated => "ERR already-isolated"
     :not_isolated => "ERR not-isolated"
     :no_such_lock => "ERR no-such-lock"
@@ -27,4 +38,34 @@ pub fn for_refusal(refusal: Refusal) -> Text {
 // For a failure of the server's own, such as a bad disk.
 pub fn for_failure(failure: error.Error) -> Text {
   if failure.had_no_effect() { "ERR try-later" } else { "ERR unconfirmed" }
+}
+
+// ## Listings
+
+pub fn for_machines(names: [Name]) -> Text { listing("OK", names.map(name => "MACHINE {name}")) }
+
+// `points` is all of the machine's points, whether or not they're isolated.
+pub fn for_status(machine: Machine, points: [Name]) -> Text {
+  energized = points.filter(point => not machine.is_isolated(point))
+  listing("OK", isolation_lines(machine.isolated) + energized.map(point => "ENERGIZED {point}"))
+}
+
+fn isolation_lines(points: [Point]) -> List<Text> {
+  var lines = List<Text>()
+  for point in points {
+    lines.push("ISOLATED {point.name}")
+    lines.append(lock_lines(point))
+  }
+
+  lines
+}
+
+fn lock_lines(point: Point) -> List<Text> {
+  point.holders.map((id, worker) => "LOCK {point.name} {id} {worker}")
+}
+
+fn listing(heading: Str, lines: [Text]) -> Text {
+  var reply = "{heading} {lines.size}"
+  for line in lines { reply.add("\n{line}") }
+  reply
 }

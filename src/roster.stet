@@ -1,34 +1,55 @@
-// Who may sign in. A token's name says what its holder is, as in `station/press-1/air`, so a
-// station can only speak for its own point.
+// Who may sign in, and which points each machine has. A token's name says what its holder is, as in
+// `station/press-1/air` or `panel/sue`, so a station can only speak for its own point.
 import server/config
 import ./names { Name }
 
-pub data Station { machine: Name, point: Name }
+const max_points_per_machine = 200
 
-pub type Roster { pub readonly tokens: config.Tokens, stations: Map<Text, Station> }
+pub data Station { machine: Name, point: Name }
+pub type Client = station(Station) | panel(name: Name)
+
+pub type Roster {
+  pub readonly tokens: config.Tokens,
+  clients: Map<Text, Client>,     // By the token's name.
+  points: Map<Name, List<Name>>,  // By machine.
+}
 
 pub fn from_env() -> Roster {
   tokens = config.tokens_from_env("TOKENS")
-  var stations = Map<Text, Station>()
+  var clients = Map<Text, Client>(), points = Map<Name, List<Name>>()
   for name in tokens.names() {
-    stations[name] = parse_station(name)
-      else fail config.exit_error(2, "each name in TOKENS must be station/MACHINE/POINT")
+    client = parse_client(name)
+      else fail config.exit_error(2, "a name in TOKENS isn't station/MACHINE/POINT or panel/NAME")
+    clients[name] = client
+    if client is :station(station) {
+      points.get_or_insert(station.machine, []).push_unique(station.point)
+    }
   }
 
-  Roster { tokens, stations }
+  for machine, names in points {
+    if names.size > max_points_per_machine {
+      fail config.exit_error(2, "{machine} has over {max_points_per_machine} points in TOKENS")
+    }
+  }
+
+  Roster { tokens, clients, points }
 }
 
-fn parse_station(name: Str) -> Station? {
-  match name.split('/').list() {
-    ["station", machine, point] => Station {
-      machine: try Name.of(machine),
-      point: try Name.of(point),
-    }
+fn parse_client(text: Str) -> Client? {
+  match text.split('/').list() {
+    ["station", machine, point] =>
+      :station(Station { machine: try Name.of(machine), point: try Name.of(point) })
+    ["panel", name] => :panel(try Name.of(name))
     else => none
   }
 }
 
 // `name` has to be the name of one of the roster's tokens.
-pub fn Roster.station(self, name: Str) -> Station {
-  @stations.get(name) else panic("every token's name was parsed at startup")
+pub fn Roster.client(self, name: Str) -> Client {
+  @clients.get(name) else panic("every token's name was parsed at startup")
 }
+
+pub fn Roster.machines(self) -> List<Name> { @points.keys().sorted() }
+
+// Returns none if the machine has no stations.
+pub fn Roster.points_of(self, machine: Name) -> List<Name>? { (try @points.get(machine)).sorted() }

@@ -5,7 +5,7 @@ import server/listener
 import ./desk
 import ./protocol
 import ./replies
-import ./roster { Roster, Station }
+import ./roster { Client, Roster }
 
 const max_line_size = 256
 
@@ -15,21 +15,21 @@ pub const options: listener.Options = listener.Options {
 }
 
 pub fn handle_connection(edit connection: listener.Connection, roster: Roster) {
-  station = sign_in(edit connection, roster) else return
-  connection.send("OK station {station.machine} {station.point}\n")
+  client = sign_in(edit connection, roster) else return
+  connection.send("{replies.for_sign_in(client)}\n")
 
-  // A station can be silent for days. TCP keepalive drops one that's dead.
+  // A client can be silent for days. TCP keepalive drops one that's dead.
   connection.idle_timeout = forever
   loop {
     connection.mark_idle()  // A shutdown doesn't wait for a connection that is between requests.
     line = connection.read_line(max_line_size)
-    connection.send("{respond(station, line)}\n")
+    connection.send("{respond(client, line)}\n")
   }
 }
 
 // Returns none once it has told the client why not. The connection then has to close, since the
 // client may be guessing tokens or speaking some other protocol.
-fn sign_in(edit connection: listener.Connection, roster: Roster) -> Station? {
+fn sign_in(edit connection: listener.Connection, roster: Roster) -> Client? {
   connection.mark_idle()
   line = connection.read_line(max_line_size).utf8_lossy()
   token = line.strip_prefix("HELLO ") else {
@@ -38,7 +38,7 @@ fn sign_in(edit connection: listener.Connection, roster: Roster) -> Station? {
   }
 
   match auth_throttle.verify_token_text(connection.socket, token, roster.tokens) {
-    :valid(name) => return roster.station(name)
+    :valid(name) => return roster.client(name)
     :invalid => connection.send("ERR bad-token\n")
     :try_later => connection.send("ERR try-later\n")
   }
@@ -46,9 +46,16 @@ fn sign_in(edit connection: listener.Connection, roster: Roster) -> Station? {
   none
 }
 
-fn respond(station: Station, line: [u8]) -> Text {
-  message = protocol.parse_station_message(line) catch fault { return replies.for_fault(fault) }
-  desk.ask(:from_station(station, message))
+fn respond(client: Client, line: [u8]) -> Text {
+  request = parse_request(client, line) catch fault { return replies.for_fault(fault) }
+  desk.ask(request)
+}
+
+fn parse_request(client: Client, line: [u8]) -> desk.Request {
+  match client {
+    :station(station) => :from_station(station, protocol.parse_station_message(line))
+    :panel(_) => :from_panel(protocol.parse_panel_message(line))
+  }
 }
 
 pub fn send_goodbye(socket: net.Conn, reason: listener.EndReason) {
