@@ -21,11 +21,13 @@ pub fn Machine.new() -> Machine { Machine {} }
 // Why a request was refused. A refused request changes nothing.
 pub type Refusal =
   | no_such_machine
+  | no_such_point
   | already_isolated
   | not_isolated
   | no_such_lock
   | not_your_lock(holder: Name)
   | too_many_locks
+  | blocked(point: Point, later: List<Point>)  // `later` is the points isolated after `point`.
 
 pub fn Machine.is_isolated(self, name: Name) -> Bool { @isolated.any(point => point.name == name) }
 
@@ -55,4 +57,14 @@ pub fn Machine.remove_lock(edit self, name: Name, lock: Lock) {
   holder = holders.get(lock.id) else fail Refusal.no_such_lock
   if holder != lock.worker { fail Refusal.not_your_lock(holder) }
   holders.retain((id, _) => id != lock.id)
+}
+
+// Only the point that was isolated last can be re-energized, and only once its locks are off.
+pub fn Machine.re_energize(edit self, name: Name) {
+  at = @position(name)
+  if at < @isolated.size - 1 or not @isolated[at].holders.is_empty() {
+    fail Refusal.blocked(@isolated[at], @isolated[at + 1..])
+  }
+
+  @isolated.truncate(at)
 }

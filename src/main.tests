@@ -199,3 +199,82 @@ test "the server doesn't start with over 200 points on a machine" {
     expect result.exit_code == 2 and result.stderr.contains("has over 200 points")
   })
 }
+
+test "points come back in reverse order, and the panel is told what's blocking each" {
+  with_server(() => {
+    sign_in(["power", "air", "oil", "motor", "sue"])
+    report([
+      ("power", "ISOLATE"),
+      ("air", "ISOLATE"),
+      ("oil", "ISOLATE"),
+      ("motor", "ISOLATE"),
+      ("motor", "LOCK red-3 ann"),
+      ("power", "LOCK red-1 ann"),
+      ("oil", "LOCK red-2 ann"),
+      ("oil", "LOCK blue-1 bob"),
+    ])
+
+    expect send("sue", "ENERGIZE press power").lines() == [
+      "BLOCKED 5",
+      "LOCK power red-1 ann",
+      "ISOLATED air",
+      "ISOLATED oil",
+      "LOCK oil red-2 ann",
+      "LOCK oil blue-1 bob",
+    ]
+
+    report([("oil", "UNLOCK red-2 ann")])
+    expect send("sue", "ENERGIZE press oil") == "BLOCKED 1\nLOCK oil blue-1 bob"
+    report([("oil", "UNLOCK blue-1 bob")])
+    expect send("sue", "ENERGIZE press air") == "BLOCKED 1\nISOLATED oil"
+    expect send("sue", "ENERGIZE press oil") == "GRANTED press oil"
+    expect send("sue", "ENERGIZE press air") == "GRANTED press air"
+    expect send("sue", "ENERGIZE press power") == "BLOCKED 1\nLOCK power red-1 ann"
+    report([("power", "UNLOCK red-1 ann")])
+    expect send("sue", "ENERGIZE press power") == "GRANTED press power"
+    expect send("sue", "STATUS saw") == "OK 2\nISOLATED motor\nLOCK motor red-3 ann"
+  })
+}
+
+test "a point that's isolated again goes to the end of the order" {
+  with_server(() => {
+    sign_in(["air", "oil", "power", "sue"])
+    report([("power", "ISOLATE"), ("air", "ISOLATE")])
+    expect send("sue", "ENERGIZE press air") == "GRANTED press air"
+    report([("oil", "ISOLATE"), ("air", "ISOLATE")])
+    expect send("sue", "ENERGIZE press power") == "BLOCKED 2\nISOLATED oil\nISOLATED air"
+  })
+}
+
+test "there's no permission for a point that's unknown or isn't isolated" {
+  with_server(() => {
+    sign_in(["sue"])
+    expect send("sue", "ENERGIZE drill air") == "ERR no-such-machine"
+    expect send("sue", "ENERGIZE press motor") == "ERR no-such-point"
+    expect send("sue", "ENERGIZE press air") == "ERR not-isolated"
+  })
+}
+
+test "when a lock and a request for permission race, only one of them succeeds" {
+  with_server(() => {
+    sign_in(["air", "sue"])
+    report([("air", "ISOLATE")])
+    replies = simulate(only: [], () => send_together([
+      ("air", "LOCK 1 ann"),
+      ("sue", "ENERGIZE press air"),
+    ]))
+    expect replies == ["OK", "BLOCKED 1\nLOCK air 1 ann"]
+      or replies == ["ERR not-isolated", "GRANTED press air"]
+  })
+}
+
+test "a request for permission doesn't overtake a lock that's waiting for a slow disk" {
+  with_server(() => {
+    sign_in(["air", "motor", "sue"])
+    report([("air", "ISOLATE")])
+    set_disk_fault(:slow(2s))
+    lines = [("motor", "ISOLATE"), ("air", "LOCK 1 ann"), ("sue", "ENERGIZE press air")]
+    replies = simulate(only: [], () => send_together(lines, gap: 500ms))
+    expect replies == ["OK", "OK", "BLOCKED 1\nLOCK air 1 ann"]
+  })
+}

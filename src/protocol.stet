@@ -3,7 +3,7 @@ import ./machine { Lock }
 import ./names { Name }
 
 pub type StationMessage = isolate | lock(Lock) | unlock(Lock)
-pub type PanelMessage = machines | status(machine: Name)
+pub type PanelMessage = machines | status(machine: Name) | energize(machine: Name, point: Name)
 
 // What's wrong with a line that doesn't parse.
 pub type Fault =
@@ -21,7 +21,7 @@ pub fn parse_station_message(line: [u8]) -> StationMessage {
     "ISOLATE" => :isolate
     "LOCK" => :lock(words.lock())
     "UNLOCK" => :unlock(words.lock())
-    "MACHINES" | "STATUS" => fail Fault.wrong_role
+    "MACHINES" | "STATUS" | "ENERGIZE" => fail Fault.wrong_role
     else => fail Fault.unknown_command
   }
 
@@ -34,6 +34,7 @@ pub fn parse_panel_message(line: [u8]) -> PanelMessage {
   message: PanelMessage = match words.command() {
     "MACHINES" => :machines
     "STATUS" => :status(words.name("machine"))
+    "ENERGIZE" => :energize(words.name("machine"), words.name("point"))
     "ISOLATE" | "LOCK" | "UNLOCK" => fail Fault.wrong_role
     else => fail Fault.unknown_command
   }

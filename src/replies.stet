@@ -27,11 +27,13 @@ pub fn for_fault(fault: Fault) -> Text {
 pub fn for_refusal(refusal: Refusal) -> Text {
   match refusal {
     :no_such_machine => "ERR no-such-machine"
+    :no_such_point => "ERR no-such-point"
     :already_isolated => "ERR already-isolated"
     :not_isolated => "ERR not-isolated"
     :no_such_lock => "ERR no-such-lock"
     :not_your_lock(holder) => "ERR not-your-lock {holder}"
     :too_many_locks => "ERR too-many-locks"
+    :blocked(point, later) => listing("BLOCKED", lock_lines(point) + isolation_lines(later))
   }
 }
 

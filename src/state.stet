@@ -29,3 +29,9 @@ pub fn State.record(edit self, station: Station, message: StationMessage) {
 
   @machines.put(station.machine, changed)
 }
+
+pub fn State.re_energize(edit self, name: Name, point: Name) {
+  var changed = @machine(name)
+  changed.re_energize(point)
+  @machines.put(name, changed)
+}
