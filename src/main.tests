@@ -278,3 +278,41 @@ test "a request for permission doesn't overtake a lock that's waiting for a slow
     expect replies == ["OK", "OK", "BLOCKED 1\nLOCK air 1 ann"]
   })
 }
+
+test "a line over 256 bytes gets one error, and no part of it runs" {
+  with_server(() => {
+    sign_in(["air", "oil"])
+    expect send("air", "ISOLATE".pad_start(257)) == "ERR line-too-long"
+    expect send("air", "ISOLATE".pad_start(20_000)) == "ERR line-too-long"
+    expect send("air", "ISOLATE".pad_start(256)) == "OK"
+    expect send("oil", "{"ISOLATE".pad_start(256)}\r") == "OK"
+
+    reply = write_bytes("stranger", "HELLO {"x".repeat(300)}\n", 1s)
+    expect reply.bytes() == "ERR line-too-long\n" and reply.is_closed()
+  })
+}
+
+test "a line that never ends doesn't run" {
+  with_server(() => {
+    sign_in(["air", "oil", "sue"])
+    report([("air", "ISOLATE"), ("air", "LOCK 1 ann"), ("oil", "ISOLATE"), ("oil", "LOCK 2 ann")])
+
+    // Both lines would have gone on to say "anna".
+    reply = write_bytes("air", "UNLOCK 1 ann", 40s)
+    expect reply.bytes() == "ERR timed-out\n" and reply.is_closed()
+    _ = write_bytes("oil", "UNLOCK 2 ann", 1s)
+    scenarios.close("oil")
+
+    expect send("sue", "ENERGIZE press air")
+      == "BLOCKED 3\nLOCK air 1 ann\nISOLATED oil\nLOCK oil 2 ann"
+  })
+}
+
+test "lines that arrive together are answered in order, and a bad one changes nothing" {
+  with_server(() => {
+    sign_in(["air", "sue"])
+    expect send("air", "ISOLATE\r\nLOCK 1 ann\nUNLOCK 1\n\nLOCK 2 Bob\nLOCK 3 cy").lines()
+      == ["OK", "OK", "ERR missing-field worker", "ERR empty-line", "ERR bad-field worker", "OK"]
+    expect send("sue", "ENERGIZE press air") == "BLOCKED 2\nLOCK air 1 ann\nLOCK air 3 cy"
+  })
+}

@@ -22,7 +22,18 @@ pub fn handle_connection(edit connection: listener.Connection, roster: Roster) {
   connection.idle_timeout = forever
   loop {
     connection.mark_idle()  // A shutdown doesn't wait for a connection that is between requests.
-    line = connection.read_line(max_line_size)
+    line = connection.read_line(max_line_size) catch reason {
+      // A line that was cut off mustn't run, since the start of one name can be another name.
+      if reason is :closed and connection.buffered_size() > 0 {
+        return connection.send("ERR unfinished-line\n")
+      }
+
+      if reason is not :too_long { fail reason }
+      connection.send("ERR line-too-long\n")
+      connection.skip_line()
+      continue
+    }
+
     connection.send("{respond(client, line)}\n")
   }
 }
@@ -58,9 +69,12 @@ fn parse_request(client: Client, line: [u8]) -> desk.Request {
   }
 }
 
+// The listener calls this when a connection ends, unless handle_connection returned normally.
 pub fn send_goodbye(socket: net.Conn, reason: listener.EndReason) {
   match reason {
     :full => _ = Net.write(socket, "ERR try-later\n")
-    :draining | :idle | :too_long | :stopped(_) | :closed | :aborted => {}
+    :idle => _ = Net.write(socket, "ERR timed-out\n")
+    :too_long => _ = Net.write(socket, "ERR line-too-long\n")
+    :draining | :stopped(_) | :closed | :aborted => {}
   }
 }
