@@ -5,6 +5,7 @@ import cli
 import net
 import system
 import tasks
+import server/config
 import server/listener
 import server/mailbox
 import server/saved_state
@@ -33,12 +34,24 @@ fn serve(address: net.Address, clients: Roster) {
   }
 }
 
+// If an isolated point were renamed in TOKENS, its locks would stay under the old name, and the new
+// name could be re-energized without them.
+fn check_stations(clients: Roster) {
+  if database.state().missing_station(clients) is some(station) {
+    fail config.exit_error(
+      2,
+      "{station.machine} has {station.point} isolated, so TOKENS must keep its station",
+    )
+  }
+}
+
 fn main() {
   system.private_file_modes()  // so that this machine's other users can't read what it saves
   options = cli.read<Options>("lock-station")
   clients = roster.from_env()
   data: Path = options.data?.path() else "data"
   with saved_state.Store = database.open_in(data) {
+    check_stations(clients)
     database.upkeep().run(() => serve(options.listen, clients))
   }
 }

@@ -316,3 +316,24 @@ test "lines that arrive together are answered in order, and a bad one changes no
     expect send("sue", "ENERGIZE press air") == "BLOCKED 2\nLOCK air 1 ann\nLOCK air 3 cy"
   })
 }
+
+test "a point can't be renamed until it has been re-energized" {
+  with_server(() => {
+    renamed = "TOKENS={tokens.replace("press/air", "press/valve")}"
+    sign_in(["air", "sue"])
+    report([("air", "ISOLATE")])
+    send_sigterm()
+
+    since = checkpoint()
+    start([renamed])
+    expect since.exit_codes() == [2] and since.was_logged("TOKENS must keep its station")
+
+    start(["TOKENS={tokens}"])
+    reconnect(["sue"])
+    expect send("sue", "ENERGIZE press air") == "GRANTED press air"
+    send_sigterm()
+    start([renamed])
+    scenarios.close("air")
+    expect send("air", "HELLO air-secret-token") == "OK station press valve"
+  })
+}

@@ -4,7 +4,7 @@ import server/store
 import ./machine { Machine }
 import ./names { Name }
 import ./protocol { StationMessage }
-import ./roster { Station }
+import ./roster { Roster, Station }
 
 pub type State { machines: store.Table<Name, Machine> = store.Table() }
 
@@ -34,4 +34,16 @@ pub fn State.re_energize(edit self, name: Name, point: Name) {
   var changed = @machine(name)
   changed.re_energize(point)
   @machines.put(name, changed)
+}
+
+// Returns an isolated point that has no station in the roster, if there is one.
+pub fn State.missing_station(self, roster: Roster) -> Station? {
+  for row in @machines.all() {
+    points = roster.points_of(row.key()) else []
+    for point in row.value().isolated {
+      if not points.has(point.name) { return Station { machine: row.key(), point: point.name } }
+    }
+  }
+
+  none
 }
