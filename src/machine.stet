@@ -1,4 +1,6 @@
 // One machine's lockout, and the rules for changing it. Other modules can't write its fields.
+must not panic
+
 import server/store
 import ./names { Name }
 
@@ -13,6 +15,19 @@ pub data Point { name: Name, holders: Map<Name, Name> = Map() }
 
 // `isolated` is in the order of isolation. Any point that isn't in it is energized.
 pub type Machine { pub readonly isolated: List<Point> = [] }
+  // No point is isolated twice.
+  // allow(slow-guard): the roster gives a machine 200 points at most.
+  claim every i in 0..@isolated.size {
+    every j in 0..i { @isolated[i].name != @isolated[j].name }
+  }
+
+  // Points join and leave the order only at its end, one at a time.
+  claim every method {
+    @isolated.size >= (old @isolated).size - 1
+      and every i in 0..min(@isolated.size, (old @isolated).size) {
+        @isolated[i].name == (old @isolated)[i].name
+      }
+  }
 
 pub Machine is store.Row
 
@@ -31,17 +46,44 @@ pub type Refusal =
 
 pub fn Machine.is_isolated(self, name: Name) -> Bool { @isolated.any(point => point.name == name) }
 
+pub spec fn Machine.has_lock(self, name: Name, lock: Lock) -> Bool {
+  any point in @isolated {
+    point.name == name and point.holders.get(lock.id) == lock.worker
+  }
+}
+
 fn Machine.position(self, name: Name) -> Size {
   @isolated.find_where(point => point.name == name) else fail Refusal.not_isolated
 }
 
 pub fn Machine.isolate(edit self, name: Name) {
+  claim fails == (any point in old @isolated { point.name == name })
+  claim if fails { identical(self, old self) }
+  claim if succeeds { identical(@isolated, old @isolated + [Point { name }]) }
+
   if @is_isolated(name) { fail Refusal.already_isolated }
   @isolated.push(Point { name })
 }
 
 // Placing a lock again is harmless, so a station that got no reply can repeat its report.
 pub fn Machine.place_lock(edit self, name: Name, lock: Lock) {
+  claim succeeds == any point in old @isolated {
+    point.name == name and match point.holders.get(lock.id) {
+      some(holder) => holder == lock.worker
+      none => point.holders.size < max_locks_per_point
+    }
+  }
+
+  claim if fails { identical(self, old self) }
+  claim @isolated.size == (old @isolated).size
+
+  // It adds this lock, and leaves every other alone.
+  claim if succeeds {
+    every at: Name, other: Lock {
+      @has_lock(at, other) == ((old self).has_lock(at, other) or (at == name and other == lock))
+    }
+  }
+
   edit holders = @isolated[@position(name)].holders
   if holders.get(lock.id) is some(holder) {
     if holder != lock.worker { fail Refusal.not_your_lock(holder) }
@@ -53,6 +95,16 @@ pub fn Machine.place_lock(edit self, name: Name, lock: Lock) {
 }
 
 pub fn Machine.remove_lock(edit self, name: Name, lock: Lock) {
+  // The worker who placed a lock can always remove it, and nobody else can.
+  claim succeeds == (old self).has_lock(name, lock)
+  claim if fails { identical(self, old self) }
+  claim @isolated.size == (old @isolated).size
+
+  // It removes this lock, and leaves every other alone.
+  claim every at: Name, other: Lock {
+    @has_lock(at, other) == ((old self).has_lock(at, other) and not (at == name and other == lock))
+  }
+
   edit holders = @isolated[@position(name)].holders
   holder = holders.get(lock.id) else fail Refusal.no_such_lock
   if holder != lock.worker { fail Refusal.not_your_lock(holder) }
@@ -61,6 +113,20 @@ pub fn Machine.remove_lock(edit self, name: Name, lock: Lock) {
 
 // Only the point that was isolated last can be re-energized, and only once its locks are off.
 pub fn Machine.re_energize(edit self, name: Name) {
+  spec order = old @isolated
+  claim succeeds == (order.last() is some(last) and last.name == name and last.holders.is_empty())
+  claim if succeeds { identical(@isolated, order[..order.size - 1]) }
+  claim if fails { identical(self, old self) }
+
+  // A refusal of an isolated point has its locks, and all of the points after it.
+  claim every i in 0..order.size {
+    if fails and order[i].name == name {
+      fails Refusal.blocked(point, later)
+        and identical(point, order[i])
+        and identical(later, order[i + 1..])
+    }
+  }
+
   at = @position(name)
   if at < @isolated.size - 1 or not @isolated[at].holders.is_empty() {
     fail Refusal.blocked(@isolated[at], @isolated[at + 1..])

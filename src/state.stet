@@ -1,7 +1,7 @@
 // The saved data: a row for each machine that has ever had a point isolated.
 import server/saved_state
 import server/store
-import ./machine { Machine }
+import ./machine { Lock, Machine }
 import ./names { Name }
 import ./protocol { StationMessage }
 import ./roster { Roster, Station }
@@ -20,6 +20,19 @@ pub const database = saved_state.Database<State>.new()
 pub fn State.machine(self, name: Name) -> Machine { @machines.get(name) else Machine.new() }
 
 pub fn State.record(edit self, station: Station, message: StationMessage) {
+  // A lock that's confirmed is recorded on that station's point.
+  claim if succeeds and message is :lock(lock) {
+    @machine(station.machine).has_lock(station.point, lock)
+  }
+
+  // Whatever a station reports, my lock stays unless I take it off at its own point.
+  claim every name: Name, point: Name, lock: Lock {
+    if (old self).machine(name).has_lock(point, lock) {
+      @machine(name).has_lock(point, lock)
+        or (station == Station { machine: name, point } and message == :unlock(lock))
+    }
+  }
+
   var changed = @machine(station.machine)
   match message {
     :isolate => changed.isolate(station.point)
@@ -31,6 +44,19 @@ pub fn State.record(edit self, station: Station, message: StationMessage) {
 }
 
 pub fn State.re_energize(edit self, name: Name, point: Name) {
+  // Power never comes back at a point that has anyone's lock on it.
+  claim every lock: Lock {
+    if (old self).machine(name).has_lock(point, lock) { fails }
+  }
+
+  // Nor does it come back while a point that was isolated later is still isolated.
+  claim if succeeds { (old self).machine(name).isolated.last()?.name == point }
+
+  // No lock on any machine is forgotten.
+  claim every other: Name, at: Name, lock: Lock {
+    @machine(other).has_lock(at, lock) == (old self).machine(other).has_lock(at, lock)
+  }
+
   var changed = @machine(name)
   changed.re_energize(point)
   @machines.put(name, changed)
