@@ -4,12 +4,8 @@
 import cli
 import net
 import system
-import tasks
 import server/config
-import server/listener
-import server/mailbox
 import server/saved_state
-import ./desk { Desk }
 import ./roster { Roster }
 import ./state { database }
 import ./talk
@@ -17,21 +13,6 @@ import ./talk
 data Options is cli.Cli {
   listen: net.Address,  // where stations and panels connect
   data: cli.File?,      // the folder that holds the isolations and locks (data by default)
-}
-
-fn serve(address: net.Address, clients: Roster) {
-  with Desk = mailbox.new() {
-    has_listened = listener.serve(
-      address.host,
-      address.port,
-      talk.options,
-      port => Console.line("listening on {address.line_with_port(port)}"),
-      connection => talk.handle_connection(edit connection, clients),
-      talk.send_goodbye,
-      background: () => desk.serve(clients),
-    )
-    if not has_listened { tasks.quit(1) }
-  }
 }
 
 // If an isolated point were renamed in TOKENS, its locks would stay under the old name, and the new
@@ -52,6 +33,6 @@ fn main() {
   data: Path = options.data?.path() else "data"
   with saved_state.Store = database.open_in(data) {
     check_stations(clients)
-    database.upkeep().run(() => serve(options.listen, clients))
+    database.upkeep().run(() => talk.serve(options.listen, clients))
   }
 }

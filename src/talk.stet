@@ -1,20 +1,38 @@
-// Handles one connection: it signs the client in, and then answers each line.
+// Listens for clients. On each connection, it signs the client in and then answers each line.
 import net
+import tasks
 import server/auth_throttle
 import server/listener
-import ./desk
+import server/mailbox
+import ./desk { Desk }
 import ./protocol
 import ./replies
 import ./roster { Client, Roster }
 
 const max_line_size = 256
 
-pub const options: listener.Options = listener.Options {
+const options: listener.Options = listener.Options {
   request_read_timeout: 30s,
   shutdown_timeout: 4s,
 }
 
-pub fn handle_connection(edit connection: listener.Connection, roster: Roster) {
+// Serves until the process is told to stop.
+pub fn serve(address: net.Address, roster: Roster) {
+  with Desk = mailbox.new() {
+    has_listened = listener.serve(
+      address.host,
+      address.port,
+      options,
+      port => Console.line("listening on {address.line_with_port(port)}"),
+      connection => handle_connection(edit connection, roster),
+      send_goodbye,
+      background: () => desk.serve(roster),
+    )
+    if not has_listened { tasks.quit(1) }
+  }
+}
+
+fn handle_connection(edit connection: listener.Connection, roster: Roster) {
   client = sign_in(edit connection, roster) else return
   connection.send("{replies.for_sign_in(client)}\n")
 
@@ -70,7 +88,7 @@ fn parse_request(client: Client, line: [u8]) -> desk.Request {
 }
 
 // The listener calls this when a connection ends, unless handle_connection returned normally.
-pub fn send_goodbye(socket: net.Conn, reason: listener.EndReason) {
+fn send_goodbye(socket: net.Conn, reason: listener.EndReason) {
   match reason {
     :full => _ = Net.write(socket, "ERR try-later\n")
     :idle => _ = Net.write(socket, "ERR timed-out\n")

@@ -1,0 +1,150 @@
+// Scripted stations and panels talk to the real listener, desk and store, all at once. The rules
+// are checked at every step of the simulation, and not just at its end.
+import fake_net
+import settings
+import sim
+import system { FakeDisk, FakeEnv }
+import test_peers { with_peers, PeerEvent, Step }
+import server/rules
+import server/saved_state
+import ./machine { Lock }
+import ./names { Name }
+import ./roster { Station }
+import ./state { database }
+
+const isolation_order: List<Name> = ["power", "air", "oil"]
+const panels: List<Text> = ["sue", "tom"]
+
+// What the people on the floor believe, going by the replies that they've had.
+shared port Floor = Beliefs { hang, take_off, grant, hanging, granted }
+
+type Beliefs {
+  locks: Set<(Text, Text)> = Set(),  // The point and the worker, for each confirmed lock.
+  grants: List<Text> = [],
+}
+
+fn Beliefs.hang(edit self, point: Str, worker: Str) { @locks.add((point, worker)) }
+fn Beliefs.take_off(edit self, point: Str, worker: Str) { @locks.swap_remove((point, worker)) }
+fn Beliefs.grant(edit self, point: Str) { @grants.push(point) }
+fn Beliefs.hanging(self) -> List<(Text, Text)> { @locks.keys() }
+fn Beliefs.granted(self) -> List<Text> { @grants }
+
+fn environment() -> FakeEnv {
+  stations = isolation_order.map(point => "station/press/{point}:{point}-secret-token")
+  tokens = stations + panels.map(panel => "panel/{panel}:{panel}-very-secret-token")
+  FakeEnv { vars: Map.of_pairs([("LISTEN", "127.0.0.1:9000"), ("TOKENS", tokens.join(","))]) }
+}
+
+with fake_net, Env = environment(), Floor = Beliefs {}
+with Fs, Disk, FileInfo, FileControl = FakeDisk.new()
+
+fn isolated_points() -> List<Text> {
+  database.state().machine("press").isolated.map(point => point.name)
+}
+
+fn is_safe() -> Bool {
+  isolated = isolated_points()
+  is_in_reverse_order = isolated[..] == isolation_order.map(point => Text(point))[..isolated.size]
+  grants_are_saved = Floor.granted().all(point => not isolated.has(point))
+  workers_are_protected = Floor.hanging().all(((point, _)) => isolated.has(point))
+  is_in_reverse_order and grants_are_saved and workers_are_protected
+}
+
+// Ann isolates each point and locks it.
+fn lock_out() {
+  for point in isolation_order {
+    database.change(rules.no_caller(), (state, _) => {
+      station = Station { machine: "press", point }
+      state.record(station, :isolate)
+      state.record(station, :lock(Lock { id: "red", worker: "ann" }))
+    })
+
+    Floor.hang(point, "ann")
+  }
+}
+
+// What each station sends, a line for each reply. Bob's lock races with the panels, since it only
+// goes on after Ann's has come off.
+const station_script: List<Text> = [
+  "UNLOCK red bob", "UNLOCK red ann", "LOCK blue bob", "UNLOCK blue ann", "UNLOCK blue bob",
+]
+
+fn send_soon(line: Str) -> List<Step> { [test_peers.send(Sim.below(20), "{line}\n")] }
+
+// `sent` is how many lines of the script the station has sent.
+fn station_hears(point: Str, reply: Str, sent: Size) -> List<Step> {
+  if sent > 0 and station_script[sent - 1] == "LOCK blue bob" and reply == "OK" {
+    Floor.hang(point, "bob")
+  }
+
+  line = station_script.get(sent) else return []
+  if line == "UNLOCK red ann" { Floor.take_off(point, "ann") }
+  if line == "UNLOCK blue bob" { Floor.take_off(point, "bob") }
+  send_soon(line)
+}
+
+// A panel asks for each point in turn, whatever blocks it, until they've all been granted. It gives
+// up in the end, since a station that a fault cuts off leaves its locks on.
+fn panel_hears(reply: Str, sent: Size) -> List<Step> {
+  if reply.strip_prefix("GRANTED press ") is some(point) { Floor.grant(point) }
+  if Floor.granted().size == isolation_order.size or sent == 60 { return [] }
+  send_soon("ENERGIZE press {isolation_order[sent % isolation_order.size]}")
+}
+
+fn hears(edit sent: Map<Text, Size>, event: PeerEvent, edit received: List<u8>) -> List<Step> {
+  var steps = List<Step>()
+  while test_peers.read_line(edit received) is some(line) {
+    reply = line.utf8_lossy()
+    if reply.starts_with("LOCK ") or reply.starts_with("ISOLATED ") { continue }  // A blocker.
+
+    edit count = sent.get_or_insert(event.peer, 0)
+    steps += if panels.has(event.peer) {
+      panel_hears(reply, count)
+    } else {
+      station_hears(event.peer, reply, count)
+    }
+
+    count += 1
+  }
+
+  steps
+}
+
+fn peer(name: Str, token: Str) -> test_peers.Client {
+  dial = Step { after_ms: 1000, action: :dial(9000) }
+  test_peers.Client { name, steps: [dial, test_peers.send(0, "HELLO {token}\n")] }
+}
+
+// Runs the server with all the stations and panels, and returns the steps that weren't taken.
+fn run_shift() -> List<Step> {
+  roster = roster.from_env()
+  address = settings.address("LISTEN") else panic("the test sets LISTEN")
+  peers = isolation_order.map(point => peer(point, "{point}-secret-token"))
+    + panels.map(panel => peer(panel, "{panel}-very-secret-token"))
+  var sent = Map<Text, Size>()
+  with_peers(
+    30s,
+    [],
+    peers,
+    (event, received) => hears(edit sent, event, edit received),
+    () => serve(address, roster),
+  ).unfinished_steps
+}
+
+test "however messages interleave, points come back in reverse order, and never under a lock" {
+  with saved_state.Store = database.open_in("data") {
+    lock_out()
+    unfinished = always(is_safe, () => simulate(only: [], run_shift))
+    expect unfinished.is_empty()
+    expect Floor.granted().sorted() == ["air", "oil", "power"]
+    expect isolated_points().is_empty()
+  }
+}
+
+test "the same rules hold when the network and the disk fail" {
+  with saved_state.Store = database.open_in("data") {
+    lock_out()
+    _ = always(is_safe, () => simulate(run_shift))
+    expect Floor.granted().size == Set.of(Floor.granted()).size
+  }
+}
