@@ -337,3 +337,137 @@ test "a point can't be renamed until it has been re-energized" {
     expect send("air", "HELLO air-secret-token") == "OK station press valve"
   })
 }
+
+// This runs many times, with a crash, a power loss or a bad disk at each step in turn.
+test "whatever fails, a lock that was confirmed goes on blocking" {
+  with_server(() => {
+    sign_in(["air"])
+    report([("air", "ISOLATE")])
+    reply = simulate(() => send("air", "LOCK 1 ann"))
+
+    sign_in(["sue"])
+    answer = send("sue", "ENERGIZE press air")
+    was_dropped = answer == "GRANTED press air" and reply != "OK"
+    expect answer == "BLOCKED 1\nLOCK air 1 ann" or was_dropped
+  })
+}
+
+test "whatever fails, a point that was granted isn't shown as isolated" {
+  with_server(() => {
+    sign_in(["motor", "sue"])
+    report([("motor", "ISOLATE")])
+    reply = simulate(() => send("sue", "ENERGIZE saw motor"))
+
+    expect send("later", "HELLO sue-secret-token") == "OK panel sue"
+    status = send("later", "STATUS saw")
+    was_dropped = status == "OK 1\nISOLATED motor" and reply != "GRANTED saw motor"
+    expect status == "OK 1\nENERGIZED motor" or was_dropped
+  })
+}
+
+// ## A model
+// It's written from the spec, and keeps the time of each isolation where the server keeps a list.
+
+type PressPoint = power | air | oil
+type Tag = red | blue
+type Worker = ann | bob
+data Padlock { point: PressPoint, tag: Tag, worker: Worker }
+
+type Action =
+  | isolate(PressPoint)
+  | lock(Padlock)
+  | unlock(Padlock)
+  | energize(PressPoint)
+  | garble(Padlock)
+  | lose_power
+
+type Actions = List<Action> where it.size <= 40
+
+type Model { isolated_at: Map<PressPoint, Int> = Map(), padlocks: List<Padlock> = [], now: Int = 0 }
+
+fn Model.isolate(edit self, point: PressPoint) -> Text {
+  if @isolated_at.has(point) { return "ERR already-isolated" }
+  @now += 1
+  @isolated_at[point] = @now
+  "OK"
+}
+
+// Returns the error for a report about this padlock, unless it's the worker's own or is new.
+fn Model.objection(self, padlock: Padlock) -> Text? {
+  if not @isolated_at.has(padlock.point) { return "ERR not-isolated" }
+  hung = try @padlocks.first_where(it => it.point == padlock.point and it.tag == padlock.tag)
+  if hung.worker == padlock.worker { none } else { "ERR not-your-lock {hung.worker.name}" }
+}
+
+fn Model.lock(edit self, padlock: Padlock) -> Text {
+  if @objection(padlock) is some(error) { return error }
+  @padlocks.push_unique(padlock)
+  "OK"
+}
+
+fn Model.unlock(edit self, padlock: Padlock) -> Text {
+  if @objection(padlock) is some(error) { return error }
+  if not @padlocks.has(padlock) { return "ERR no-such-lock" }
+  @padlocks.retain(it => it != padlock)
+  "OK"
+}
+
+fn Model.locks_on(self, point: PressPoint) -> List<Text> {
+  @padlocks
+    .filter(it => it.point == point)
+    .map(it => "LOCK {point.name} {it.tag.name} {it.worker.name}")
+}
+
+fn Model.isolated_after(self, time: Int) -> List<Text> {
+  later = @isolated_at.entry_list().filter(it => it.value > time).sorted_by(it => it.value)
+  var lines = List<Text>()
+  for entry in later {
+    lines.push("ISOLATED {entry.key.name}")
+    lines += @locks_on(entry.key)
+  }
+
+  lines
+}
+
+fn Model.energize(edit self, point: PressPoint) -> Text {
+  time = @isolated_at.get(point) else return "ERR not-isolated"
+  blockers = @locks_on(point) + @isolated_after(time)
+  if not blockers.is_empty() { return "BLOCKED {blockers.size}\n{blockers.join("\n")}" }
+  @isolated_at.swap_remove(point)
+  "GRANTED press {point.name}"
+}
+
+fn Model.status(self) -> Text {
+  live = PressPoint.all.filter(point => not @isolated_at.has(point))
+  lines = @isolated_after(0) + live.map(point => "ENERGIZED {point.name}").sorted()
+  "OK {lines.size}\n{lines.join("\n")}"
+}
+
+fn send_padlock(command: Str, padlock: Padlock) -> Text {
+  send(padlock.point.name, "{command} {padlock.tag.name} {padlock.worker.name}")
+}
+
+test "the server agrees with a plain model" (actions: Actions) {
+  with_server(() => {
+    clients = ["power", "air", "oil", "sue"]
+    sign_in(clients)
+    var model = Model {}
+    for action in actions {
+      match action {
+        :isolate(point) => expect send(point.name, "ISOLATE") == model.isolate(point)
+        :lock(padlock) => expect send_padlock("LOCK", padlock) == model.lock(padlock)
+        :unlock(padlock) => expect send_padlock("UNLOCK", padlock) == model.unlock(padlock)
+        :energize(point) =>
+          expect send("sue", "ENERGIZE press {point.name}") == model.energize(point)
+        :garble(padlock) => expect send_padlock("UNLOCK x", padlock) == "ERR extra-field"
+        :lose_power => {
+          power_loss()
+          start([])
+          reconnect(clients)
+        }
+      }
+
+      expect send("sue", "STATUS press") == model.status()
+    }
+  })
+}
