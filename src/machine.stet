@@ -4,7 +4,8 @@ must not panic
 import server/store
 import ./names { Name }
 
-pub const max_locks_per_point = 200
+// Each change saves the whole machine. This and the roster's limit on points keep that under 1 MB.
+const max_locks_per_point = 100
 
 // A personal lock, and the worker who is placing or removing it.
 pub data Lock { id: Name, worker: Name }
@@ -16,7 +17,7 @@ pub data Point { name: Name, holders: Map<Name, Name> = Map() }
 // `isolated` is in the order of isolation. Any point that isn't in it is energized.
 pub type Machine { pub readonly isolated: List<Point> = [] }
   // No point is isolated twice.
-  // allow(slow-guard): the roster gives a machine 200 points at most.
+  // allow(slow-guard): the roster gives a machine 100 points at most.
   claim every i in 0..@isolated.size {
     every j in 0..i { @isolated[i].name != @isolated[j].name }
   }

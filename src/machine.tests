@@ -33,13 +33,13 @@ test "a lock belongs to one point, which has to be isolated" {
   expect machine.remove_lock("power", anns_lock) fails :not_isolated
 }
 
-test "a point takes 200 locks, and a repeated report still works when it's full" {
+test "a point takes 100 locks, and a repeated report still works when it's full" {
   var machine = machine_with(["air"])
   machine.place_lock("air", anns_lock)
-  for n in 1..200 {
+  for n in 1..100 {
     machine.place_lock("air", Lock { id: Name("{n}"), worker: "bob" })
   }
 
-  expect machine.place_lock("air", Lock { id: "200", worker: "bob" }) fails :too_many_locks
+  expect machine.place_lock("air", Lock { id: "100", worker: "bob" }) fails :too_many_locks
   machine.place_lock("air", anns_lock)
 }

@@ -192,11 +192,11 @@ test "the server doesn't start with a name in TOKENS that it can't read" {
   })
 }
 
-test "the server doesn't start with over 200 points on a machine" {
-  stations = List.filled_by(201, i => "station/press/{i}:a-very-secret-token-{i}").join(",")
+test "the server doesn't start with over 100 points on a machine" {
+  stations = List.filled_by(101, i => "station/press/{i}:a-very-secret-token-{i}").join(",")
   scenarios.run(main, autostart: false, settings: ["TOKENS={stations}"], () => {
     result = scenarios.run_command("--listen 127.0.0.1:8090")
-    expect result.exit_code == 2 and result.stderr.contains("has over 200 points")
+    expect result.exit_code == 2 and result.stderr.contains("has over 100 points")
   })
 }
 

@@ -3,7 +3,7 @@
 import server/config
 import ./names { Name }
 
-const max_points_per_machine = 200
+const max_points_per_machine = 100
 
 pub data Station { machine: Name, point: Name }
 pub type Client = station(Station) | panel(name: Name)
