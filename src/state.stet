@@ -20,6 +20,11 @@ pub const database = saved_state.Database<State>.new()
 pub fn State.machine(self, name: Name) -> Machine { @machines.get(name) else Machine.new() }
 
 pub fn State.record(edit self, station: Station, message: StationMessage) {
+  spec was = (old self).machine(station.machine)
+  claim if message is :isolate { fails == was.is_isolated(station.point) }
+  claim if message is :unlock(lock) { succeeds == was.has_lock(station.point, lock) }
+  claim if fails { identical(self, old self) }
+
   // A lock that's confirmed is recorded on that station's point.
   claim if succeeds and message is :lock(lock) {
     @machine(station.machine).has_lock(station.point, lock)
@@ -44,13 +49,15 @@ pub fn State.record(edit self, station: Station, message: StationMessage) {
 }
 
 pub fn State.re_energize(edit self, name: Name, point: Name) {
+  spec order = (old self).machine(name).isolated
+  claim succeeds == (order.last() is some(last) and last.name == point and last.holders.is_empty())
+  claim if succeeds { identical(@machine(name).isolated, order[..order.size - 1]) }
+  claim if fails { identical(self, old self) }
+
   // Power never comes back at a point that has anyone's lock on it.
   claim every lock: Lock {
     if (old self).machine(name).has_lock(point, lock) { fails }
   }
-
-  // Nor does it come back while a point that was isolated later is still isolated.
-  claim if succeeds { (old self).machine(name).isolated.last()?.name == point }
 
   // No lock on any machine is forgotten.
   claim every other: Name, at: Name, lock: Lock {
