@@ -19,3 +19,17 @@
 5. The panel is told exactly what is blocking, and gets permission when nothing is.
 6. A message that doesn't parse changes nothing, and gets an error line that names the fault.
 7. Once the server has confirmed my lock, a crash or a power failure doesn't make it forget.
+
+## Other rules
+- Requests from all connections are decided in the order that they arrived.
+- A lock's id only has to be unique on its point, and a worker may hang several locks on one point.
+- A lock stays on when its station disconnects. Locks and isolations never expire.
+- Any panel may see and re-energize any machine. A station may have several connections at once.
+- Listings give a point's locks in the order that they were placed, and machines and energized
+  points by name.
+- A machine has at most 100 points, and a point at most 100 locks.
+- The server exits with 2 at startup if TOKENS has a name that it can't read, has too many points
+  for a machine, or has no station for a point that's isolated.
+- Any error before sign-in closes the connection. After it, a line that doesn't parse leaves it open.
+- A client may be silent for 60 seconds before it signs in, and for any time after that. A line that
+  has begun has to end within 30 seconds, and one that never ends isn't run.
