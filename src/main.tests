@@ -317,6 +317,15 @@ test "lines that arrive together are answered in order, and a bad one changes no
   })
 }
 
+test "a reply doesn't wait for the next line to be saved" {
+  with_server(() => {
+    sign_in(["air"])
+    set_disk_fault(:slow(2s))
+    expect send("air", "UNLOCK 1\nISOLATE") == "ERR missing-field worker"
+    expect write_bytes("air", "", 10s).bytes() == "OK\n"
+  })
+}
+
 test "a point can't be renamed until it has been re-energized" {
   with_server(() => {
     renamed = "TOKENS={tokens.replace("press/air", "press/valve")}"

@@ -39,6 +39,7 @@ fn handle_connection(edit connection: listener.Connection, roster: Roster) {
   // A client can be silent for days. TCP keepalive drops one that's dead.
   connection.idle_timeout = forever
   loop {
+    connection.flush()      // Or a reply would wait while the next line is being saved.
     connection.mark_idle()  // A shutdown doesn't wait for a connection that is between requests.
     line = connection.read_line(max_line_size) catch reason {
       // A line that was cut off mustn't run, since the start of one name can be another name.
