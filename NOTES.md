@@ -33,3 +33,4 @@
 - Any error before sign-in closes the connection. After it, a line that doesn't parse leaves it open.
 - A client may be silent for 60 seconds before it signs in, and for any time after that. A line that
   has begun has to end within 30 seconds, and one that never ends isn't run.
+- A connection that begins as HTTP does is closed with no reply, so a web page can't send commands.

@@ -33,6 +33,14 @@ pub fn serve(address: net.Address, roster: Roster) {
 }
 
 fn handle_connection(edit connection: listener.Connection, roster: Roster) {
+  converse(edit connection, roster) catch reason {
+    // A line that was cut off mustn't run, since the start of one name can be another name.
+    if reason is not :closed or connection.buffered_size() == 0 { fail reason }
+    connection.send("ERR unfinished-line\n")
+  }
+}
+
+fn converse(edit connection: listener.Connection, roster: Roster) {
   client = sign_in(edit connection, roster) else return
   connection.send("{replies.for_sign_in(client)}\n")
 
@@ -41,13 +49,7 @@ fn handle_connection(edit connection: listener.Connection, roster: Roster) {
   loop {
     connection.flush()      // Or a reply would wait while the next line is being saved.
     connection.mark_idle()  // A shutdown doesn't wait for a connection that is between requests.
-    line = connection.read_line(max_line_size) catch reason {
-      // A line that was cut off mustn't run, since the start of one name can be another name.
-      if reason is :closed and connection.buffered_size() > 0 {
-        return connection.send("ERR unfinished-line\n")
-      }
-
-      if reason is not :too_long { fail reason }
+    line = connection.read_line(max_line_size) catch :too_long {
       connection.send("ERR line-too-long\n")
       connection.skip_line()
       continue

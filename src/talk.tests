@@ -148,3 +148,59 @@ test "the same rules hold when the network and the disk fail" {
     expect Floor.granted().size == Set.of(Floor.granted()).size
   }
 }
+
+// ## A client that stops sending
+
+// Sends `text` and closes the sending side, which a scene's client can't do. Returns all the
+// replies.
+fn replies_to(text: Str) -> Text {
+  roster = roster.from_env()
+  address = settings.address("LISTEN") else panic("the test sets LISTEN")
+  steps = [
+    Step { after_ms: 1000, action: :dial(9000) },
+    test_peers.send(0, text),
+    Step { action: :shutdown },
+  ]
+  var heard = ""
+  _ = with_peers(
+    5s,
+    [],
+    [test_peers.Client { name: "client", steps }],
+    (_, received) => {
+      heard = received.utf8_lossy()
+      []
+    },
+    () => serve(address, roster),
+  )
+
+  heard
+}
+
+test "a line that's cut off gets an error and doesn't run, before or after sign-in" {
+  signed_in = "OK station press air\n"
+  (text, expected) = each(
+    ("HELLO abc", "ERR unfinished-line\n"),
+    ("HELLO air-secret-token", "ERR unfinished-line\n"),
+    ("HELLO air-secret-token\r", "ERR unfinished-line\n"),
+    ("HELLO air-secret-token\nISOLATE", "{signed_in}ERR unfinished-line\n"),
+    ("HELLO air-secret-token\n{"x".repeat(300)}", "{signed_in}ERR line-too-long\n"),
+  )
+  with saved_state.Store = database.open_in("data") {
+    expect replies_to(text) == expected
+    expect isolated_points().is_empty()
+  }
+}
+
+test "a client that closes between lines gets no error" {
+  with saved_state.Store = database.open_in("data") {
+    (text, expected) = each(("", ""), ("HELLO air-secret-token\n", "OK station press air\n"))
+    expect replies_to(text) == expected
+  }
+}
+
+test "a browser's request isn't answered, and its body doesn't run" {
+  with saved_state.Store = database.open_in("data") {
+    expect replies_to("POST / HTTP/1.1\r\nHost: a\r\n\r\nHELLO air-secret-token\nISOLATE\n") == ""
+    expect isolated_points().is_empty()
+  }
+}
