@@ -45,11 +45,28 @@ pub type Refusal =
   | too_many_locks
   | blocked(point: Point, later: List<Point>)  // `later` is the points isolated after `point`.
 
-pub fn Machine.is_isolated(self, name: Name) -> Bool { @isolated.any(point => point.name == name) }
+pub fn Machine.is_isolated(self, name: Name) -> Bool {
+  claim result == @order().has(name)
+
+  @isolated.any(point => point.name == name)
+}
+
+// The names of the isolated points, from the first that was isolated to the last.
+pub spec fn Machine.order(self) -> [Name] { @isolated.map(point => point.name) }
 
 pub spec fn Machine.has_lock(self, name: Name, lock: Lock) -> Bool {
   any point in @isolated {
     point.name == name and point.holders.get(lock.id) == lock.worker
+  }
+}
+
+// A point takes a lock if it's isolated, the lock isn't someone else's, and it has room.
+pub spec fn Machine.can_take(self, name: Name, lock: Lock) -> Bool {
+  any point in @isolated {
+    point.name == name and match point.holders.get(lock.id) {
+      some(holder) => holder == lock.worker
+      none => point.holders.size < max_locks_per_point
+    }
   }
 }
 
@@ -68,15 +85,9 @@ pub fn Machine.isolate(edit self, name: Name) {
 
 // Placing a lock again is harmless, so a station that got no reply can repeat its report.
 pub fn Machine.place_lock(edit self, name: Name, lock: Lock) {
-  claim succeeds == any point in old @isolated {
-    point.name == name and match point.holders.get(lock.id) {
-      some(holder) => holder == lock.worker
-      none => point.holders.size < max_locks_per_point
-    }
-  }
-
+  claim succeeds == (old self).can_take(name, lock)
   claim if fails { identical(self, old self) }
-  claim @isolated.size == (old @isolated).size
+  claim @order() == (old self).order()
 
   // It adds this lock, and leaves every other alone.
   claim if succeeds {
@@ -99,7 +110,7 @@ pub fn Machine.remove_lock(edit self, name: Name, lock: Lock) {
   // The worker who placed a lock can always remove it, and nobody else can.
   claim succeeds == (old self).has_lock(name, lock)
   claim if fails { identical(self, old self) }
-  claim @isolated.size == (old @isolated).size
+  claim @order() == (old self).order()
 
   // It removes this lock, and leaves every other alone.
   claim every at: Name, other: Lock {

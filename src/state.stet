@@ -17,17 +17,51 @@ pub State is saved_state.Stored {
 
 pub const database = saved_state.Database<State>.new()
 
-pub fn State.machine(self, name: Name) -> Machine { @machines.get(name) else Machine.new() }
+pub fn State.machine(self, name: Name) -> Machine {
+  // The code and its claims both call this, so only this claim would notice a mistake in it.
+  claim if @machines.row(name) is some(row) {
+    identical(result, row)
+  } else {
+    result.isolated.is_empty()
+  }
+
+  @machines.get(name) else Machine.new()
+}
 
 pub fn State.record(edit self, station: Station, message: StationMessage) {
   spec was = (old self).machine(station.machine)
-  claim if message is :isolate { fails == was.is_isolated(station.point) }
-  claim if message is :unlock(lock) { succeeds == was.has_lock(station.point, lock) }
+  claim succeeds == match message {
+    :isolate => not was.order().has(station.point)
+    :lock(lock) => was.can_take(station.point, lock)
+    :unlock(lock) => was.has_lock(station.point, lock)
+  }
+
   claim if fails { identical(self, old self) }
 
-  // A lock that's confirmed is recorded on that station's point.
+  // An isolation puts its point at the end of the order, and no other report changes the order.
+  claim @machine(station.machine).order()
+    == if succeeds and message is :isolate { was.order() + [station.point] } else { was.order() }
+
+  // A lock that's confirmed is recorded on that station's point, and a removal takes it off.
   claim if succeeds and message is :lock(lock) {
     @machine(station.machine).has_lock(station.point, lock)
+  }
+
+  claim if succeeds and message is :unlock(lock) {
+    not @machine(station.machine).has_lock(station.point, lock)
+  }
+
+  // Every other machine keeps its order and its locks.
+  claim every other: Name {
+    other == station.machine or identical(@machine(other), (old self).machine(other))
+  }
+
+  // No lock appears unless the station at its point has reported it.
+  claim every name: Name, point: Name, lock: Lock {
+    if @machine(name).has_lock(point, lock) {
+      (old self).machine(name).has_lock(point, lock)
+        or (station == Station { machine: name, point } and message == :lock(lock))
+    }
   }
 
   // Whatever a station reports, my lock stays unless I take it off at its own point.
@@ -53,6 +87,11 @@ pub fn State.re_energize(edit self, name: Name, point: Name) {
   claim succeeds == (order.last() is some(last) and last.name == point and last.holders.is_empty())
   claim if succeeds { identical(@machine(name).isolated, order[..order.size - 1]) }
   claim if fails { identical(self, old self) }
+
+  // Every other machine keeps its order and its locks.
+  claim every other: Name {
+    other == name or identical(@machine(other), (old self).machine(other))
+  }
 
   // Power never comes back at a point that has anyone's lock on it.
   claim every lock: Lock {
