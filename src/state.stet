@@ -1,6 +1,7 @@
 // The saved data: a row for each machine that has ever had a point isolated.
 import server/saved_state
 import server/store
+import ./changes
 import ./machine { Lock, Machine }
 import ./names { Name }
 import ./protocol { StationMessage }
@@ -11,8 +12,16 @@ pub type State { machines: store.Table<Name, Machine> = store.Table() }
 pub State is store.Tables
 
 pub State is saved_state.Stored {
-  // Each rule is about one machine, so Machine's own methods keep them.
-  fn rules(_before: State, _after: State, edit _tx: saved_state.Tx) {}
+  // This is proved for every change, including any that's added later. The rules share one call of
+  // all_changes, since each call copies the rows that changed.
+  fn rules(before: State, after: State, edit tx: saved_state.Tx) {
+    is_safe = after.machines.all_changes(before.machines, (_, was, now) => {
+      changes.is_safe(was?.isolated else [], now?.isolated else [])
+    })
+
+    kept_is_safe = tx.keeps_rule("a change respects each machine's order and locks", is_safe)
+    proved require kept_is_safe
+  }
 }
 
 pub const database = saved_state.Database<State>.new()
