@@ -1,4 +1,5 @@
 // Parses the lines that a client sends once it has signed in. README.md lists the messages.
+import ./grammar
 import ./machine { Lock }
 import ./names { Name }
 
@@ -16,6 +17,16 @@ pub type Fault =
   | extra_field
 
 pub fn parse_station_message(line: [u8]) -> StationMessage {
+  // It accepts just the lines in the grammar, and names the first fault in any other.
+  claim if grammar.station_fault(line) is some(fault) {
+    fails Fault(named) and named == fault
+  } else {
+    succeeds
+  }
+
+  // The message is what the line says.
+  claim if succeeds { line.word_list() == grammar.station_words(result) }
+
   var words = split_words(line)
   message: StationMessage = match words.command() {
     "ISOLATE" => :isolate
@@ -30,6 +41,14 @@ pub fn parse_station_message(line: [u8]) -> StationMessage {
 }
 
 pub fn parse_panel_message(line: [u8]) -> PanelMessage {
+  claim if grammar.panel_fault(line) is some(fault) {
+    fails Fault(named) and named == fault
+  } else {
+    succeeds
+  }
+
+  claim if succeeds { line.word_list() == grammar.panel_words(result) }
+
   var words = split_words(line)
   message: PanelMessage = match words.command() {
     "MACHINES" => :machines

@@ -13,6 +13,8 @@ pub fn for_sign_in(client: Client) -> Text {
 }
 
 pub fn for_fault(fault: Fault) -> Text {
+  claim result.starts_with("ERR ")
+
   match fault {
     :empty_line => "ERR empty-line"
     :bad_character => "ERR bad-character"

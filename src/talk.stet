@@ -5,6 +5,7 @@ import server/auth_throttle
 import server/listener
 import server/mailbox
 import ./desk { Desk }
+import ./grammar
 import ./protocol
 import ./replies
 import ./roster { Client, Roster }
@@ -41,6 +42,22 @@ fn handle_connection(edit connection: listener.Connection, roster: Roster) {
 }
 
 fn converse(edit connection: listener.Connection, roster: Roster) {
+  claim never uses Desk except [respond]
+
+  // Only a whole line is run, as it was read, and for the client who signed in.
+  claim before respond(client, line) {
+    last sign_in returned signed_in
+      and signed_in == some(client)
+      and last listener.Connection.read_line returned whole
+      and whole == line
+  }
+
+  // Each reply is sent as it is, unless the connection fails.
+  claim after respond returned reply {
+    listener.Connection.send failed _
+      or any listener.Connection.send(_, bytes) returned _ { bytes == "{reply}\n" }
+  }
+
   client = sign_in(edit connection, roster) else return
   connection.send("{replies.for_sign_in(client)}\n")
 
@@ -79,8 +96,35 @@ fn sign_in(edit connection: listener.Connection, roster: Roster) -> Client? {
 }
 
 fn respond(client: Client, line: [u8]) -> Text {
+  claim never uses Desk except [desk.ask]
+
+  // A line that doesn't parse never reaches the desk, and gets the error for its fault. Any other
+  // gets the desk's answer.
+  claim if fault_in(client, line) is some(fault) {
+    desk.ask never called and result == replies.for_fault(fault)
+  } else {
+    desk.ask.calls.size == 1 and last desk.ask returned result
+  }
+
+  // The desk is asked just what the line says, and a station only speaks for its own point.
+  claim before desk.ask(request) {
+    match request {
+      :from_station(station, message) =>
+        client == :station(station) and line.word_list() == grammar.station_words(message)
+      :from_panel(message) =>
+        client is :panel(_) and line.word_list() == grammar.panel_words(message)
+    }
+  }
+
   request = parse_request(client, line) catch fault { return replies.for_fault(fault) }
   desk.ask(request)
+}
+
+spec fn fault_in(client: Client, line: [u8]) -> protocol.Fault? {
+  match client {
+    :station(_) => grammar.station_fault(line)
+    :panel(_) => grammar.panel_fault(line)
+  }
 }
 
 fn parse_request(client: Client, line: [u8]) -> desk.Request {
