@@ -4,6 +4,7 @@ import ./machine { Machine, Point, Refusal }
 import ./names { Name }
 import ./protocol { Fault }
 import ./roster { Client }
+import ./wording
 
 pub fn for_sign_in(client: Client) -> Text {
   match client {
@@ -27,6 +28,12 @@ pub fn for_fault(fault: Fault) -> Text {
 }
 
 pub fn for_refusal(refusal: Refusal) -> Text {
+  claim if refusal is :blocked(point, later) {
+    result == wording.blocked(point, later)
+  } else {
+    result.starts_with("ERR ")
+  }
+
   match refusal {
     :no_such_machine => "ERR no-such-machine"
     :no_such_point => "ERR no-such-point"
@@ -41,6 +48,8 @@ pub fn for_refusal(refusal: Refusal) -> Text {
 
 // For a failure of the server's own, such as a bad disk.
 pub fn for_failure(failure: error.Error) -> Text {
+  claim result.starts_with("ERR ")
+
   if failure.had_no_effect() { "ERR try-later" } else { "ERR unconfirmed" }
 }
 
@@ -50,11 +59,15 @@ pub fn for_machines(names: [Name]) -> Text { listing("OK", names.map(name => "MA
 
 // `points` is all of the machine's points, whether or not they're isolated.
 pub fn for_status(machine: Machine, points: [Name]) -> Text {
+  claim result == wording.status(machine, points)
+
   energized = points.filter(point => not machine.is_isolated(point))
   listing("OK", isolation_lines(machine.isolated) + energized.map(point => "ENERGIZED {point}"))
 }
 
 fn isolation_lines(points: [Point]) -> List<Text> {
+  claim result == wording.isolation_lines(points)
+
   var lines = List<Text>()
   for point in points {
     lines.push("ISOLATED {point.name}")
@@ -65,10 +78,14 @@ fn isolation_lines(points: [Point]) -> List<Text> {
 }
 
 fn lock_lines(point: Point) -> List<Text> {
+  claim result == wording.lock_lines(point)
+
   point.holders.map((id, worker) => "LOCK {point.name} {id} {worker}")
 }
 
 fn listing(heading: Str, lines: [Text]) -> Text {
+  claim result == wording.listing(heading, lines.map(line => line.bytes))
+
   var reply = "{heading} {lines.size}"
   for line in lines { reply.add("\n{line}") }
   reply

@@ -2,7 +2,7 @@
 import server/saved_state
 import server/store
 import ./changes
-import ./machine { Lock, Machine }
+import ./machine { Lock, Machine, Refusal }
 import ./names { Name }
 import ./protocol { StationMessage }
 import ./roster { Roster, Station }
@@ -96,6 +96,15 @@ pub fn State.re_energize(edit self, name: Name, point: Name) {
   claim succeeds == (order.last() is some(last) and last.name == point and last.holders.is_empty())
   claim if succeeds { identical(@machine(name).isolated, order[..order.size - 1]) }
   claim if fails { identical(self, old self) }
+
+  // A refusal of an isolated point has its saved locks, and all of the points after it.
+  claim every i in 0..order.size {
+    if fails and order[i].name == point {
+      fails Refusal.blocked(held, later)
+        and identical(held, order[i])
+        and identical(later, order[i + 1..])
+    }
+  }
 
   // Every other machine keeps its order and its locks.
   claim every other: Name {

@@ -1,0 +1,27 @@
+// What a panel has to be told, byte for byte. It's only for claims, and shares no code with the
+// replies, so that one slip can't change both.
+import ./machine { Machine, Point }
+import ./names { Name }
+
+// The point's own locks, and then each point that was isolated after it, with its locks.
+pub spec fn blocked(point: Point, later: [Point]) -> [u8] {
+  listing("BLOCKED", lock_lines(point) + isolation_lines(later))
+}
+
+// Each isolated point with its locks, and then the rest of the machine's points.
+pub spec fn status(machine: Machine, points: [Name]) -> [u8] {
+  energized = points.filter(point => not machine.order().has(point))
+  listing("OK", isolation_lines(machine.isolated) + energized.map(point => "ENERGIZED " + point))
+}
+
+pub spec fn listing(heading: [u8], lines: [[u8]]) -> [u8] {
+  heading + " " + signed_decimal(lines.size) + lines.flat_map(line => "\n" + line)
+}
+
+pub spec fn isolation_lines(points: [Point]) -> [[u8]] {
+  points.flat_map(point => ["ISOLATED " + point.name] + lock_lines(point))
+}
+
+pub spec fn lock_lines(point: Point) -> [[u8]] {
+  point.holders.entry_list().map(lock => "LOCK " + point.name + " " + lock.key + " " + lock.value)
+}
