@@ -4,12 +4,14 @@
 import error
 import server/mailbox
 import server/rules
+import server/saved_state
 import ./machine { Refusal }
 import ./names { Name }
 import ./protocol { PanelMessage, StationMessage }
 import ./replies
 import ./roster { Roster, Station }
-import ./state { database }
+import ./state { State, database }
+import ./wording
 
 pub type Request = from_station(Station, StationMessage) | from_panel(PanelMessage)
 
@@ -21,24 +23,56 @@ pub fn ask(request: Request) -> Text {
 }
 
 // Answers requests until it's canceled.
-pub fn serve(roster: Roster) {
-  mailbox.serve(Desk, request => {
-    answer(roster, request) catch e {
-      match e {
-        Refusal(refusal) => replies.for_refusal(refusal)
-        error.Error(failure) => {
-          Log.line("can't save a change: {failure}")
-          replies.for_failure(failure)
-        }
+pub fn serve(roster: Roster) { mailbox.serve(Desk, request => reply_to(roster, request)) }
+
+fn reply_to(roster: Roster, request: Request) -> Text {
+  // A station hears OK exactly when the store has confirmed its report.
+  claim if request is :from_station(station, message) {
+    (result == "OK") == (save_report(station, message) returned _)
+  }
+
+  // A panel gets permission exactly when the store has confirmed that the point is re-energized.
+  claim if request is :from_panel(:energize(name, point)) {
+    if save_grant(name, point) returned _ {
+      result == "GRANTED {name} {point}"
+    } else {
+      not result.starts_with("GRANTED")
+    }
+  }
+
+  // If the point is blocked, the panel is sent every line of what's blocking.
+  claim every save_grant failed failure {
+    if failure is Refusal.blocked(point, later) { result == wording.blocked(point, later) }
+  }
+
+  // Nothing is saved but what was asked for, and only once.
+  claim before save_report(station, message) { request == :from_station(station, message) }
+  claim before save_grant(name, point) { request == :from_panel(:energize(name, point)) }
+  claim save_report.calls.size + save_grant.calls.size <= 1
+
+  // The rules get to decide every report, and every request for a point that exists.
+  claim if request is :from_station(_, _) { save_report called }
+  claim if request is :from_panel(:energize(name, point))
+      and roster.points_of(name) is some(points)
+      and points.has(point) {
+    save_grant called
+  }
+
+  answer(roster, request) catch e {
+    match e {
+      Refusal(refusal) => replies.for_refusal(refusal)
+      error.Error(failure) => {
+        Log.line("can't save a change: {failure}")
+        replies.for_failure(failure)
       }
     }
-  })
+  }
 }
 
 fn answer(roster: Roster, request: Request) -> Text {
   match request {
     :from_station(station, message) => {
-      database.change(rules.no_caller(), (state, _) => state.record(station, message))
+      save_report(station, message)
       "OK"
     }
     :from_panel(:machines) => replies.for_machines(roster.machines())
@@ -46,10 +80,33 @@ fn answer(roster: Roster, request: Request) -> Text {
       replies.for_status(database.state().machine(name), points_of(roster, name))
     :from_panel(:energize(name, point)) => {
       if not points_of(roster, name).has(point) { fail Refusal.no_such_point }
-      database.change(rules.no_caller(), (state, _) => state.re_energize(name, point))
+      save_grant(name, point)
       "GRANTED {name} {point}"
     }
   }
+}
+
+fn save_report(station: Station, message: StationMessage) {
+  claim before State.record(_, sender, report) { sender == station and report == message }
+  claim if succeeds {
+    State.record(_, station, message) returned _ and saved_state.Database.change returned _
+  }
+
+  database.change(rules.no_caller(), (state, _) => state.record(station, message))
+}
+
+fn save_grant(name: Name, point: Name) {
+  claim before State.re_energize(_, machine, at) { machine == name and at == point }
+  claim if succeeds {
+    State.re_energize(_, name, point) returned _ and saved_state.Database.change returned _
+  }
+
+  // The store passes a refusal on as it is, but has no claim that says so.
+  tested claim if fails Refusal(refusal) {
+    any State.re_energize failed reason { identical(reason, refusal) }
+  }
+
+  database.change(rules.no_caller(), (state, _) => state.re_energize(name, point))
 }
 
 fn points_of(roster: Roster, name: Name) -> List<Name> {

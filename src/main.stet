@@ -6,9 +6,15 @@ import net
 import system
 import server/config
 import server/saved_state
+import ./desk
 import ./roster { Roster }
 import ./state { database }
 import ./talk
+
+// The saved state only changes by a station's report or a panel's request, whose rules are proved.
+claim never uses saved_state.Database.change except [desk.save_report, desk.save_grant]
+claim never uses desk.save_report except [desk.reply_to]
+claim never uses desk.save_grant except [desk.reply_to]
 
 data Options is cli.Cli {
   listen: net.Address,  // where stations and panels connect
