@@ -25,13 +25,13 @@ fn send(connection: Str, line: Str) -> Text {
   write_bytes(connection, "{line}\n", 10s).bytes().utf8_lossy().trim_end()
 }
 
-fn sign_in(clients: [Str]) {
+fn sign_in(clients: [Text]) {
   for client in clients {
     expect send(client, "HELLO {client}-secret-token").starts_with("OK ")
   }
 }
 
-fn reconnect(clients: [Str]) {
+fn reconnect(clients: [Text]) {
   for client in clients { scenarios.close(client) }
   sign_in(clients)
 }
@@ -376,25 +376,33 @@ test "whatever fails, a point that was granted isn't shown as isolated" {
 
 // ## A model
 // It's written from the spec, and keeps the time of each isolation where the server keeps a list.
+// Each machine has a model of its own. They use the same names for their points, locks and workers,
+// so that a request which reached the wrong machine would have something to change there.
 
-type PressPoint = power | air | oil
+type MachineName = press | saw
+type PointName = power | air | oil
 type Tag = red | blue
 type Worker = ann | bob
-data Padlock { point: PressPoint, tag: Tag, worker: Worker }
+data Padlock { point: PointName, tag: Tag, worker: Worker }
 
 type Action =
-  | isolate(PressPoint)
+  | isolate(PointName)
   | lock(Padlock)
   | unlock(Padlock)
-  | energize(PressPoint)
+  | energize(PointName)
   | garble(Padlock)
   | lose_power
 
-type Actions = List<Action> where it.size <= 40
+type Actions = List<(MachineName, Action)> where it.size <= 80
 
-type Model { isolated_at: Map<PressPoint, Int> = Map(), padlocks: List<Padlock> = [], now: Int = 0 }
+type Model {
+  machine: MachineName,
+  isolated_at: Map<PointName, Int> = Map(),
+  padlocks: List<Padlock> = [],
+  now: Int = 0,
+}
 
-fn Model.isolate(edit self, point: PressPoint) -> Text {
+fn Model.isolate(edit self, point: PointName) -> Text {
   if @isolated_at.has(point) { return "ERR already-isolated" }
   @now += 1
   @isolated_at[point] = @now
@@ -421,7 +429,7 @@ fn Model.unlock(edit self, padlock: Padlock) -> Text {
   "OK"
 }
 
-fn Model.locks_on(self, point: PressPoint) -> List<Text> {
+fn Model.locks_on(self, point: PointName) -> List<Text> {
   @padlocks
     .filter(it => it.point == point)
     .map(it => "LOCK {point.name} {it.tag.name} {it.worker.name}")
@@ -438,45 +446,93 @@ fn Model.isolated_after(self, time: Int) -> List<Text> {
   lines
 }
 
-fn Model.energize(edit self, point: PressPoint) -> Text {
+fn Model.energize(edit self, point: PointName) -> Text {
   time = @isolated_at.get(point) else return "ERR not-isolated"
   blockers = @locks_on(point) + @isolated_after(time)
   if not blockers.is_empty() { return "BLOCKED {blockers.size}\n{blockers.join("\n")}" }
   @isolated_at.swap_remove(point)
-  "GRANTED press {point.name}"
+  "GRANTED {@machine.name} {point.name}"
 }
 
 fn Model.status(self) -> Text {
-  live = PressPoint.all.filter(point => not @isolated_at.has(point))
+  live = PointName.all.filter(point => not @isolated_at.has(point))
   lines = @isolated_after(0) + live.map(point => "ENERGIZED {point.name}").sorted()
   "OK {lines.size}\n{lines.join("\n")}"
 }
 
-fn send_padlock(command: Str, padlock: Padlock) -> Text {
-  send(padlock.point.name, "{command} {padlock.tag.name} {padlock.worker.name}")
+fn station_at(machine: MachineName, point: PointName) -> Text { "{machine.name}-{point.name}" }
+
+fn send_padlock(machine: MachineName, command: Str, padlock: Padlock) -> Text {
+  send(station_at(machine, padlock.point), "{command} {padlock.tag.name} {padlock.worker.name}")
 }
 
-test "the server agrees with a plain model" (actions: Actions) {
-  with_server(() => {
-    clients = ["power", "air", "oil", "sue"]
-    sign_in(clients)
-    var model = Model {}
-    for action in actions {
-      match action {
-        :isolate(point) => expect send(point.name, "ISOLATE") == model.isolate(point)
-        :lock(padlock) => expect send_padlock("LOCK", padlock) == model.lock(padlock)
-        :unlock(padlock) => expect send_padlock("UNLOCK", padlock) == model.unlock(padlock)
-        :energize(point) =>
-          expect send("sue", "ENERGIZE press {point.name}") == model.energize(point)
-        :garble(padlock) => expect send_padlock("UNLOCK x", padlock) == "ERR extra-field"
-        :lose_power => {
-          power_loss()
-          start([])
-          reconnect(clients)
-        }
-      }
+// Takes the action on both the server and the model.
+fn take_action(edit model: Model, action: Action, clients: [Text]) {
+  machine = model.machine
+  match action {
+    :isolate(point) => expect send(station_at(machine, point), "ISOLATE") == model.isolate(point)
+    :lock(padlock) => expect send_padlock(machine, "LOCK", padlock) == model.lock(padlock)
+    :unlock(padlock) => expect send_padlock(machine, "UNLOCK", padlock) == model.unlock(padlock)
+    :energize(point) =>
+      expect send("sue", "ENERGIZE {machine.name} {point.name}") == model.energize(point)
+    :garble(padlock) => expect send_padlock(machine, "UNLOCK x", padlock) == "ERR extra-field"
+    :lose_power => {
+      power_loss()
+      start([])
+      reconnect(clients)
+    }
+  }
+}
 
-      expect send("sue", "STATUS press") == model.status()
+// Returns the models as the actions left them.
+fn check_against_models(actions: [(MachineName, Action)]) -> List<Model> {
+  var clients: List<Text> = ["sue"], entries: List<Text> = ["panel/sue:sue-secret-token"]
+  for machine in MachineName.all {
+    for point in PointName.all {
+      station = station_at(machine, point)
+      clients.push(station)
+      entries.push("station/{machine.name}/{point.name}:{station}-secret-token")
+    }
+  }
+
+  settings = ["--listen", "127.0.0.1:8090", "TOKENS={entries.join(",")}"]
+  var models = MachineName.all.map(machine => Model { machine })
+  scenarios.run(main, settings: settings, () => {
+    sign_in(clients)
+    for (machine, action) in actions {
+      take_action(edit models[Int(machine)], action, clients)
+      for model in models {
+        expect send("sue", "STATUS {model.machine.name}") == model.status()
+      }
     }
   })
+
+  models
+}
+
+test "the server agrees with a plain model of two machines" (actions: Actions) {
+  _ = check_against_models(actions)
+}
+
+// Generated actions seldom get a whole machine locked out and then back.
+test "two machines are locked out in opposite orders, and each comes back in its own" {
+  var actions = List<(MachineName, Action)>()
+  for (machine, order) in [
+    (MachineName.press, PointName.all.list()),
+    (MachineName.saw, PointName.all.reversed()),
+  ] {
+    for point in order {
+      actions.push((machine, :isolate(point)))
+      actions.push((machine, :lock(Padlock { point, tag: :red, worker: :ann })))
+    }
+  }
+
+  for freed in PointName.all {
+    for machine in MachineName.all {
+      actions.push((machine, :unlock(Padlock { point: freed, tag: :red, worker: :ann })))
+      for point in PointName.all.reversed() { actions.push((machine, :energize(point))) }
+    }
+  }
+
+  expect check_against_models(actions).all(model => model.isolated_at.is_empty())
 }
