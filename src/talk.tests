@@ -204,3 +204,152 @@ test "a browser's request isn't answered, and its body doesn't run" {
     expect isolated_points().is_empty()
   }
 }
+
+// ## Short races
+// The shift above is too long to try every fault in. In each of these, one station's line races
+// with one panel's, and every way that it may rightly end is written out.
+
+// What the station and the panel are each told, and the points and locks that are then saved. A
+// reply is empty if that line hasn't been run.
+data Ending { station: Text = "", panel: Text = "", saved: Text }
+
+shared port Heard = Replies { add, of }
+
+type Replies { by_peer: Map<Text, Text> = Map() }
+
+fn Replies.add(edit self, peer: Str, line: Str) { @by_peer.get_or_insert(peer, "").add("{line}\n") }
+fn Replies.of(self, peer: Str) -> Text { @by_peer.get(peer) else "" }
+
+with Heard = Replies {}
+
+fn saved_points() -> Text {
+  database.state()
+    .machine("press").isolated
+    .flat_map(point => [Text(point.name)] + point.holders.map((id, worker) => "{id}:{worker}"))
+    .join(" ")
+}
+
+// A client may have had only the start of its reply, or none, or been told that the server failed.
+fn could_have_heard(peer: Str, reply: Str) -> Bool {
+  match Heard.of(peer)[..] {
+    "ERR unconfirmed\n" => true
+    "ERR try-later\n" | "ERR unfinished-line\n" | "ERR timed-out\n" => reply.is_empty()
+    heard => reply.starts_with(heard)
+  }
+}
+
+fn fits(ending: Ending) -> Bool {
+  saved_points() == ending.saved
+    and could_have_heard("air", ending.station)
+    and could_have_heard("sue", ending.panel)
+}
+
+// Both sign in, and then the one that's named `first` sends its line a millisecond before the
+// other.
+fn run_race(lines: Map<Text, Text>, first: Str) {
+  roster = roster.from_env()
+  address = settings.address("LISTEN") else panic("the test sets LISTEN")
+  _ = with_peers(
+    3s,
+    [],
+    [peer("air", "air-secret-token"), peer("sue", "sue-very-secret-token")],
+    (event, received) => {
+      var steps = List<Step>()
+      while test_peers.read_line(edit received) is some(line) {
+        if line.starts_with("OK station ") or line.starts_with("OK panel ") {
+          steps.push(
+            test_peers.send(if event.peer == first { 10 } else { 11 }, "{lines[event.peer]}\n")
+          )
+        } else {
+          Heard.add(event.peer, line.utf8_lossy())
+        }
+      }
+
+      steps
+    },
+    () => serve(address, roster),
+  )
+}
+
+// One simulation tries about a hundred single faults, so each group has fewer than that. The server
+// doesn't use the date, so jumps of the clock are left to the shift above.
+const fault_groups: List<List<sim.FaultKind>> = [
+  [],
+  [:slow],
+  [:lost_request, :lost_reply, :late_request, :outage],
+  [:error, :cut_short, :cancel, :task_panic],
+]
+
+// `set_up` is what has been reported at the start, and by which points.
+fn check_race(
+  set_up: [(Name, protocol.StationMessage)],
+  station_line: Str,
+  panel_line: Str,
+  endings: [Ending],
+) {
+  (faults, first) = (each(fault_groups), each("air", "sue"))
+  lines = Map<Text, Text>.of_pairs([("air", station_line), ("sue", panel_line)])
+  with saved_state.Store = database.open_in("data") {
+    for (point, message) in set_up {
+      station = Station { machine: "press", point }
+      database.change(rules.no_caller(), (state, _) => state.record(station, message))
+    }
+
+    always(
+      () => endings.any(ending => fits(ending)),
+      () => simulate(only: faults, () => run_race(lines, first)),
+    )
+    if faults.is_empty() {
+      ending = Ending { station: Heard.of("air"), panel: Heard.of("sue"), saved: saved_points() }
+      expect endings.has(ending) and not ending.station.is_empty() and not ending.panel.is_empty()
+    }
+  }
+}
+
+test "whatever fails, an isolation holds back the point before it, unless that was granted first" {
+  set_time_limit(120s)
+  check_race([("power", :isolate)], "ISOLATE", "ENERGIZE press power", [
+    Ending { saved: "power" },
+    Ending { station: "OK\n", saved: "power air" },
+    Ending { station: "OK\n", panel: "BLOCKED 1\nISOLATED air\n", saved: "power air" },
+    Ending { panel: "GRANTED press power\n", saved: "" },
+    Ending { station: "OK\n", panel: "GRANTED press power\n", saved: "air" },
+  ])
+}
+
+test "whatever fails, a point is only isolated again once it has been granted" {
+  set_time_limit(120s)
+  check_race([("air", :isolate)], "ISOLATE", "ENERGIZE press air", [
+    Ending { saved: "air" },
+    Ending { station: "ERR already-isolated\n", saved: "air" },
+    Ending { station: "ERR already-isolated\n", panel: "GRANTED press air\n", saved: "" },
+    Ending { panel: "GRANTED press air\n", saved: "" },
+    Ending { station: "OK\n", panel: "GRANTED press air\n", saved: "air" },
+  ])
+}
+
+test "whatever fails, a lock is only confirmed if it blocks its point" {
+  set_time_limit(120s)
+  check_race([("air", :isolate)], "LOCK red ann", "ENERGIZE press air", [
+    Ending { saved: "air" },
+    Ending { station: "OK\n", saved: "air red:ann" },
+    Ending { station: "OK\n", panel: "BLOCKED 1\nLOCK air red ann\n", saved: "air red:ann" },
+    Ending { panel: "GRANTED press air\n", saved: "" },
+    Ending { station: "ERR not-isolated\n", panel: "GRANTED press air\n", saved: "" },
+  ])
+}
+
+test "whatever fails, a point is only granted once its lock's removal has been saved" {
+  set_time_limit(120s)
+  locked: List<(Name, protocol.StationMessage)> = [
+    ("air", :isolate),
+    ("air", :lock(Lock { id: "red", worker: "ann" })),
+  ]
+  check_race(locked, "UNLOCK red ann", "ENERGIZE press air", [
+    Ending { saved: "air red:ann" },
+    Ending { station: "OK\n", saved: "air" },
+    Ending { station: "OK\n", panel: "GRANTED press air\n", saved: "" },
+    Ending { panel: "BLOCKED 1\nLOCK air red ann\n", saved: "air red:ann" },
+    Ending { station: "OK\n", panel: "BLOCKED 1\nLOCK air red ann\n", saved: "air" },
+  ])
+}
