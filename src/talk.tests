@@ -12,15 +12,19 @@ import ./names { Name }
 import ./roster { Station }
 import ./state { database }
 
-const isolation_order: List<Name> = ["power", "air", "oil"]
+const isolation_order: List<Name> = ["power", "air", "oil"]  // These are locked out at the start.
+const late_point: Name = "steam"  // Its station isolates it while the others are coming back.
+const all_points: List<Name> = isolation_order + [late_point]
 const panels: List<Text> = ["sue", "tom"]
 
 // What the people on the floor believe, going by the replies that they've had.
-shared port Floor = Beliefs { hang, take_off, grant, hanging, granted }
+shared port Floor = Beliefs { hang, take_off, grant, hanging, granted, note_late_order, late_order }
 
 type Beliefs {
   locks: Set<(Text, Text)> = Set(),  // The point and the worker, for each confirmed lock.
   grants: List<Text> = [],
+  // The saved order when the late point's isolation was confirmed.
+  order_with_late: List<Text>? = none,
 }
 
 fn Beliefs.hang(edit self, point: Str, worker: Str) { @locks.add((point, worker)) }
@@ -28,9 +32,11 @@ fn Beliefs.take_off(edit self, point: Str, worker: Str) { @locks.swap_remove((po
 fn Beliefs.grant(edit self, point: Str) { @grants.push(point) }
 fn Beliefs.hanging(self) -> List<(Text, Text)> { @locks.keys() }
 fn Beliefs.granted(self) -> List<Text> { @grants }
+fn Beliefs.note_late_order(edit self, order: [Text]) { @order_with_late = copy order }
+fn Beliefs.late_order(self) -> List<Text>? { @order_with_late }
 
 fn environment() -> FakeEnv {
-  stations = isolation_order.map(point => "station/press/{point}:{point}-secret-token")
+  stations = all_points.map(point => "station/press/{point}:{point}-secret-token")
   tokens = stations + panels.map(panel => "panel/{panel}:{panel}-very-secret-token")
   FakeEnv { vars: Map.of_pairs([("LISTEN", "127.0.0.1:9000"), ("TOKENS", tokens.join(","))]) }
 }
@@ -44,10 +50,13 @@ fn isolated_points() -> List<Text> {
 
 fn is_safe() -> Bool {
   isolated = isolated_points()
-  is_in_reverse_order = isolated[..] == isolation_order.map(point => Text(point))[..isolated.size]
+  is_late_isolated = isolated.last() == some(Text(late_point))
+  early = isolated[..if is_late_isolated { isolated.size - 1 } else { isolated.size }]
+  is_in_reverse_order = isolation_order.map(point => Text(point)).starts_with(early)
+  waits_for_late = not is_late_isolated or (Floor.late_order() else isolated) == isolated
   grants_are_saved = Floor.granted().all(point => not isolated.has(point))
   workers_are_protected = Floor.hanging().all(((point, _)) => isolated.has(point))
-  is_in_reverse_order and grants_are_saved and workers_are_protected
+  is_in_reverse_order and waits_for_late and grants_are_saved and workers_are_protected
 }
 
 // Ann isolates each point and locks it.
@@ -69,15 +78,20 @@ const station_script: List<Text> = [
   "UNLOCK red bob", "UNLOCK red ann", "LOCK blue bob", "UNLOCK blue ann", "UNLOCK blue bob",
 ]
 
+const late_script: List<Text> = ["ISOLATE", "LOCK blue bob", "UNLOCK blue ann", "UNLOCK blue bob"]
+
 fn send_soon(line: Str) -> List<Step> { [test_peers.send(Sim.below(20), "{line}\n")] }
 
 // `sent` is how many lines of the script the station has sent.
 fn station_hears(point: Str, reply: Str, sent: Size) -> List<Step> {
-  if sent > 0 and station_script[sent - 1] == "LOCK blue bob" and reply == "OK" {
-    Floor.hang(point, "bob")
+  script = if point == late_point { late_script } else { station_script }
+  if sent > 0 and reply == "OK" {
+    if script[sent - 1] == "LOCK blue bob" { Floor.hang(point, "bob") }
+    if script[sent - 1] == "ISOLATE" { Floor.note_late_order(isolated_points()) }
   }
 
-  line = station_script.get(sent) else return []
+  line = script.get(sent) else return []
+  if line == "ISOLATE" { return [test_peers.send(Sim.below(100), "ISOLATE\n")] }
   if line == "UNLOCK red ann" { Floor.take_off(point, "ann") }
   if line == "UNLOCK blue bob" { Floor.take_off(point, "bob") }
   send_soon(line)
@@ -87,8 +101,8 @@ fn station_hears(point: Str, reply: Str, sent: Size) -> List<Step> {
 // up in the end, since a station that a fault cuts off leaves its locks on.
 fn panel_hears(reply: Str, sent: Size) -> List<Step> {
   if reply.strip_prefix("GRANTED press ") is some(point) { Floor.grant(point) }
-  if Floor.granted().size == isolation_order.size or sent == 60 { return [] }
-  send_soon("ENERGIZE press {isolation_order[sent % isolation_order.size]}")
+  if Floor.granted().size == all_points.size or sent == 80 { return [] }
+  send_soon("ENERGIZE press {all_points[sent % all_points.size]}")
 }
 
 fn hears(edit sent: Map<Text, Size>, event: PeerEvent, edit received: List<u8>) -> List<Step> {
@@ -119,7 +133,7 @@ fn peer(name: Str, token: Str) -> test_peers.Client {
 fn run_shift() -> List<Step> {
   roster = roster.from_env()
   address = settings.address("LISTEN") else panic("the test sets LISTEN")
-  peers = isolation_order.map(point => peer(point, "{point}-secret-token"))
+  peers = all_points.map(point => peer(point, "{point}-secret-token"))
     + panels.map(panel => peer(panel, "{panel}-very-secret-token"))
   var sent = Map<Text, Size>()
   with_peers(
@@ -136,7 +150,7 @@ test "however messages interleave, points come back in reverse order, and never 
     lock_out()
     unfinished = always(is_safe, () => simulate(only: [], run_shift))
     expect unfinished.is_empty()
-    expect Floor.granted().sorted() == ["air", "oil", "power"]
+    expect Floor.granted().sorted() == ["air", "oil", "power", "steam"]
     expect isolated_points().is_empty()
   }
 }
