@@ -55,6 +55,20 @@ test "without a good token, the connection closes and its later lines aren't run
   })
 }
 
+test "a token is never sent back, logged or saved, even if it's mistyped or out of place" {
+  with_server(() => {
+    since = checkpoint()
+    expect send("typo", "HELLO air-secret-token2") == "ERR bad-token"
+    expect send("no-hello", "air-secret-token") == "ERR hello-expected"
+    sign_in(["air"])
+    expect send("air", "HELLO air-secret-token") == "ERR unknown-command"
+    expect send("air", "ISOLATE") == "OK"
+
+    expect since.places_reached("secret-token").is_empty()
+    expect scenarios.count_writes_containing("secret-token") == 0
+  })
+}
+
 test "a point can't be isolated twice, even across a power failure" {
   with_server(() => {
     sign_in(["air", "oil"])

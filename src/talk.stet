@@ -4,6 +4,7 @@ import tasks
 import server/auth_throttle
 import server/listener
 import server/mailbox
+import server/saved_state
 import ./desk { Desk }
 import ./grammar
 import ./protocol
@@ -79,6 +80,18 @@ fn converse(edit connection: listener.Connection, roster: Roster) {
 // Returns none once it has told the client why not. The connection then has to close, since the
 // client may be guessing tokens or speaking some other protocol.
 fn sign_in(edit connection: listener.Connection, roster: Roster) -> Client? {
+  claim never uses saved_state.Store
+
+  // Only a valid token signs a client in, and only as that token's holder.
+  claim if succeeds and result is some(client) {
+    last auth_throttle.verify_token_text returned :valid(name) and client == roster.client(name)
+  }
+
+  // A stranger only hears fixed words, which can't give away a token or a lock.
+  claim before listener.Connection.send(_, bytes) {
+    bytes == "ERR hello-expected\n" or bytes == "ERR bad-token\n" or bytes == "ERR try-later\n"
+  }
+
   connection.mark_idle()
   line = connection.read_line(max_line_size).utf8_lossy()
   token = line.strip_prefix("HELLO ") else {
