@@ -53,8 +53,7 @@ fn reply_to(roster: Roster, request: Request) -> Text {
   // The rules get to decide every report, and every request for a point that exists.
   claim if request is :from_station(_, _) { save_report called }
   claim if request is :from_panel(:energize(name, point))
-      and roster.points_of(name) is some(points)
-      and points.has(point) {
+      and roster.has(Station { machine: name, point }) {
     save_grant called
   }
 

@@ -167,6 +167,26 @@ test "a shutdown waits for a report that's being saved" {
   })
 }
 
+test "a shutdown that can't wait for the disk confirms nothing, and says what may be saved" {
+  with_server(() => {
+    sign_in(["air", "oil"])
+    set_disk_fault(:slow(8s))
+    (replies, _) = tasks.all(
+      () => send_together([("air", "ISOLATE"), ("oil", "ISOLATE")], gap: 50ms),
+      () => {
+        wait(200ms)
+        send_sigterm()
+      },
+    )
+    expect replies == ["ERR unconfirmed", "ERR try-later"]
+
+    set_disk_fault(:ok)
+    start([])
+    reconnect(["oil"])
+    expect send("oil", "ISOLATE") == "OK"
+  })
+}
+
 fn report(lines: [(Str, Str)]) {
   for (station, line) in lines { expect send(station, line) == "OK" }
 }
@@ -337,6 +357,18 @@ test "a reply doesn't wait for the next line to be saved" {
     set_disk_fault(:slow(2s))
     expect send("air", "UNLOCK 1\nISOLATE") == "ERR missing-field worker"
     expect write_bytes("air", "", 10s).bytes() == "OK\n"
+  })
+}
+
+test "a machine can't be renamed while it has a point isolated" {
+  with_server(() => {
+    sign_in(["motor"])
+    report([("motor", "ISOLATE"), ("motor", "LOCK 1 ann")])
+    send_sigterm()
+
+    since = checkpoint()
+    start(["TOKENS={tokens.replace("saw/", "drill/")}"])
+    expect since.exit_codes() == [2] and since.was_logged("TOKENS must keep its station")
   })
 }
 

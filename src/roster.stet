@@ -49,6 +49,10 @@ pub fn Roster.client(self, name: Str) -> Client {
   @clients.get(name) else panic("every token's name was parsed at startup")
 }
 
+pub spec fn Roster.has(self, station: Station) -> Bool {
+  @points.get(station.machine) is some(points) and points.has(station.point)
+}
+
 pub fn Roster.machines(self) -> List<Name> { @points.keys().sorted() }
 
 // Returns none if the machine has no stations.

@@ -128,6 +128,14 @@ pub fn State.re_energize(edit self, name: Name, point: Name) {
 
 // Returns an isolated point that has no station in the roster, if there is one.
 pub fn State.missing_station(self, roster: Roster) -> Station? {
+  claim if result is some(station) {
+    @machine(station.machine).is_isolated(station.point) and not roster.has(station)
+  } else {
+    every name: Name, point: Name {
+      if @machine(name).is_isolated(point) { roster.has(Station { machine: name, point }) }
+    }
+  }
+
   for row in @machines.all() {
     points = roster.points_of(row.key()) else []
     for point in row.value().isolated {
