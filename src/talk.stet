@@ -20,6 +20,13 @@ const options: listener.Options = listener.Options {
 
 // Serves until the process is told to stop.
 pub fn serve(address: net.Address, roster: Roster) {
+  // Apart from these two changes, serving only reads the store.
+  claim never uses saved_state.Store except [
+    desk.save_report,
+    desk.save_grant,
+    saved_state.Database.state,
+  ]
+
   with Desk = mailbox.new() {
     has_listened = listener.serve(
       address.host,
