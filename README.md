@@ -58,18 +58,54 @@ If you don't know whether a message took effect, a station can send it again, an
 the `STATUS`.
 
 ## What's proved
-These are about the rules in src/machine.stet and the saved state in src/state.stet.
-- A point is re-energized exactly when it has no locks and is the last of its machine's isolated
-  points. Points join and leave that order only at its end.
-- When an isolated point is refused, the refusal holds its locks and all the later points.
-- A lock that's accepted is recorded on its station's point. It stays there until that station
-  reports its removal with the name of the worker who placed it, and such a removal is always allowed.
-- A point can be isolated exactly when it isn't isolated already.
-- A refused request leaves its machine as it was.
+`stet prove --list-claims` lists the claims. They assume that the store works as its authors say.
 
-The rest is only tested. That includes sign-in, parsing and its errors, that each message reaches the
-right rule, the text of replies, the order of requests, and that what was confirmed survives a crash.
-The tests compare the server with a plain model, and check the order at every step while scripted
-stations and panels talk at once. slow/largest.sh tries the largest machine allowed.
+**The rules** (src/machine.stet, src/state.stet)
+- A point is re-energized exactly when it has no locks and is the last of its machine's isolated
+  points.
+- A point can be isolated exactly when it isn't isolated already, and then goes to the end of the
+  order. `LOCK` and `UNLOCK` leave the order alone.
+- A lock is accepted exactly when its point is isolated, its id isn't another worker's there, and the
+  point has room or already has that lock. It's recorded on its station's point, and no lock appears
+  that wasn't reported.
+- A lock stays until that station reports its removal with the name of the worker who placed it. Such
+  a removal is always allowed, and takes the lock off.
+- A request leaves every other machine alone, and a refused one changes nothing.
+
+**Every change to the store,** including any that's added later (src/changes.stet)
+- No change reorders a machine's points, drops one from under a later one, drops a point or a machine
+  that has a lock, hands a lock over, or takes two workers' locks off a machine. This is also checked
+  as each change is saved. The store isn't told who is asking, so that it's the right worker is proved
+  only of `UNLOCK`, and no code but reports and `ENERGIZE` may make a change.
+
+**Lines and replies** (src/talk.stet, src/protocol.stet, src/desk.stet, src/replies.stet)
+- After sign-in, a line is accepted exactly when it fits the grammar in src/grammar.stet. Any other
+  changes nothing, and gets an `ERR` line for its first fault. The words after `ERR` are only tested,
+  and so are lines that are too long or never end.
+- What's saved is just what the line says, for the station that signed in. A station is told `OK`, and
+  a panel `GRANTED`, exactly when the store has confirmed that change. A bad disk can still turn a
+  valid request away.
+- When an isolated point is refused, the refusal holds its locks and all the later points with theirs,
+  and the `BLOCKED` reply has exactly a line for each, as src/wording.stet spells out. That the store
+  hands the refusal back unchanged is only tested.
+- The lines of a `STATUS` are exact too, for the machine that it read. That it reads the right one is
+  only tested.
+- A client is only signed in once the library has accepted its token. A wrong token, or a line that
+  isn't `HELLO`, gets only a fixed error.
+- The check at startup finds an isolated point that has no station exactly when there is one. That the
+  server then exits is only tested.
+
+## What's only tested
+Besides the jobs named above:
+- Reading TOKENS, and so which station a token stands for. That no token is logged or saved.
+- The `MACHINES` listing, the reply to `HELLO`, and the limit of 100 locks.
+- That the mailbox takes requests in order of arrival, and gives each connection its own reply.
+- That what was confirmed survives a crash, a power failure or a shutdown.
+
+The tests compare the server with a plain model of two machines. Four short races, of one station
+against one panel, are checked at every step under every single fault that the simulator has for the
+network and the disk. A longer shift, of four stations and two panels, is checked at every step too,
+but only under a small sample of its faults. `stet test src/talk.tests --for 10m` tries more.
+slow/largest.sh tries the largest machine allowed.
 
 Which worker is at a station is up to that station, as by reading a badge. The server can't check it.
