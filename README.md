@@ -74,9 +74,9 @@ the `STATUS`.
 
 **Every change to the store,** including any that's added later (src/changes.stet)
 - No change reorders a machine's points, drops one from under a later one, drops a point or a machine
-  that has a lock, hands a lock over, or takes two workers' locks off a machine. This is also checked
-  as each change is saved. The store isn't told who is asking, so that it's the right worker is proved
-  only of `UNLOCK`, and no code but reports and `ENERGIZE` may make a change.
+  that has a lock, hands a lock over, or takes two workers' locks off a machine. The store isn't told
+  who is asking, so that it's the right worker is proved only of `UNLOCK`. No code but a report or an
+  `ENERGIZE` may make a change.
 
 **Lines and replies** (src/talk.stet, src/protocol.stet, src/desk.stet, src/replies.stet)
 - After sign-in, a line is accepted exactly when it fits the grammar in src/grammar.stet. Any other

@@ -23,7 +23,7 @@ fn keeps_locked_points(was: [Point], now: [Point]) -> Bool {
 // lock change hands.
 fn takes_one_workers_locks(was: [Point], now: [Point]) -> Bool {
   every i, point in was {
-    has_same_locks(now, i, point) or every id, worker in point.holders {
+    every id, worker in point.holders {
       holder(now, i, id) == worker or takes_only_locks_of(worker, was, now)
     }
   }
@@ -31,20 +31,9 @@ fn takes_one_workers_locks(was: [Point], now: [Point]) -> Bool {
 
 fn takes_only_locks_of(remover: Name, was: [Point], now: [Point]) -> Bool {
   every i, point in was {
-    has_same_locks(now, i, point) or every id, worker in point.holders {
+    every id, worker in point.holders {
       holder(now, i, id) == worker or (worker == remover and holder(now, i, id) is none)
     }
-  }
-}
-
-// Most points don't change. Comparing their locks in order is much quicker than `==`, which looks
-// each one up.
-fn has_same_locks(points: [Point], position: Int, point: Point) -> Bool {
-  other = points.get(position) else return false
-  was = point.holders
-  now = other.holders
-  was.size == now.size and every i in 0..was.size {
-    was.key_at(i) == now.key_at(i) and was.value_at(i) == now.value_at(i)
   }
 }
 

@@ -12,15 +12,12 @@ pub type State { machines: store.Table<Name, Machine> = store.Table() }
 pub State is store.Tables
 
 pub State is saved_state.Stored {
-  // This is proved for every change, including any that's added later. The rules share one call of
-  // all_changes, since each call copies the rows that changed.
-  fn rules(before: State, after: State, edit tx: saved_state.Tx) {
-    is_safe = after.machines.all_changes(before.machines, (_, was, now) => {
-      changes.is_safe(was?.isolated else [], now?.isolated else [])
-    })
-
-    kept_is_safe = tx.keeps_rule("a change respects each machine's order and locks", is_safe)
-    proved require kept_is_safe
+  // This is proved for every change, including any that's added later. It isn't also checked at run
+  // time, since all_changes copies each row, which slowed the largest machine by a quarter.
+  fn rules(before: State, after: State, edit _tx: saved_state.Tx) {
+    proved require every name: Name {
+      changes.is_safe(before.machine(name).isolated, after.machine(name).isolated)
+    }
   }
 }
 

@@ -1,5 +1,6 @@
 // These tests break each of the store's rules on purpose. No request does, so nothing else would
 // notice if one were weakened.
+import ./machine { Lock, Machine }
 
 // Builds a machine from words such as `air` to isolate a point, and `red:ann` to lock the last one.
 fn machine_of(description: Str) -> Machine {
@@ -17,18 +18,9 @@ fn machine_of(description: Str) -> Machine {
   machine
 }
 
-// Whether the press's row may be replaced like this. If `now` is none, the row is dropped.
-fn is_allowed(was: Str, now: Str?) -> Bool {
-  var before = State {}
-  before.machines.put("press", machine_of(was))
-  var after = copy before, tx = saved_state.fake_tx("", Moment.epoch())
-  match now {
-    some(description) => after.machines.put("press", machine_of(description))
-    none => _ = after.machines.remove("press")
-  }
-
-  saved_state.run_rules(before, after, edit tx)
-  tx.broken_rule is none
+// A machine whose row is dropped has no isolated points, so it's described by "".
+fn is_allowed(was: Str, now: Str) -> Bool {
+  is_safe(machine_of(was).isolated, machine_of(now).isolated)
 }
 
 test "the store refuses to reorder points, or to drop one from under a later one" {
@@ -37,7 +29,7 @@ test "the store refuses to reorder points, or to drop one from under a later one
 
 test "the store refuses to drop a point or a row that has a lock" {
   expect not is_allowed("air oil red:ann", each("air", ""))
-  expect not is_allowed(each("air red:ann", "air red:ann oil"), none)
+  expect not is_allowed(each("air red:ann", "air red:ann oil"), "")
 }
 
 test "the store refuses to clear several workers' locks, or to hand a lock over" {
@@ -56,5 +48,5 @@ test "the store allows fair changes, even several at once" {
     expect is_allowed(was, now)
   }
 
-  expect is_allowed("air oil", none)
+  expect is_allowed("air oil", "")
 }
