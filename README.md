@@ -86,8 +86,7 @@ the `STATUS`.
   a panel `GRANTED`, exactly when the store has confirmed that change. A bad disk can still turn a
   valid request away.
 - When an isolated point is refused, the refusal holds its locks and all the later points with theirs,
-  and the `BLOCKED` reply has exactly a line for each, as src/wording.stet spells out. That the store
-  hands the refusal back unchanged is only tested.
+  and the `BLOCKED` reply has exactly a line for each, as src/wording.stet spells out.
 - The lines of a `STATUS` are exact too, for the machine that it read. That it reads the right one is
   only tested.
 - A client is only signed in once the library has accepted its token. A wrong token, or a line that

@@ -100,12 +100,18 @@ fn save_grant(name: Name, point: Name) {
     State.re_energize(_, name, point) returned _ and saved_state.Database.change returned _
   }
 
-  // The store passes a refusal on as it is, but has no claim that says so.
-  tested claim if fails Refusal(refusal) {
-    any State.re_energize failed reason { identical(reason, refusal) }
+  claim if fails Refusal(passed_on) {
+    any State.re_energize failed original { identical(original, passed_on) }
   }
 
-  database.change(rules.no_caller(), (state, _) => state.re_energize(name, point))
+  // A refusal edits nothing. It comes back as the change's result, since the store's claims say
+  // nothing about what becomes of a failure.
+  refusal: Refusal? = database.change(rules.no_caller(), (state, _) => {
+    state.re_energize(name, point) catch reason { return some(reason) }
+    none
+  })
+
+  if refusal is some(reason) { fail reason }
 }
 
 fn points_of(roster: Roster, name: Name) -> List<Name> {

@@ -144,6 +144,15 @@ test "a report that can't be saved isn't confirmed, and can be sent again" {
   })
 }
 
+test "a refusal writes nothing, so a panel is told what's blocking even on a full disk" {
+  with_server(() => {
+    sign_in(["air", "sue"])
+    report([("air", "ISOLATE"), ("air", "LOCK red-1 ann")])
+    set_disk_fault(:full, optional: true)
+    expect send("sue", "ENERGIZE press air") == "BLOCKED 1\nLOCK air red-1 ann"
+  })
+}
+
 test "a report whose sync fails is told that it may not have been saved" {
   with_server(() => {
     sign_in(["air"])
