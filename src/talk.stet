@@ -50,20 +50,11 @@ fn handle_connection(edit connection: listener.Connection, roster: Roster) {
 }
 
 fn converse(edit connection: listener.Connection, roster: Roster) {
-  claim never uses Desk except [respond]
+  claim never uses Desk except [answer_next_line]
 
-  // Only a whole line is run, as it was read, and for the client who signed in.
-  claim before respond(client, line) {
-    last sign_in returned signed_in
-      and signed_in == some(client)
-      and last listener.Connection.read_line returned whole
-      and whole == line
-  }
-
-  // Each reply is sent as it is, unless the connection fails.
-  claim after respond returned reply {
-    listener.Connection.send failed _
-      or any listener.Connection.send(_, bytes) returned _ { bytes == "{reply}\n" }
+  // Lines are only run for the client who signed in.
+  claim before answer_next_line(_, client) {
+    last sign_in returned signed_in and signed_in == some(client)
   }
 
   client = sign_in(edit connection, roster) else return
@@ -74,14 +65,32 @@ fn converse(edit connection: listener.Connection, roster: Roster) {
   loop {
     connection.flush()      // Or a reply would wait while the next line is being saved.
     connection.mark_idle()  // A shutdown doesn't wait for a connection that is between requests.
-    line = connection.read_line(max_line_size) catch :too_long {
-      connection.send("ERR line-too-long\n")
-      connection.skip_line()
-      continue
-    }
-
-    connection.send("{respond(client, line)}\n")
+    answer_next_line(edit connection, client)
   }
+}
+
+fn answer_next_line(edit connection: listener.Connection, client: Client) {
+  claim never uses Desk except [respond]
+
+  // It reads one line. If that's whole, it's run once, as it was read, and nothing else is run.
+  claim listener.Connection.read_line.calls.size == 1
+  claim respond.calls.size == if listener.Connection.read_line returned _ { 1 } else { 0 }
+  claim before respond(sender, line) {
+    sender == client and last listener.Connection.read_line returned whole and whole == line
+  }
+
+  // Its reply is sent as it is, unless the connection fails.
+  claim after respond returned reply {
+    listener.Connection.send failed _
+      or any listener.Connection.send(_, bytes) returned _ { bytes == "{reply}\n" }
+  }
+
+  line = connection.read_line(max_line_size) catch :too_long {
+    connection.send("ERR line-too-long\n")
+    return connection.skip_line()
+  }
+
+  connection.send("{respond(client, line)}\n")
 }
 
 // Returns none once it has told the client why not. The connection then has to close, since the
