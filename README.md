@@ -82,9 +82,9 @@ the `STATUS`.
 - After sign-in, a line is accepted exactly when it fits the grammar in src/grammar.stet. Any other
   changes nothing, and gets an `ERR` line for its first fault. The words after `ERR` are only tested,
   and so are lines that are too long or never end.
-- What's saved is just what the line says, for the station that signed in. A station is told `OK`, and
-  a panel `GRANTED`, exactly when the store has confirmed that change. A bad disk can still turn a
-  valid request away.
+- What's saved is just what the line says, for the station that signed in. The desk answers a station
+  with `OK`, and a panel with `GRANTED`, exactly when the store has confirmed that change. A bad disk
+  can still turn a valid request away, and a shutdown or a lost connection can cut off the answer.
 - When an isolated point is refused, the refusal holds its locks and all the later points with theirs,
   and the `BLOCKED` reply has exactly a line for each, as src/wording.stet spells out.
 - The lines of a `STATUS` are exact too, for the machine that it read. That it reads the right one is
@@ -98,7 +98,8 @@ the `STATUS`.
 Besides the jobs named above:
 - Reading TOKENS, and so which station a token stands for. That no token is logged or saved.
 - The `MACHINES` listing, the reply to `HELLO`, and the limit of 100 locks.
-- That the mailbox takes requests in order of arrival, and gives each connection its own reply.
+- That the mailbox takes requests to the desk unchanged and in order of arrival, and gives each
+  connection its own reply.
 - That what was confirmed survives a crash, a power failure or a shutdown.
 
 The tests compare the server with a plain model of two machines. Four short races, of one station
