@@ -1,7 +1,7 @@
 // These tests run the real main on a simulated network, disk and clock.
 import tasks
 import server/scenarios {
-  set_disk_fault, checkpoint, power_loss, send_sigterm, start, wait, write_bytes,
+  set_disk_fault, checkpoint, power_loss, send_sigterm, start, wait, write_bytes, write_bytes_until,
 }
 
 with scenarios
@@ -319,6 +319,41 @@ test "a request for permission doesn't overtake a lock that's waiting for a slow
     lines = [("motor", "ISOLATE"), ("air", "LOCK 1 ann"), ("sue", "ENERGIZE press air")]
     replies = simulate(only: [], () => send_together(lines, gap: 500ms))
     expect replies == ["OK", "OK", "BLOCKED 1\nLOCK air 1 ann"]
+  })
+}
+
+// Sends the lines in one write, and doesn't wait for their replies.
+fn send_ahead(connection: Str, lines: [Text]) {
+  _ = write_bytes(connection, "{lines.join("\n")}\n", 10ms)
+}
+
+// Returns the next `count` lines that the connection is sent.
+fn hear(connection: Str, count: Int) -> List<Text> {
+  reply = write_bytes_until(connection, "", 5m, it => it.bytes().count(c => c == '\n') >= count)
+  reply.bytes().utf8_lossy().lines().map(line => Text(line))
+}
+
+test "a request for permission doesn't overtake a lock that came behind another report" {
+  with_server(() => {
+    sign_in(["air", "sue"])
+    report([("air", "ISOLATE"), ("air", "LOCK red ann")])
+    set_disk_fault(:slow(1s))
+    send_ahead("air", ["UNLOCK red ann", "LOCK blue bob"])
+    expect send("sue", "ENERGIZE press air") == "BLOCKED 1\nLOCK air blue bob"
+    expect hear("air", 2) == ["OK", "OK"]
+  })
+}
+
+test "an old connection's removal doesn't take off a lock that was reported after it" {
+  with_server(() => {
+    sign_in(["air", "sue"])
+    expect send("spare", "HELLO air-secret-token") == "OK station press air"
+    report([("air", "ISOLATE"), ("air", "LOCK red ann"), ("air", "LOCK blue bob")])
+    set_disk_fault(:slow(1s))
+    send_ahead("air", ["UNLOCK blue bob", "UNLOCK red ann"])
+    expect send("spare", "LOCK red ann") == "OK"
+    expect hear("air", 2) == ["OK", "OK"]
+    expect send("sue", "ENERGIZE press air") == "BLOCKED 1\nLOCK air red ann"
   })
 }
 
