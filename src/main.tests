@@ -552,30 +552,27 @@ fn Model.status(self) -> Text {
 
 fn station_at(machine: MachineName, point: PointName) -> Text { "{machine.name}-{point.name}" }
 
-fn send_padlock(machine: MachineName, command: Str, padlock: Padlock) -> Text {
-  send(station_at(machine, padlock.point), "{command} {padlock.tag.name} {padlock.worker.name}")
-}
+// A client's line, and the reply that it should get.
+data Exchange { client: Text, line: Text, reply: Text }
 
-// Takes the action on both the server and the model.
-fn take_action(edit model: Model, action: Action, clients: [Text]) {
-  machine = model.machine
-  match action {
-    :isolate(point) => expect send(station_at(machine, point), "ISOLATE") == model.isolate(point)
-    :lock(padlock) => expect send_padlock(machine, "LOCK", padlock) == model.lock(padlock)
-    :unlock(padlock) => expect send_padlock(machine, "UNLOCK", padlock) == model.unlock(padlock)
-    :energize(point) =>
-      expect send("sue", "ENERGIZE {machine.name} {point.name}") == model.energize(point)
-    :garble(padlock) => expect send_padlock(machine, "UNLOCK x", padlock) == "ERR extra-field"
-    :lose_power => {
-      power_loss()
-      start([])
-      reconnect(clients)
-    }
+// Returns none for a power failure, which changes nothing in the model.
+fn Model.act(edit self, action: Action) -> Exchange? {
+  (client, line, reply) = match action {
+    :isolate(point) => (station_at(@machine, point), "ISOLATE", @isolate(point))
+    :lock(it) => (station_at(@machine, it.point), "LOCK {words_for(it)}", @lock(it))
+    :unlock(it) => (station_at(@machine, it.point), "UNLOCK {words_for(it)}", @unlock(it))
+    :energize(point) => ("sue", "ENERGIZE {@machine.name} {point.name}", @energize(point))
+    :garble(it) => (station_at(@machine, it.point), "UNLOCK x {words_for(it)}", "ERR extra-field")
+    :lose_power => return none
   }
+
+  Exchange { client, line, reply }
 }
 
-// Returns the models as the actions left them.
-fn check_against_models(actions: [(MachineName, Action)]) -> List<Model> {
+fn words_for(padlock: Padlock) -> Text { "{padlock.tag.name} {padlock.worker.name}" }
+
+// Runs a server that has both machines. The scenario is given its clients, which have signed in.
+fn with_two_machines(scenario: fn([Text])) {
   var clients: List<Text> = ["sue"], entries: List<Text> = ["panel/sue:sue-secret-token"]
   for machine in MachineName.all {
     for point in PointName.all {
@@ -586,14 +583,32 @@ fn check_against_models(actions: [(MachineName, Action)]) -> List<Model> {
   }
 
   settings = ["--listen", "127.0.0.1:8090", "TOKENS={entries.join(",")}"]
-  var models = MachineName.all.map(machine => Model { machine })
   scenarios.run(main, settings: settings, () => {
     sign_in(clients)
+    scenario(clients)
+  })
+}
+
+fn check_statuses(models: [Model]) {
+  for model in models {
+    expect send("sue", "STATUS {model.machine.name}") == model.status()
+  }
+}
+
+// Returns the models as the actions left them.
+fn check_against_models(actions: [(MachineName, Action)]) -> List<Model> {
+  var models = MachineName.all.map(machine => Model { machine })
+  with_two_machines(clients => {
     for (machine, action) in actions {
-      take_action(edit models[Int(machine)], action, clients)
-      for model in models {
-        expect send("sue", "STATUS {model.machine.name}") == model.status()
+      if models[Int(machine)].act(action) is some(exchange) {
+        expect send(exchange.client, exchange.line) == exchange.reply
+      } else {
+        power_loss()
+        start([])
+        reconnect(clients)
       }
+
+      check_statuses(models)
     }
   })
 
@@ -602,6 +617,36 @@ fn check_against_models(actions: [(MachineName, Action)]) -> List<Model> {
 
 test "the server agrees with a plain model of two machines" (actions: Actions) {
   _ = check_against_models(actions)
+}
+
+// No station waits for a reply, and the disk is slow, so the lines pile up. A panel does wait, so
+// each of its requests has a connection of its own.
+test "lines that pile up are decided in the order that they arrived" (actions: Actions) {
+  var models = MachineName.all.map(machine => Model { machine })
+  var owed = Map<Text, List<Text>>()  // The lines that each connection should be sent.
+  with_two_machines(_ => {
+    set_disk_fault(:slow(1s), optional: true)
+    var heard = Map<Text, Text>()
+    for i, (machine, action) in actions {
+      exchange = models[Int(machine)].act(action) else continue
+      connection = if exchange.client == "sue" { "sue-{i}" } else { exchange.client }
+      if exchange.client == "sue" {
+        expect send(connection, "HELLO sue-secret-token") == "OK panel sue"
+      }
+
+      owed.get_or_insert(connection, []).append(exchange.reply.lines().map(line => Text(line)))
+      early = write_bytes(connection, "{exchange.line}\n", 10ms)
+      heard.get_or_insert(connection, "").add(early.bytes().utf8_lossy())
+    }
+
+    for connection, lines in owed {
+      early = heard[connection].lines().map(line => Text(line))
+      late = if early.size < lines.size { hear(connection, lines.size - early.size) } else { [] }
+      expect early + late == lines
+    }
+
+    check_statuses(models)
+  })
 }
 
 // Generated actions seldom get a whole machine locked out and then back.
