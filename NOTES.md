@@ -21,7 +21,10 @@
 7. Once the server has confirmed my lock, a crash or a power failure doesn't make it forget.
 
 ## Other rules
-- Requests from all connections are decided in the order that they arrived.
+- Requests from all connections are decided in the order that they arrived, even if a station sends
+  several without waiting. A line counts as arriving later only while its connection has 256 reports
+  or one panel's request unanswered, or its client has stopped reading replies.
+- Lines that are still waiting when their connection is reset may never be run.
 - A lock's id only has to be unique on its point, and a worker may hang several locks on one point.
 - A lock stays on when its station disconnects. Locks and isolations never expire.
 - Any panel may see and re-energize any machine. A station may have several connections at once.

@@ -98,8 +98,8 @@ the `STATUS`.
 Besides the jobs named above:
 - Reading TOKENS, and so which station a token stands for. That no token is logged or saved.
 - The `MACHINES` listing, the reply to `HELLO`, and the limit of 100 locks.
-- That the mailbox takes requests to the desk unchanged and in order of arrival, and gives each
-  connection its own reply.
+- That a line joins the queue (src/inbox.stet) as soon as it arrives, and that each connection gets
+  its own replies, in order. That the oldest request in the queue goes first is proved.
 - That what was confirmed survives a crash, a power failure or a shutdown.
 
 The tests compare the server with a plain model of two machines. Four short races, of one station

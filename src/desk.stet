@@ -2,9 +2,9 @@
 // either order, but the desk takes requests as they arrived. So a request to re-energize can't
 // overtake the report of a lock that's still waiting for the disk.
 import error
-import server/mailbox
 import server/rules
 import server/saved_state
+import ./inbox { Inbox }
 import ./machine { Refusal }
 import ./names { Name }
 import ./protocol { PanelMessage, StationMessage }
@@ -15,15 +15,21 @@ import ./wording
 
 pub type Request = from_station(Station, StationMessage) | from_panel(PanelMessage)
 
-pub shared port Desk = mailbox.Mailbox<Request, Text>
+// Answers requests until it's canceled. A reply that confirms a change comes only once the change
+// is on disk.
+pub fn serve(roster: Roster) {
+  // Each request gets the reply that was worked out for it.
+  claim before Inbox.answer(number, reply) {
+    last inbox.next_request returned some((asker, request))
+      and asker == number
+      and last reply_to(_, request) returned answer
+      and answer == reply
+  }
 
-// Returns the reply. One that confirms a change comes only once the change is on disk.
-pub fn ask(request: Request) -> Text {
-  mailbox.call(Desk, request) catch failure { replies.for_failure(failure) }
+  while inbox.next_request() is some((number, request)) {
+    Inbox.answer(number, reply_to(roster, request))
+  }
 }
-
-// Answers requests until it's canceled.
-pub fn serve(roster: Roster) { mailbox.serve(Desk, request => reply_to(roster, request)) }
 
 fn reply_to(roster: Roster, request: Request) -> Text {
   // A station hears OK exactly when the store has confirmed its report.

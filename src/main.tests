@@ -357,6 +357,74 @@ test "an old connection's removal doesn't take off a lock that was reported afte
   })
 }
 
+test "a request for permission doesn't get between reports that arrived together" {
+  with_server(() => {
+    sign_in(["air", "sue"])
+    report([("air", "ISOLATE"), ("air", "LOCK red ann")])
+    swap = "UNLOCK red ann\n{"UNLOCK red bob\n".repeat(20)}LOCK blue bob"
+    lines = [("air", swap[..]), ("sue", "ENERGIZE press air")]
+    reply = simulate(only: [], () => send_together(lines))[1]
+    expect reply == "BLOCKED 1\nLOCK air red ann" or reply == "BLOCKED 1\nLOCK air blue bob"
+  })
+}
+
+// Any other order would change a reply.
+test "however its tasks are scheduled, a connection's lines are run and answered in order" {
+  with_server(() => {
+    sign_in(["air"])
+    lines: List<Text> = [
+      "ISOLATE",
+      "LOCK 1 ann",
+      "UNLOCK 1",
+      "LOCK 1 bob",
+      "x".repeat(300),
+      "UNLOCK 1 ann",
+    ]
+    expect simulate(only: [], () => send("air", lines.join("\n"))).lines() == [
+      "OK",
+      "OK",
+      "ERR missing-field worker",
+      "ERR not-your-lock ann",
+      "ERR line-too-long",
+      "OK",
+    ]
+  })
+}
+
+test "256 unanswered reports keep their place, and any more are run once there's room" {
+  with_server(() => {
+    sign_in(["air", "sue"])
+    set_disk_fault(:slow(1s))
+    ahead = ["ISOLATE"] + List.filled(254, Text("UNLOCK 1 ann")) + ["LOCK 1 ann"]
+    send_ahead("air", ahead + ["LOCK 2 bob"])
+    expect send("sue", "ENERGIZE press air") == "BLOCKED 1\nLOCK air 1 ann"
+    expect hear("air", 257) == ["OK"] + List.filled(254, Text("ERR no-such-lock")) + ["OK", "OK"]
+  })
+}
+
+test "a station that's waiting for a very slow disk isn't timed out" {
+  with_server(() => {
+    sign_in(["air"])
+    set_disk_fault(:slow(40s))
+    send_ahead("air", ["ISOLATE", "LOCK 1 ann"])
+    expect hear("air", 2) == ["OK", "OK"]
+    set_disk_fault(:ok)
+    expect send("air", "UNLOCK 1 ann") == "OK"
+  })
+}
+
+test "a shutdown gives each waiting line its own reply" {
+  (delay, expected) =
+    each((300ms, "OK, OK, ERR no-such-lock"), (8s, "ERR unconfirmed, ERR try-later, ERR try-later"))
+  with_server(() => {
+    sign_in(["air"])
+    set_disk_fault(:slow(delay))
+    send_ahead("air", ["ISOLATE", "LOCK 1 ann", "UNLOCK 2 ann"])
+    send_sigterm()
+    expect hear("air", 3).join(", ") == expected
+  })
+}
+
 test "a line over 256 bytes gets one error, and no part of it runs" {
   with_server(() => {
     sign_in(["air", "oil"])
@@ -367,6 +435,33 @@ test "a line over 256 bytes gets one error, and no part of it runs" {
 
     reply = write_bytes("stranger", "HELLO {"x".repeat(300)}\n", 1s)
     expect reply.bytes() == "ERR line-too-long\n" and reply.is_closed()
+  })
+}
+
+test "a line that comes behind another has the same limit and endings" {
+  (line, reply) = each(
+    ("LOCK 1 ann".pad_start(256), "OK"),
+    ("{"LOCK 1 ann".pad_start(256)}\r", "OK"),
+    ("LOCK 1 ann".pad_start(257), "ERR line-too-long"),
+    (Text("LOCK 1 ann\r\r"), "ERR bad-character"),
+  )
+  with_server(() => {
+    sign_in(["air"])
+    expect send("air", "ISOLATE\n{line}\nISOLATE").lines() == ["OK", reply, "ERR already-isolated"]
+  })
+}
+
+test "a line that's too long holds up neither the reply before it nor the report after it" {
+  with_server(() => {
+    sign_in(["air", "sue"])
+    too_long = "x".repeat(300)
+    expect write_bytes("air", "ISOLATE\n{too_long}", 1s).bytes() == "OK\nERR line-too-long\n"
+
+    set_disk_fault(:slow(1s))
+    _ = write_bytes("air", "x\nLOCK 1 ann\n{too_long}", 10ms)
+    send_ahead("air", ["x", "LOCK 2 bob"])
+    expect send("sue", "ENERGIZE press air") == "BLOCKED 2\nLOCK air 1 ann\nLOCK air 2 bob"
+    expect hear("air", 3) == ["OK", "ERR line-too-long", "OK"]
   })
 }
 

@@ -3,15 +3,18 @@ import net
 import tasks
 import server/auth_throttle
 import server/listener
-import server/mailbox
 import server/saved_state
-import ./desk { Desk }
+import ./desk
 import ./grammar
+import ./inbox { Inbox, Ticket }
 import ./protocol
 import ./replies
 import ./roster { Client, Roster }
 
 const max_line_size = 256
+
+// Enough to swap every lock on a full point without waiting for a reply.
+const max_unanswered_reports = 256
 
 const options: listener.Options = listener.Options {
   request_read_timeout: 30s,
@@ -27,7 +30,9 @@ pub fn serve(address: net.Address, roster: Roster) {
     saved_state.Database.state,
   ]
 
-  with Desk = mailbox.new() {
+  claim never uses Inbox.answer except [desk.serve]
+
+  with Inbox = inbox.new() {
     has_listened = listener.serve(
       address.host,
       address.port,
@@ -50,10 +55,10 @@ fn handle_connection(edit connection: listener.Connection, roster: Roster) {
 }
 
 fn converse(edit connection: listener.Connection, roster: Roster) {
-  claim never uses Desk except [answer_next_line]
+  claim never uses Inbox.add except [read_next_line]
 
   // Lines are only run for the client who signed in.
-  claim before answer_next_line(_, client) {
+  claim before read_next_line(_, client, _) {
     last sign_in returned signed_in and signed_in == some(client)
   }
 
@@ -62,35 +67,122 @@ fn converse(edit connection: listener.Connection, roster: Roster) {
 
   // A client can be silent for days. TCP keepalive drops one that's dead.
   connection.idle_timeout = forever
+
+  // A panel's replies can be large, and no lock is missed if its requests have to wait.
+  max_unanswered = if client is :station(_) { max_unanswered_reports } else { 1 }
+  var owed = Deque<Ticket>()
   loop {
-    connection.flush()      // Or a reply would wait while the next line is being saved.
-    connection.mark_idle()  // A shutdown doesn't wait for a connection that is between requests.
-    answer_next_line(edit connection, client)
+    send_replies(edit connection, edit owed, leave: max_unanswered - 1)
+    read_next_line(edit connection, client, edit owed) catch reason {
+      send_replies(edit connection, edit owed, leave: 0)
+      connection.mark_idle()  // Or the listener would reset the connection, and lose those replies.
+      fail reason
+    }
   }
 }
 
-fn answer_next_line(edit connection: listener.Connection, client: Client) {
-  claim never uses Desk except [respond]
+// It goes on reading while the desk works, so that each line joins the inbox as it arrives. It
+// returns without a line if there's a reply to send first.
+fn read_next_line(edit connection: listener.Connection, client: Client, edit owed: Deque<Ticket>) {
+  claim never uses Inbox.add except [submit, inbox.refuse]
 
-  // It reads one line. If that's whole, it's run once, as it was read, and nothing else is run.
-  claim listener.Connection.read_line.calls.size == 1
-  claim respond.calls.size == if listener.Connection.read_line returned _ { 1 } else { 0 }
-  claim before respond(sender, line) {
-    sender == client and last listener.Connection.read_line returned whole and whole == line
+  // It reads at most one line. If that's whole, it's submitted once, as it was read.
+  claim wait_for_line.calls.size == 1
+  claim submit.calls.size == if wait_for_line returned some(_) { 1 } else { 0 }
+  claim before submit(sender, line) {
+    sender == client and last wait_for_line returned some(whole) and whole == line
   }
 
-  // Its reply is sent as it is, unless the connection fails.
-  claim after respond returned reply {
-    listener.Connection.send failed _
-      or any listener.Connection.send(_, bytes) returned _ { bytes == "{reply}\n" }
+  line = wait_for_line(edit connection, owed) catch :too_long {
+    owed.push_back(inbox.refuse("ERR line-too-long"))
+    return skip_long_line(edit connection, edit owed)
   }
 
-  line = connection.read_line(max_line_size) catch :too_long {
-    connection.send("ERR line-too-long\n")
-    return connection.skip_line()
+  if line is some(whole) { owed.push_back(submit(client, whole)) }
+}
+
+fn wait_for_line(edit connection: listener.Connection, owed: Deque<Ticket>) -> List<u8>? {
+  // Whatever line it reads, it returns, and it makes none up.
+  claim every listener.Connection.read_line returned line { succeeds and result == some(line) }
+  claim every listener.Connection.read_line_or returned line { succeeds and result == line }
+  claim every take_buffered_line returned line { line is none or (succeeds and result == line) }
+  claim if succeeds and result is not none {
+    listener.Connection.read_line returned _
+      or listener.Connection.read_line_or returned _
+      or take_buffered_line returned some(_)
   }
 
-  connection.send("{respond(client, line)}\n")
+  oldest = owed.first() else {
+    connection.mark_idle()  // A shutdown doesn't wait for a connection that is between requests.
+    return connection.read_line(max_line_size)
+  }
+
+  take_buffered_line(edit connection)
+    else connection.read_line_or(max_line_size, oldest.notify(), () => oldest.is_answered())
+}
+
+// The listener's reads may let other connections run first, and a request of theirs would then get
+// between lines that arrived together.
+fn take_buffered_line(edit connection: listener.Connection) -> List<u8>? {
+  // It takes one whole line, or nothing.
+  claim if result is some(line) {
+    through_line = old connection.consumed + line
+    line.size <= max_line_size
+      and not line.has('\n')
+      and (connection.consumed == through_line + "\n"
+        or connection.consumed == through_line + "\r\n")
+  } else {
+    connection.consumed == old connection.consumed
+  }
+
+  end = try connection.buffered().find('\n')
+  before_end = connection.buffered()[..end]
+  line = copy (before_end.strip_suffix("\r") else before_end)
+  if line.size > max_line_size { return none }
+  connection.skip(end + 1)
+  line
+}
+
+// The line may never end, so replies are sent in the meantime.
+fn skip_long_line(edit connection: listener.Connection, edit owed: Deque<Ticket>) {
+  while not connection.buffered().has('\n') {
+    send_ready_replies(edit connection, edit owed)
+    oldest = owed.first() else break
+    connection.skip(connection.buffered_size())
+    _ = connection.wait_for_input_or(oldest.notify(), forever, () => oldest.is_answered())
+  }
+
+  connection.skip_line()
+}
+
+// Sends the replies that are ready, and waits for more until at most `leave` are owed.
+fn send_replies(edit connection: listener.Connection, edit owed: Deque<Ticket>, leave: Int) {
+  loop {
+    send_ready_replies(edit connection, edit owed)
+    if owed.size <= leave { return }
+    _ = owed[0].notify().wait_until(() => owed[0].is_answered())
+  }
+}
+
+// When a shutdown runs out of time, there's only one more write, so every line is answered in it.
+fn send_ready_replies(edit connection: listener.Connection, edit owed: Deque<Ticket>) {
+  // It sends the redeemed replies as they are, in order.
+  claim before listener.Connection.send(_, bytes) { bytes == lines_redeemed() }
+
+  var text = ""
+  while owed.first() is some(oldest) and (oldest.is_answered() or tasks.is_canceled()) {
+    invariant text == lines_redeemed()
+
+    ticket = owed.pop_front() else panic("it has a first ticket")
+    text.add("{ticket.redeem()}\n")
+  }
+
+  if not text.is_empty() { connection.send(text) }
+  connection.flush()  // Or a reply would wait while the next line is being saved.
+}
+
+spec fn lines_redeemed() -> [u8] {
+  Ticket.redeem.calls.flat_map(call => (call.result else "") + "\n")
 }
 
 // Returns none once it has told the client why not. The connection then has to close, since the
@@ -124,19 +216,21 @@ fn sign_in(edit connection: listener.Connection, roster: Roster) -> Client? {
   none
 }
 
-fn respond(client: Client, line: [u8]) -> Text {
-  claim never uses Desk except [desk.ask]
+fn submit(client: Client, line: [u8]) -> Ticket {
+  claim never uses Inbox.add except [inbox.ask, inbox.refuse]
 
   // A line that doesn't parse never reaches the desk, and gets the error for its fault. Any other
   // gets the desk's answer.
   claim if fault_in(client, line) is some(fault) {
-    desk.ask never called and result == replies.for_fault(fault)
+    inbox.ask never called
+      and inbox.refuse.calls.size == 1
+      and inbox.refuse(replies.for_fault(fault)) called
   } else {
-    desk.ask.calls.size == 1 and last desk.ask returned result
+    inbox.ask.calls.size == 1 and inbox.refuse never called
   }
 
   // The desk is asked just what the line says, and a station only speaks for its own point.
-  claim before desk.ask(request) {
+  claim before inbox.ask(request) {
     match request {
       :from_station(station, message) =>
         client == :station(station) and line.word_list() == grammar.station_words(message)
@@ -145,8 +239,11 @@ fn respond(client: Client, line: [u8]) -> Text {
     }
   }
 
-  request = parse_request(client, line) catch fault { return replies.for_fault(fault) }
-  desk.ask(request)
+  request = parse_request(client, line) catch fault {
+    return inbox.refuse(replies.for_fault(fault))
+  }
+
+  inbox.ask(request)
 }
 
 spec fn fault_in(client: Client, line: [u8]) -> protocol.Fault? {

@@ -205,6 +205,31 @@ test "a line that's cut off gets an error and doesn't run, before or after sign-
   }
 }
 
+test "a client that stops sending still gets every reply, and then the error for a cut-off line" {
+  with saved_state.Store = database.open_in("data") {
+    expect replies_to("HELLO air-secret-token\nISOLATE\nLOCK 1 ann\nISOLATE\nUNLOCK 1 ann").lines()
+      == ["OK station press air", "OK", "OK", "ERR already-isolated", "ERR unfinished-line"]
+    expect saved_points() == "air 1:ann"
+  }
+}
+
+// A reply that was skipped would make the next one pass for it.
+test "whatever fails, lines that were sent together each get their own reply" {
+  set_time_limit(120s)
+  faults = each(fault_groups)
+  with saved_state.Store = database.open_in("data") {
+    text = "HELLO air-secret-token\nISOLATE\nUNLOCK 1\nLOCK 1 ann\n"
+    heard = simulate(only: faults, () => replies_to(text))
+    lines = heard.cut_last('\n').0.lines()
+    if lines.get(1) == "OK" { expect isolated_points() == ["air"] }
+    if lines.get(3) == "OK" { expect saved_points() == "air 1:ann" }
+    expect lines.get(1) != "ERR missing-field worker" and lines.get(2) != "OK"
+    if faults.is_empty() {
+      expect lines[1..] == ["OK", "ERR missing-field worker", "OK"]
+    }
+  }
+}
+
 test "a client that closes between lines gets no error" {
   with saved_state.Store = database.open_in("data") {
     (text, expected) = each(("", ""), ("HELLO air-secret-token\n", "OK station press air\n"))
