@@ -93,11 +93,24 @@ fn answer(roster: Roster, request: Request) -> Text {
 
 fn save_report(station: Station, message: StationMessage) {
   claim before State.record(_, sender, report) { sender == station and report == message }
-  claim if succeeds {
-    State.record(_, station, message) returned _ and saved_state.Database.change returned _
-  }
+  claim if succeeds { State.record(_, station, message) returned _ }
+  claim never uses State.re_energize
 
-  database.change(rules.no_caller(), (state, _) => state.record(station, message))
+  // It makes one change, and only the rules or the store can turn that away.
+  claim saved_state.Database.change.calls.size == 1
+  claim succeeds == (saved_state.Database.change returned _)
+
+  database.change(rules.no_caller(), (state, _) => {
+    // The rules decide the report once, on the store's own state and not on a copy.
+    claim if succeeds {
+      any State.record(recorded, _, _) returned _ { identical(recorded, state) }
+    }
+
+    claim State.record.calls.size == 1
+    claim succeeds == (State.record returned _)
+
+    state.record(station, message)
+  })
 }
 
 fn save_grant(name: Name, point: Name) {
@@ -106,6 +119,11 @@ fn save_grant(name: Name, point: Name) {
     State.re_energize(_, name, point) returned _ and saved_state.Database.change returned _
   }
 
+  claim never uses State.record
+
+  // It makes one change, and only the rules or the store can turn that away.
+  claim saved_state.Database.change.calls.size == 1
+  claim if fails error.Error(_) { saved_state.Database.change failed _ }
   claim if fails Refusal(passed_on) {
     any State.re_energize failed original { identical(original, passed_on) }
   }
@@ -113,6 +131,11 @@ fn save_grant(name: Name, point: Name) {
   // A refusal edits nothing. It comes back as the change's result, since the store's claims say
   // nothing about what becomes of a failure.
   refusal: Refusal? = database.change(rules.no_caller(), (state, _) => {
+    claim State.re_energize.calls.size == 1
+    claim if succeeds and result is none {
+      any State.re_energize(granted, _, _) returned _ { identical(granted, state) }
+    }
+
     state.re_energize(name, point) catch reason { return some(reason) }
     none
   })
