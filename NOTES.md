@@ -6,7 +6,15 @@
   a point can come back while locks hang on points that were isolated before it. So a worker is
   protected only from the points that they have locked, and has to lock every one.
 - **Is permission the same as re-energizing?** The spec has no report that power is back, so a point
-  counts as re-energized from the moment that permission is given.
+  counts as re-energized from the moment that permission is given. If that
+  reply is lost, the point is shown as energized and the one before it can be granted, though nobody
+  was told to turn it on.
+- **Should a repeated `ISOLATE` be told from a new one?** It can't be today. If a station misses its
+  `OK`, a panel re-energizes the point, and the station then sends `ISOLATE` again, a live point is
+  recorded as isolated and takes locks. Ruling that out needs a number on each report.
+- **Should a panel hear `BLOCKED` while the disk is failing?** After a failed sync, every `ENERGIZE`
+  gets `ERR try-later` until the store recovers. Nothing is granted, and `STATUS` still shows the
+  locks. The server could answer from what it last saved, but that may lack an unconfirmed report.
 - **What if a lock goes on a point that isn't isolated?** The report is refused and isn't recorded.
   Taking it as an isolation would tell the worker that a point is safe when it may be live.
 - **What about the lock of a worker who has left?** The spec allows no override, so there's none.

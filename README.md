@@ -54,8 +54,9 @@ these instead. Only after `unconfirmed`, or no reply, may anything have changed.
 | The server is full, or can't save it | `try-later`, `unconfirmed` |
 | The connection is closing | `hello-expected`, `bad-token`, `timed-out`, `unfinished-line` |
 
-If you don't know whether a message took effect, a station can send it again, and a panel can ask for
-the `STATUS`.
+If you don't know whether a message took effect, a station can send it again, **as long as it's still
+true of the point**, and a panel can ask for the `STATUS`. While the disk is failing, `STATUS` leaves
+out an `unconfirmed` change, which may yet appear after a restart.
 
 ## What's proved
 `stet prove --list-claims` lists the claims. They assume that the store works as its authors say.
@@ -98,14 +99,16 @@ the `STATUS`.
 Besides the jobs named above:
 - Reading TOKENS, and so which station a token stands for. That no token is logged or saved.
 - The `MACHINES` listing, the reply to `HELLO`, and the limit of 100 locks.
-- That a line joins the queue (src/inbox.stet) as soon as it arrives, and that each connection gets
-  its own replies, in order. That the oldest request in the queue goes first is proved.
+- That a request joins the desk's queue (src/inbox.stet) as soon as it arrives and comes out
+  unchanged, and that each connection gets its own replies, in order. It's proved that the oldest
+  request in the queue goes first.
 - That what was confirmed survives a crash, a power failure or a shutdown.
 
-The tests compare the server with a plain model of two machines. Four short races, of one station
-against one panel, are checked at every step under every single fault that the simulator has for the
-network and the disk. A longer shift, of four stations and two panels, is checked at every step too,
-but only under a small sample of its faults. `stet test src/talk.tests --for 10m` tries more.
+The tests compare the server with a plain model of two machines, also with lines piling up. Four
+short races, of one station against one panel, are checked at every step under every single fault
+that the simulator has for the network and the disk. A longer shift, of four stations and two
+panels, is checked at every step too, but only under a small sample of its faults. `stet test
+src/talk.tests --for 10m` tries more.
 slow/largest.sh tries the largest machine allowed.
 
 Which worker is at a station is up to that station, as by reading a badge. The server can't check it.

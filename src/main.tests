@@ -161,6 +161,17 @@ test "a report whose sync fails is told that it may not have been saved" {
   })
 }
 
+test "while syncs fail, nothing is granted, and a panel can still see the locks" {
+  with_server(() => {
+    sign_in(["motor", "sue"])
+    report([("motor", "ISOLATE"), ("motor", "LOCK 1 ann")])
+    set_disk_fault(:error)
+    expect send("motor", "UNLOCK 1 ann") == "ERR unconfirmed"
+    expect send("sue", "ENERGIZE saw motor") == "ERR try-later"
+    expect send("sue", "STATUS saw") == "OK 2\nISOLATED motor\nLOCK motor 1 ann"
+  })
+}
+
 test "a shutdown waits for a report that's being saved" {
   with_server(() => {
     sign_in(["air"])
