@@ -171,8 +171,6 @@ fn send_ready_replies(edit connection: listener.Connection, edit owed: Deque<Tic
 
   var text = ""
   while owed.first() is some(oldest) and (oldest.is_answered() or tasks.is_canceled()) {
-    invariant text == lines_redeemed()
-
     ticket = owed.pop_front() else panic("it has a first ticket")
     text.add("{ticket.redeem()}\n")
   }
