@@ -107,8 +107,7 @@ Besides the jobs named above:
 The tests compare the server with a plain model of two machines, also with lines piling up. Four
 short races, of one station against one panel, are checked at every step under every single fault
 that the simulator has for the network and the disk. A longer shift, of four stations and two
-panels, is checked at every step too, but only under a small sample of its faults. `stet test
-src/talk.tests --for 10m` tries more.
-slow/largest.sh tries the largest machine allowed.
+panels, is checked at every step too, but only under a small sample of its faults.
+`stet test src/talk.tests --for 10m` tries more. slow/largest.sh tries the largest machine allowed.
 
 Which worker is at a station is up to that station, as by reading a badge. The server can't check it.
