@@ -290,6 +290,27 @@ test "points come back in reverse order, and the panel is told what's blocking e
   })
 }
 
+test "an isolation that's sent again after permission doesn't let a lock onto a live point" {
+  with_server(() => {
+    sign_in(["power", "air", "sue"])
+    report([("power", "ISOLATE"), ("air", "ISOLATE")])
+    expect send("sue", "ENERGIZE press air") == "GRANTED press air"
+    expect send("air", "ISOLATE\nLOCK red ann").lines() == ["ERR already-isolated", "ERR released"]
+  })
+}
+
+test "a permission that was lost is given again, and the point before it goes on waiting" {
+  with_server(() => {
+    sign_in(["power", "air", "sue"])
+    report([("power", "ISOLATE"), ("air", "ISOLATE")])
+    _ = send("sue", "ENERGIZE press air")
+
+    reconnect(["sue"])
+    replies = [send("sue", "ENERGIZE press air"), send("sue", "ENERGIZE press power")]
+    expect replies == ["GRANTED press air", "BLOCKED 1\nRELEASED air"]
+  })
+}
+
 test "a point that's isolated again goes to the end of the order" {
   with_server(() => {
     sign_in(["air", "oil", "power", "sue"])
