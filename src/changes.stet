@@ -5,17 +5,31 @@ import ./machine { Point }
 import ./names { Name }
 
 pub fn is_safe(was: [Point], now: [Point]) -> Bool {
-  keeps_order(was, now) and keeps_locked_points(was, now) and takes_one_workers_locks(was, now)
+  only_drops_a_released_point(was, now)
+    or (keeps_order(was, now) and releases_safely(was, now) and takes_one_workers_locks(was, now))
 }
 
-// Points only join or leave at the end, so one order has to start with the other.
+// This is the only way for a point to leave the order.
+fn only_drops_a_released_point(was: [Point], now: [Point]) -> Bool {
+  any i, point in was {
+    point.is_released and point.holders.is_empty() and now == was[..i] + was[i + 1..]
+  }
+}
+
+// Every point keeps its place, and others only join at the end.
 fn keeps_order(was: [Point], now: [Point]) -> Bool {
-  every i in 0..min(was.size, now.size) { was[i].name == now[i].name }
+  was.size <= now.size and every i in 0..was.size { was[i].name == now[i].name }
 }
 
-fn keeps_locked_points(was: [Point], now: [Point]) -> Bool {
-  every i, point in was {
-    point.holders.is_empty() or (i < now.size and now[i].name == point.name)
+// Only the last point is released, and only if it had no locks. It then stays so, and takes none.
+fn releases_safely(was: [Point], now: [Point]) -> Bool {
+  every i, point in now {
+    if was.get(i) is some(before) and before.is_released {
+      point.is_released and point.holders.is_empty()
+    } else {
+      not point.is_released
+        or (i == was.size - 1 and was[i].holders.is_empty() and point.holders.is_empty())
+    }
   }
 }
 

@@ -1,27 +1,23 @@
 // These tests break each of the store's rules on purpose. No request does, so nothing else would
 // notice if one were weakened.
-import ./machine { Lock, Machine }
 
-// Builds a machine from words such as `air` to isolate a point, and `red:ann` to lock the last one.
-fn machine_of(description: Str) -> Machine {
-  var machine = Machine.new()
+// Builds a machine's points from words such as `air` for an isolated point, `air!` for a released
+// one, and `red:ann` for a lock on the last one.
+fn points_of(description: Str) -> List<Point> {
+  var points = List<Point>()
   for word in description.words() {
     match word.cut(':') {
-      (point, none) => machine.isolate(Name(point))
-      (id, some(worker)) => {
-        point = machine.isolated[machine.isolated.size - 1].name
-        machine.place_lock(point, Lock { id: Name(id), worker: Name(worker) })
-      }
+      (point, none) =>
+        points.push(Point { name: Name(point.trim_suffix("!")), is_released: point.ends_with("!") })
+      (id, some(worker)) => points[points.size - 1].holders[Name(id)] = Name(worker)
     }
   }
 
-  machine
+  points
 }
 
 // A machine whose row is dropped has no isolated points, so it's described by "".
-fn is_allowed(was: Str, now: Str) -> Bool {
-  is_safe(machine_of(was).isolated, machine_of(now).isolated)
-}
+fn is_allowed(was: Str, now: Str) -> Bool { is_safe(points_of(was), points_of(now)) }
 
 test "the store refuses to reorder points, or to drop one from under a later one" {
   expect not is_allowed("air oil", each("oil air", "oil", "air power", "power air oil"))
@@ -38,15 +34,35 @@ test "the store refuses to clear several workers' locks, or to hand a lock over"
   expect not is_allowed("air red:ann", "air red:bob")
 }
 
+test "the store refuses to drop a point that isn't released, or to change another with it" {
+  expect not is_allowed("air oil", each("air", ""))
+  expect not is_allowed("air oil!", each("", "oil!", "air!"))
+  expect not is_allowed("air! oil red:ann power", each("oil power", "power oil red:ann"))
+}
+
+test "the store refuses to release a point that has a lock, or is ahead of a later one" {
+  expect not is_allowed("air red:ann", each("air! red:ann", "air!"))
+  expect not is_allowed("air oil", "air! oil")
+  expect not is_allowed("air oil!", "air! oil!")
+  expect not is_allowed("", "air!")
+}
+
+test "the store refuses to lock a released point, or to isolate it again" {
+  expect not is_allowed("air!", each("air! red:ann", "air", "air red:ann"))
+  expect not is_allowed("air", "air! red:ann")
+}
+
 test "the store allows fair changes, even several at once" {
   for (was, now) in [
     ("", "air red:ann oil"),
-    ("air red:ann oil power", "air red:ann"),
     ("air red:ann", "air red:ann blue:bob"),
     ("air red:ann blue:bob oil red:ann", "air blue:bob oil"),
+    ("air red:ann oil", "air red:ann oil!"),
+    ("air!", "air!"),
+    ("air!", "air! oil red:ann"),
+    ("air red:ann oil! power blue:bob", "air red:ann power blue:bob"),
+    ("air!", ""),
   ] {
     expect is_allowed(was, now)
   }
-
-  expect is_allowed("air oil", "")
 }

@@ -11,8 +11,9 @@ const max_locks_per_point = 100
 pub data Lock { id: Name, worker: Name }
 
 // An energy-isolating point that is isolated. `holders` has the worker who placed each lock, by
-// the lock's id, in the order that they were placed.
-pub data Point { name: Name, holders: Map<Name, Name> = Map() }
+// the lock's id, in the order that they were placed. A point is released once a panel has been
+// given permission for it, and from then on it may be live.
+pub data Point { name: Name, holders: Map<Name, Name> = Map(), is_released: Bool = false }
 
 // `isolated` is in the order of isolation. Any point that isn't in it is energized.
 pub type Machine { pub readonly isolated: List<Point> = [] }
@@ -21,6 +22,9 @@ pub type Machine { pub readonly isolated: List<Point> = [] }
   claim every i in 0..@isolated.size {
     every j in 0..i { @isolated[i].name != @isolated[j].name }
   }
+
+  // No lock is ever on a point that may be live.
+  claim every point in @isolated { not point.is_released or point.holders.is_empty() }
 
   // Points join and leave the order only at its end, one at a time.
   claim every method {

@@ -113,6 +113,15 @@ pub fn State.re_energize(edit self, name: Name, point: Name) {
     if (old self).machine(name).has_lock(point, lock) { fails }
   }
 
+  // Permission isn't power, since the reply may be lost. Every point goes on blocking as it did.
+  claim @machine(name).order() == (old self).machine(name).order()
+
+  // A point that has permission may be live, so it can take neither an isolation nor a lock.
+  claim if succeeds {
+    @machine(name).order().has(point)
+      and every lock: Lock { not @machine(name).can_take(point, lock) }
+  }
+
   // No lock on any machine is forgotten.
   claim every other: Name, at: Name, lock: Lock {
     @machine(other).has_lock(at, lock) == (old self).machine(other).has_lock(at, lock)
