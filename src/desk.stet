@@ -37,7 +37,7 @@ fn reply_to(roster: Roster, request: Request) -> Text {
     (result == "OK") == (save_report(station, message) returned _)
   }
 
-  // A panel gets permission exactly when the store has confirmed that the point is re-energized.
+  // A panel gets permission exactly when the store has confirmed that the point is released.
   claim if request is :from_panel(:energize(name, point)) {
     if save_grant(name, point) returned _ {
       result == "GRANTED {name} {point}"

@@ -8,7 +8,7 @@ pub spec fn station_fault(line: [u8]) -> Fault? {
   words = line.word_list()
   if words.size == 0 { return :empty_line }
   command = words[0]
-  if command == "ISOLATE" { return end_fault(words, 1) }
+  if command == "ISOLATE" or command == "RESTORED" { return end_fault(words, 1) }
   if command == "LOCK" or command == "UNLOCK" {
     return field_fault(words, 1, "lock")
       else field_fault(words, 2, "worker")
@@ -38,7 +38,7 @@ pub spec fn panel_fault(line: [u8]) -> Fault? {
       else end_fault(words, 3)
   }
 
-  if command == "ISOLATE" or command == "LOCK" or command == "UNLOCK" {
+  if command == "ISOLATE" or command == "LOCK" or command == "UNLOCK" or command == "RESTORED" {
     :wrong_role
   } else {
     :unknown_command
@@ -62,6 +62,7 @@ pub spec fn station_words(message: StationMessage) -> [[u8]] {
     :isolate => ["ISOLATE"]
     :lock(lock) => ["LOCK", lock.id, lock.worker]
     :unlock(lock) => ["UNLOCK", lock.id, lock.worker]
+    :restored => ["RESTORED"]
   }
 }
 

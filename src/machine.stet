@@ -15,7 +15,8 @@ pub data Lock { id: Name, worker: Name }
 // given permission for it, and from then on it may be live.
 pub data Point { name: Name, holders: Map<Name, Name> = Map(), is_released: Bool = false }
 
-// `isolated` is in the order of isolation. Any point that isn't in it is energized.
+// `isolated` is in the order of isolation, and includes the released points. Any point that isn't
+// in it is energized.
 pub type Machine { pub readonly isolated: List<Point> = [] }
   // No point is isolated twice.
   // allow(slow-guard): the roster gives a machine 100 points at most.
@@ -26,12 +27,10 @@ pub type Machine { pub readonly isolated: List<Point> = [] }
   // No lock is ever on a point that may be live.
   claim every point in @isolated { not point.is_released or point.holders.is_empty() }
 
-  // Points join and leave the order only at its end, one at a time.
-  claim every method {
-    @isolated.size >= (old @isolated).size - 1
-      and every i in 0..min(@isolated.size, (old @isolated).size) {
-        @isolated[i].name == (old @isolated)[i].name
-      }
+  // Points join the order only at its end, and none leaves it until its station reports it back.
+  claim every method except [restore] {
+    @isolated.size >= (old @isolated).size
+      and every i, point in old @isolated { @isolated[i].name == point.name }
   }
 
 pub Machine is store.Row
@@ -44,6 +43,8 @@ pub type Refusal =
   | no_such_point
   | already_isolated
   | not_isolated
+  | released
+  | no_permission
   | no_such_lock
   | not_your_lock(holder: Name)
   | too_many_locks
@@ -58,16 +59,21 @@ pub fn Machine.is_isolated(self, name: Name) -> Bool {
 // The names of the isolated points, from the first that was isolated to the last.
 pub spec fn Machine.order(self) -> [Name] { @isolated.map(point => point.name) }
 
+pub spec fn Machine.is_released(self, name: Name) -> Bool {
+  any point in @isolated { point.name == name and point.is_released }
+}
+
 pub spec fn Machine.has_lock(self, name: Name, lock: Lock) -> Bool {
   any point in @isolated {
     point.name == name and point.holders.get(lock.id) == lock.worker
   }
 }
 
-// A point takes a lock if it's isolated, the lock isn't someone else's, and it has room.
+// A point takes a lock if it's isolated and not released, the lock isn't someone else's, and it has
+// room.
 pub spec fn Machine.can_take(self, name: Name, lock: Lock) -> Bool {
   any point in @isolated {
-    point.name == name and match point.holders.get(lock.id) {
+    point.name == name and not point.is_released and match point.holders.get(lock.id) {
       some(holder) => holder == lock.worker
       none => point.holders.size < max_locks_per_point
     }
@@ -100,7 +106,9 @@ pub fn Machine.place_lock(edit self, name: Name, lock: Lock) {
     }
   }
 
-  edit holders = @isolated[@position(name)].holders
+  at = @position(name)
+  if @isolated[at].is_released { fail Refusal.released }
+  edit holders = @isolated[at].holders
   if holders.get(lock.id) is some(holder) {
     if holder != lock.worker { fail Refusal.not_your_lock(holder) }
     return
@@ -127,11 +135,12 @@ pub fn Machine.remove_lock(edit self, name: Name, lock: Lock) {
   holders.retain((id, _) => id != lock.id)
 }
 
-// Only the point that was isolated last can be re-energized, and only once its locks are off.
+// Only the last point in the order gets permission, and only once its locks are off. It gets it as
+// often as it's asked for, since a reply may be lost.
 pub fn Machine.re_energize(edit self, name: Name) {
   spec order = old @isolated
   claim succeeds == (order.last() is some(last) and last.name == name and last.holders.is_empty())
-  claim if succeeds { identical(@isolated, order[..order.size - 1]) }
+  claim if succeeds { is_last_released(order, @isolated) }
   claim if fails { identical(self, old self) }
 
   // A refusal of an isolated point has its locks, and all of the points after it.
@@ -148,5 +157,27 @@ pub fn Machine.re_energize(edit self, name: Name) {
     fail Refusal.blocked(@isolated[at], @isolated[at + 1..])
   }
 
-  @isolated.truncate(at)
+  @isolated[at].is_released = true
+}
+
+// `now` is `was` with its last point released, and no other change.
+pub spec fn is_last_released(was: [Point], now: [Point]) -> Bool {
+  was.last() is some(last)
+    and identical(now, was[..was.size - 1] + [Point { ..last, is_released: true }])
+}
+
+// The point's station says that its energy is back. That's so even if later points are isolated.
+pub fn Machine.restore(edit self, name: Name) {
+  spec order = old @isolated
+  claim succeeds == (old self).is_released(name)
+  claim if fails { identical(self, old self) }
+
+  // That point leaves the order, and the others keep their order and their locks.
+  claim every i in 0..order.size {
+    if succeeds and order[i].name == name { identical(@isolated, order[..i] + order[i + 1..]) }
+  }
+
+  at = @position(name)
+  if not @isolated[at].is_released { fail Refusal.no_permission }
+  @isolated.remove(at)
 }

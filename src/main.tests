@@ -282,7 +282,10 @@ test "points come back in reverse order, and the panel is told what's blocking e
     report([("oil", "UNLOCK blue-1 bob")])
     expect send("sue", "ENERGIZE press air") == "BLOCKED 1\nISOLATED oil"
     expect send("sue", "ENERGIZE press oil") == "GRANTED press oil"
+    expect send("sue", "ENERGIZE press air") == "BLOCKED 1\nRELEASED oil"
+    report([("oil", "RESTORED")])
     expect send("sue", "ENERGIZE press air") == "GRANTED press air"
+    report([("air", "RESTORED")])
     expect send("sue", "ENERGIZE press power") == "BLOCKED 1\nLOCK power red-1 ann"
     report([("power", "UNLOCK red-1 ann")])
     expect send("sue", "ENERGIZE press power") == "GRANTED press power"
@@ -316,7 +319,7 @@ test "a point that's isolated again goes to the end of the order" {
     sign_in(["air", "oil", "power", "sue"])
     report([("power", "ISOLATE"), ("air", "ISOLATE")])
     expect send("sue", "ENERGIZE press air") == "GRANTED press air"
-    report([("oil", "ISOLATE"), ("air", "ISOLATE")])
+    report([("air", "RESTORED"), ("oil", "ISOLATE"), ("air", "ISOLATE")])
     expect send("sue", "ENERGIZE press power") == "BLOCKED 2\nISOLATED oil\nISOLATED air"
   })
 }
@@ -339,7 +342,7 @@ test "when a lock and a request for permission race, only one of them succeeds" 
       ("sue", "ENERGIZE press air"),
     ]))
     expect replies == ["OK", "BLOCKED 1\nLOCK air 1 ann"]
-      or replies == ["ERR not-isolated", "GRANTED press air"]
+      or replies == ["ERR released", "GRANTED press air"]
   })
 }
 
@@ -558,6 +561,15 @@ test "a point can't be renamed until it has been re-energized" {
     reconnect(["sue"])
     expect send("sue", "ENERGIZE press air") == "GRANTED press air"
     send_sigterm()
+
+    since_release = checkpoint()
+    start([renamed])
+    expect since_release.exit_codes() == [2]
+
+    start(["TOKENS={tokens}"])
+    reconnect(["air"])
+    report([("air", "RESTORED")])
+    send_sigterm()
     start([renamed])
     scenarios.close("air")
     expect send("air", "HELLO air-secret-token") == "OK station press valve"
@@ -578,7 +590,7 @@ test "whatever fails, a lock that was confirmed goes on blocking" {
   })
 }
 
-test "whatever fails, a point that was granted isn't shown as isolated" {
+test "whatever fails, a point that was granted is shown as released" {
   with_server(() => {
     sign_in(["motor", "sue"])
     report([("motor", "ISOLATE")])
@@ -587,6 +599,20 @@ test "whatever fails, a point that was granted isn't shown as isolated" {
     expect send("later", "HELLO sue-secret-token") == "OK panel sue"
     status = send("later", "STATUS saw")
     was_dropped = status == "OK 1\nISOLATED motor" and reply != "GRANTED saw motor"
+    expect status == "OK 1\nRELEASED motor" or was_dropped
+  })
+}
+
+test "whatever fails, a point whose return was confirmed is shown as energized" {
+  with_server(() => {
+    sign_in(["motor", "sue"])
+    report([("motor", "ISOLATE")])
+    expect send("sue", "ENERGIZE saw motor") == "GRANTED saw motor"
+    reply = simulate(() => send("motor", "RESTORED"))
+
+    expect send("later", "HELLO sue-secret-token") == "OK panel sue"
+    status = send("later", "STATUS saw")
+    was_dropped = status == "OK 1\nRELEASED motor" and reply != "OK"
     expect status == "OK 1\nENERGIZED motor" or was_dropped
   })
 }
@@ -607,6 +633,7 @@ type Action =
   | lock(Padlock)
   | unlock(Padlock)
   | energize(PointName)
+  | restore(PointName)
   | garble(Padlock)
   | lose_power
 
@@ -615,6 +642,7 @@ type Actions = List<(MachineName, Action)> where it.size <= 80
 type Model {
   machine: MachineName,
   isolated_at: Map<PointName, Int> = Map(),
+  released: Set<PointName> = Set(),
   padlocks: List<Padlock> = [],
   now: Int = 0,
 }
@@ -634,6 +662,7 @@ fn Model.objection(self, padlock: Padlock) -> Text? {
 }
 
 fn Model.lock(edit self, padlock: Padlock) -> Text {
+  if @released.has(padlock.point) { return "ERR released" }
   if @objection(padlock) is some(error) { return error }
   @padlocks.push_unique(padlock)
   "OK"
@@ -656,7 +685,8 @@ fn Model.isolated_after(self, time: Int) -> List<Text> {
   later = @isolated_at.entry_list().filter(it => it.value > time).sorted_by(it => it.value)
   var lines = List<Text>()
   for entry in later {
-    lines.push("ISOLATED {entry.key.name}")
+    word = if @released.has(entry.key) { "RELEASED" } else { "ISOLATED" }
+    lines.push("{word} {entry.key.name}")
     lines += @locks_on(entry.key)
   }
 
@@ -667,8 +697,16 @@ fn Model.energize(edit self, point: PointName) -> Text {
   time = @isolated_at.get(point) else return "ERR not-isolated"
   blockers = @locks_on(point) + @isolated_after(time)
   if not blockers.is_empty() { return "BLOCKED {blockers.size}\n{blockers.join("\n")}" }
-  @isolated_at.swap_remove(point)
+  @released.add(point)
   "GRANTED {@machine.name} {point.name}"
+}
+
+fn Model.restore(edit self, point: PointName) -> Text {
+  if not @isolated_at.has(point) { return "ERR not-isolated" }
+  if not @released.has(point) { return "ERR no-permission" }
+  @released.swap_remove(point)
+  @isolated_at.swap_remove(point)
+  "OK"
 }
 
 fn Model.status(self) -> Text {
@@ -689,6 +727,7 @@ fn Model.act(edit self, action: Action) -> Exchange? {
     :lock(it) => (station_at(@machine, it.point), "LOCK {words_for(it)}", @lock(it))
     :unlock(it) => (station_at(@machine, it.point), "UNLOCK {words_for(it)}", @unlock(it))
     :energize(point) => ("sue", "ENERGIZE {@machine.name} {point.name}", @energize(point))
+    :restore(point) => (station_at(@machine, point), "RESTORED", @restore(point))
     :garble(it) => (station_at(@machine, it.point), "UNLOCK x {words_for(it)}", "ERR extra-field")
     :lose_power => return none
   }
@@ -792,7 +831,10 @@ test "two machines are locked out in opposite orders, and each comes back in its
   for freed in PointName.all {
     for machine in MachineName.all {
       actions.push((machine, :unlock(Padlock { point: freed, tag: :red, worker: :ann })))
-      for point in PointName.all.reversed() { actions.push((machine, :energize(point))) }
+      for point in PointName.all.reversed() {
+        actions.push((machine, :energize(point)))
+        actions.push((machine, :restore(point)))
+      }
     }
   }
 

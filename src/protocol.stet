@@ -3,7 +3,7 @@ import ./grammar
 import ./machine { Lock }
 import ./names { Name }
 
-pub type StationMessage = isolate | lock(Lock) | unlock(Lock)
+pub type StationMessage = isolate | lock(Lock) | unlock(Lock) | restored
 pub type PanelMessage = machines | status(machine: Name) | energize(machine: Name, point: Name)
 
 // What's wrong with a line that doesn't parse.
@@ -32,6 +32,7 @@ pub fn parse_station_message(line: [u8]) -> StationMessage {
     "ISOLATE" => :isolate
     "LOCK" => :lock(words.lock())
     "UNLOCK" => :unlock(words.lock())
+    "RESTORED" => :restored
     "MACHINES" | "STATUS" | "ENERGIZE" => fail Fault.wrong_role
     else => fail Fault.unknown_command
   }
@@ -54,7 +55,7 @@ pub fn parse_panel_message(line: [u8]) -> PanelMessage {
     "MACHINES" => :machines
     "STATUS" => :status(words.name("machine"))
     "ENERGIZE" => :energize(words.name("machine"), words.name("point"))
-    "ISOLATE" | "LOCK" | "UNLOCK" => fail Fault.wrong_role
+    "ISOLATE" | "LOCK" | "UNLOCK" | "RESTORED" => fail Fault.wrong_role
     else => fail Fault.unknown_command
   }
 

@@ -1,6 +1,7 @@
 import ./replies
 
 expect parse_station_message("ISOLATE") == :isolate
+expect parse_station_message("RESTORED") == :restored
 expect parse_station_message(" LOCK  red-1 ann ") == :lock(Lock { id: "red-1", worker: "ann" })
 expect parse_station_message("UNLOCK red-1 ann") == :unlock(Lock { id: "red-1", worker: "ann" })
 
@@ -24,6 +25,7 @@ test "a station's line that doesn't parse is told its fault" {
     ("UNLOCK red-1 Ann", "bad-field worker"),
     ("LOCK red-1 ann bob", "extra-field"),
     ("ISOLATE air", "extra-field"),
+    ("RESTORED now", "extra-field"),
   ] {
     expect station_error(line) == "ERR {error}"
   }
@@ -35,6 +37,7 @@ test "a panel's line that doesn't parse is told its fault" {
   expect parse_panel_message("ENERGIZE press") fails :missing("point")
   expect parse_panel_message("MACHINES all") fails :extra_field
   expect parse_panel_message("UNLOCK red-1 ann") fails :wrong_role
+  expect parse_panel_message("RESTORED") fails :wrong_role
   expect parse_panel_message("HELLO again") fails :unknown_command
 }
 

@@ -39,6 +39,8 @@ pub fn for_refusal(refusal: Refusal) -> Text {
     :no_such_point => "ERR no-such-point"
     :already_isolated => "ERR already-isolated"
     :not_isolated => "ERR not-isolated"
+    :released => "ERR released"
+    :no_permission => "ERR no-permission"
     :no_such_lock => "ERR no-such-lock"
     :not_your_lock(holder) => "ERR not-your-lock {holder}"
     :too_many_locks => "ERR too-many-locks"
@@ -70,7 +72,7 @@ fn isolation_lines(points: [Point]) -> List<Text> {
 
   var lines = List<Text>()
   for point in points {
-    lines.push("ISOLATED {point.name}")
+    lines.push(if point.is_released { "RELEASED {point.name}" } else { "ISOLATED {point.name}" })
     lines.append(lock_lines(point))
   }
 

@@ -2,7 +2,7 @@
 import server/saved_state
 import server/store
 import ./changes
-import ./machine { Lock, Machine, Refusal }
+import ./machine { is_last_released, Lock, Machine, Refusal }
 import ./names { Name }
 import ./protocol { StationMessage }
 import ./roster { Roster, Station }
@@ -40,13 +40,25 @@ pub fn State.record(edit self, station: Station, message: StationMessage) {
     :isolate => not was.order().has(station.point)
     :lock(lock) => was.can_take(station.point, lock)
     :unlock(lock) => was.has_lock(station.point, lock)
+    :restored => was.is_released(station.point)
   }
 
   claim if fails { identical(self, old self) }
 
-  // An isolation puts its point at the end of the order, and no other report changes the order.
-  claim @machine(station.machine).order()
-    == if succeeds and message is :isolate { was.order() + [station.point] } else { was.order() }
+  // An isolation puts its point at the end of the order, and a point that's back leaves it.
+  claim if succeeds {
+    @machine(station.machine).order() == match message {
+      :isolate => was.order() + [station.point]
+      :lock(_) | :unlock(_) => was.order()
+      :restored => was.order().filter(point => point != station.point)
+    }
+  }
+
+  // No report gives permission, and a point stays released until its own station reports it back.
+  claim every point: Name {
+    @machine(station.machine).is_released(point)
+      == (was.is_released(point) and not (point == station.point and message is :restored))
+  }
 
   // A lock that's confirmed is recorded on that station's point, and a removal takes it off.
   claim if succeeds and message is :lock(lock) {
@@ -83,6 +95,7 @@ pub fn State.record(edit self, station: Station, message: StationMessage) {
     :isolate => changed.isolate(station.point)
     :lock(lock) => changed.place_lock(station.point, lock)
     :unlock(lock) => changed.remove_lock(station.point, lock)
+    :restored => changed.restore(station.point)
   }
 
   @machines.put(station.machine, changed)
@@ -91,7 +104,7 @@ pub fn State.record(edit self, station: Station, message: StationMessage) {
 pub fn State.re_energize(edit self, name: Name, point: Name) {
   spec order = (old self).machine(name).isolated
   claim succeeds == (order.last() is some(last) and last.name == point and last.holders.is_empty())
-  claim if succeeds { identical(@machine(name).isolated, order[..order.size - 1]) }
+  claim if succeeds { is_last_released(order, @machine(name).isolated) }
   claim if fails { identical(self, old self) }
 
   // A refusal of an isolated point has its saved locks, and all of the points after it.
@@ -108,7 +121,7 @@ pub fn State.re_energize(edit self, name: Name, point: Name) {
     other == name or identical(@machine(other), (old self).machine(other))
   }
 
-  // Power never comes back at a point that has anyone's lock on it.
+  // There's never permission for a point that has anyone's lock on it.
   claim every lock: Lock {
     if (old self).machine(name).has_lock(point, lock) { fails }
   }

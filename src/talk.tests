@@ -18,20 +18,33 @@ const all_points: List<Name> = isolation_order + [late_point]
 const panels: List<Text> = ["sue", "tom"]
 
 // What the people on the floor believe, going by the replies that they've had.
-shared port Floor = Beliefs { hang, take_off, grant, hanging, granted, note_late_order, late_order }
+shared port Floor = Beliefs {
+  hang,
+  take_off,
+  grant,
+  report_back,
+  hanging,
+  granted,
+  is_back,
+  note_late_order,
+  late_order,
+}
 
 type Beliefs {
   locks: Set<(Text, Text)> = Set(),  // The point and the worker, for each confirmed lock.
-  grants: List<Text> = [],
-  // The saved order when the late point's isolation was confirmed.
+  grants: Set<Text> = Set(),
+  reported_back: Set<Text> = Set(),  // The points whose stations have sent RESTORED.
+  // The points that had no permission when the late point's isolation was confirmed.
   order_with_late: List<Text>? = none,
 }
 
 fn Beliefs.hang(edit self, point: Str, worker: Str) { @locks.add((point, worker)) }
 fn Beliefs.take_off(edit self, point: Str, worker: Str) { @locks.swap_remove((point, worker)) }
-fn Beliefs.grant(edit self, point: Str) { @grants.push(point) }
+fn Beliefs.grant(edit self, point: Str) { @grants.add(point) }
+fn Beliefs.report_back(edit self, point: Str) { @reported_back.add(point) }
 fn Beliefs.hanging(self) -> List<(Text, Text)> { @locks.keys() }
-fn Beliefs.granted(self) -> List<Text> { @grants }
+fn Beliefs.granted(self) -> List<Text> { @grants.keys() }
+fn Beliefs.is_back(self, point: Str) -> Bool { @reported_back.has(point) }
 fn Beliefs.note_late_order(edit self, order: [Text]) { @order_with_late = copy order }
 fn Beliefs.late_order(self) -> List<Text>? { @order_with_late }
 
@@ -48,15 +61,30 @@ fn isolated_points() -> List<Text> {
   database.state().machine("press").isolated.map(point => point.name)
 }
 
+// The isolated points that haven't been released.
+fn held_points() -> List<Text> {
+  points = database.state().machine("press").isolated
+  points.filter(point => not point.is_released).map(point => point.name)
+}
+
 fn is_safe() -> Bool {
-  isolated = isolated_points()
+  (isolated, held) = (isolated_points(), held_points())
   is_late_isolated = isolated.last() == some(Text(late_point))
   early = isolated[..if is_late_isolated { isolated.size - 1 } else { isolated.size }]
+  early_held = held.filter(point => point != late_point)
   is_in_reverse_order = isolation_order.map(point => Text(point)).starts_with(early)
-  waits_for_late = not is_late_isolated or (Floor.late_order() else isolated) == isolated
-  grants_are_saved = Floor.granted().all(point => not isolated.has(point))
-  workers_are_protected = Floor.hanging().all(((point, _)) => isolated.has(point))
-  is_in_reverse_order and waits_for_late and grants_are_saved and workers_are_protected
+    and early.starts_with(early_held)
+    and early.size <= early_held.size + 1
+  waits_for_late = not is_late_isolated or (Floor.late_order() else early_held) == early_held
+  confirmed = if Floor.late_order() is none { isolation_order } else { all_points }
+  waits_for_stations = confirmed.all(point => isolated.has(point) or Floor.is_back(point))
+  grants_are_saved = Floor.granted().all(point => not held.has(point))
+  workers_are_protected = Floor.hanging().all(((point, _)) => held.has(point))
+  is_in_reverse_order
+    and waits_for_late
+    and waits_for_stations
+    and grants_are_saved
+    and workers_are_protected
 }
 
 // Ann isolates each point and locks it.
@@ -82,19 +110,29 @@ const late_script: List<Text> = ["ISOLATE", "LOCK blue bob", "UNLOCK blue ann", 
 
 fn send_soon(line: Str) -> List<Step> { [test_peers.send(Sim.below(20), "{line}\n")] }
 
-// `sent` is how many lines of the script the station has sent.
+// `sent` is how many lines the station has sent.
 fn station_hears(point: Str, reply: Str, sent: Size) -> List<Step> {
   script = if point == late_point { late_script } else { station_script }
-  if sent > 0 and reply == "OK" {
+  if 0 < sent <= script.size and reply == "OK" {
     if script[sent - 1] == "LOCK blue bob" { Floor.hang(point, "bob") }
-    if script[sent - 1] == "ISOLATE" { Floor.note_late_order(isolated_points()) }
+    if script[sent - 1] == "ISOLATE" {
+      Floor.note_late_order(held_points().filter(held => held != late_point))
+    }
   }
 
-  line = script.get(sent) else return []
+  line = script.get(sent) else return wait_for_energy(point, sent)
   if line == "ISOLATE" { return [test_peers.send(Sim.below(100), "ISOLATE\n")] }
   if line == "UNLOCK red ann" { Floor.take_off(point, "ann") }
   if line == "UNLOCK blue bob" { Floor.take_off(point, "bob") }
   send_soon(line)
+}
+
+// Until a panel has heard GRANTED, the station goes on sending ISOLATE, as if it had missed its OK.
+fn wait_for_energy(point: Str, sent: Size) -> List<Step> {
+  if Floor.is_back(point) or sent == 40 { return [] }
+  if not Floor.granted().has(point) { return [test_peers.send(Sim.below(200), "ISOLATE\n")] }
+  Floor.report_back(point)
+  send_soon("RESTORED")
 }
 
 // A panel asks for each point in turn, whatever blocks it, until they've all been granted. It gives
@@ -109,7 +147,7 @@ fn hears(edit sent: Map<Text, Size>, event: PeerEvent, edit received: List<u8>) 
   var steps = List<Step>()
   while test_peers.read_line(edit received) is some(line) {
     reply = line.utf8_lossy()
-    if reply.starts_with("LOCK ") or reply.starts_with("ISOLATED ") { continue }  // A blocker.
+    if reply.cut(' ').0 is "LOCK" | "ISOLATED" | "RELEASED" { continue }  // A blocker.
 
     edit count = sent.get_or_insert(event.peer, 0)
     steps += if panels.has(event.peer) {
@@ -159,7 +197,6 @@ test "the same rules hold when the network and the disk fail" {
   with saved_state.Store = database.open_in("data") {
     lock_out()
     _ = always(is_safe, () => simulate(run_shift))
-    expect Floor.granted().size == Set.of(Floor.granted()).size
   }
 }
 
@@ -261,10 +298,14 @@ fn Replies.of(self, peer: Str) -> Text { @by_peer.get(peer) else "" }
 
 with Heard = Replies {}
 
+// A released point has a `!` after its name.
 fn saved_points() -> Text {
   database.state()
     .machine("press").isolated
-    .flat_map(point => [Text(point.name)] + point.holders.map((id, worker) => "{id}:{worker}"))
+    .flat_map(point => {
+      name = if point.is_released { "{point.name}!" } else { "{point.name}" }
+      [name] + point.holders.map((id, worker) => "{id}:{worker}")
+    })
     .join(" ")
 }
 
@@ -351,19 +392,18 @@ test "whatever fails, an isolation holds back the point before it, unless that w
     Ending { saved: "power" },
     Ending { station: "OK\n", saved: "power air" },
     Ending { station: "OK\n", panel: "BLOCKED 1\nISOLATED air\n", saved: "power air" },
-    Ending { panel: "GRANTED press power\n", saved: "" },
-    Ending { station: "OK\n", panel: "GRANTED press power\n", saved: "air" },
+    Ending { panel: "GRANTED press power\n", saved: "power!" },
+    Ending { station: "OK\n", panel: "GRANTED press power\n", saved: "power! air" },
   ])
 }
 
-test "whatever fails, a point is only isolated again once it has been granted" {
+test "whatever fails, permission doesn't let a point be isolated again" {
   set_time_limit(120s)
   check_race([("air", :isolate)], "ISOLATE", "ENERGIZE press air", [
     Ending { saved: "air" },
     Ending { station: "ERR already-isolated\n", saved: "air" },
-    Ending { station: "ERR already-isolated\n", panel: "GRANTED press air\n", saved: "" },
-    Ending { panel: "GRANTED press air\n", saved: "" },
-    Ending { station: "OK\n", panel: "GRANTED press air\n", saved: "air" },
+    Ending { station: "ERR already-isolated\n", panel: "GRANTED press air\n", saved: "air!" },
+    Ending { panel: "GRANTED press air\n", saved: "air!" },
   ])
 }
 
@@ -373,8 +413,8 @@ test "whatever fails, a lock is only confirmed if it blocks its point" {
     Ending { saved: "air" },
     Ending { station: "OK\n", saved: "air red:ann" },
     Ending { station: "OK\n", panel: "BLOCKED 1\nLOCK air red ann\n", saved: "air red:ann" },
-    Ending { panel: "GRANTED press air\n", saved: "" },
-    Ending { station: "ERR not-isolated\n", panel: "GRANTED press air\n", saved: "" },
+    Ending { panel: "GRANTED press air\n", saved: "air!" },
+    Ending { station: "ERR released\n", panel: "GRANTED press air\n", saved: "air!" },
   ])
 }
 
@@ -387,7 +427,7 @@ test "whatever fails, a point is only granted once its lock's removal has been s
   check_race(locked, "UNLOCK red ann", "ENERGIZE press air", [
     Ending { saved: "air red:ann" },
     Ending { station: "OK\n", saved: "air" },
-    Ending { station: "OK\n", panel: "GRANTED press air\n", saved: "" },
+    Ending { station: "OK\n", panel: "GRANTED press air\n", saved: "air!" },
     Ending { panel: "BLOCKED 1\nLOCK air red ann\n", saved: "air red:ann" },
     Ending { station: "OK\n", panel: "BLOCKED 1\nLOCK air red ann\n", saved: "air" },
   ])

@@ -19,7 +19,11 @@ pub spec fn listing(heading: [u8], lines: [[u8]]) -> [u8] {
 }
 
 pub spec fn isolation_lines(points: [Point]) -> [[u8]] {
-  points.flat_map(point => ["ISOLATED " + point.name] + lock_lines(point))
+  points.flat_map(point => [point_line(point)] + lock_lines(point))
+}
+
+spec fn point_line(point: Point) -> [u8] {
+  if point.is_released { "RELEASED " + point.name } else { "ISOLATED " + point.name }
 }
 
 pub spec fn lock_lines(point: Point) -> [[u8]] {
