@@ -94,7 +94,7 @@ fn answer(roster: Roster, request: Request) -> Text {
 fn save_report(station: Station, message: StationMessage) {
   claim before State.record(_, sender, report) { sender == station and report == message }
   claim if succeeds { State.record(_, station, message) returned _ }
-  claim never uses State.re_energize
+  claim never uses State.release
 
   // It makes one change, and only the rules or the store can turn that away.
   claim saved_state.Database.change.calls.size == 1
@@ -114,9 +114,9 @@ fn save_report(station: Station, message: StationMessage) {
 }
 
 fn save_grant(name: Name, point: Name) {
-  claim before State.re_energize(_, machine, at) { machine == name and at == point }
+  claim before State.release(_, machine, at) { machine == name and at == point }
   claim if succeeds {
-    State.re_energize(_, name, point) returned _ and saved_state.Database.change returned _
+    State.release(_, name, point) returned _ and saved_state.Database.change returned _
   }
 
   claim never uses State.record
@@ -125,18 +125,18 @@ fn save_grant(name: Name, point: Name) {
   claim saved_state.Database.change.calls.size == 1
   claim if fails error.Error(_) { saved_state.Database.change failed _ }
   claim if fails Refusal(passed_on) {
-    any State.re_energize failed original { identical(original, passed_on) }
+    any State.release failed original { identical(original, passed_on) }
   }
 
   // A refusal edits nothing. It comes back as the change's result, since the store's claims say
   // nothing about what becomes of a failure.
   refusal: Refusal? = database.change(rules.no_caller(), (state, _) => {
-    claim State.re_energize.calls.size == 1
+    claim State.release.calls.size == 1
     claim if succeeds and result is none {
-      any State.re_energize(granted, _, _) returned _ { identical(granted, state) }
+      any State.release(granted, _, _) returned _ { identical(granted, state) }
     }
 
-    state.re_energize(name, point) catch reason { return some(reason) }
+    state.release(name, point) catch reason { return some(reason) }
     none
   })
 

@@ -137,7 +137,7 @@ pub fn Machine.remove_lock(edit self, name: Name, lock: Lock) {
 
 // Only the last point in the order gets permission, and only once its locks are off. It gets it as
 // often as it's asked for, since a reply may be lost.
-pub fn Machine.re_energize(edit self, name: Name) {
+pub fn Machine.release(edit self, name: Name) {
   spec order = old @isolated
   claim succeeds == (order.last() is some(last) and last.name == name and last.holders.is_empty())
   claim if succeeds { is_last_released(order, @isolated) }

@@ -101,7 +101,7 @@ pub fn State.record(edit self, station: Station, message: StationMessage) {
   @machines.put(station.machine, changed)
 }
 
-pub fn State.re_energize(edit self, name: Name, point: Name) {
+pub fn State.release(edit self, name: Name, point: Name) {
   spec order = (old self).machine(name).isolated
   claim succeeds == (order.last() is some(last) and last.name == point and last.holders.is_empty())
   claim if succeeds { is_last_released(order, @machine(name).isolated) }
@@ -141,7 +141,7 @@ pub fn State.re_energize(edit self, name: Name, point: Name) {
   }
 
   var changed = @machine(name)
-  changed.re_energize(point)
+  changed.release(point)
   @machines.put(name, changed)
 }
 
