@@ -1,7 +1,8 @@
 // These tests run the real main on a simulated network, disk and clock.
 import tasks
 import server/scenarios {
-  set_disk_fault, checkpoint, power_loss, send_sigterm, start, wait, write_bytes, write_bytes_until,
+  set_disk_fault, checkpoint, kill, power_loss, send_sigterm, start, wait, write_bytes,
+  write_bytes_until,
 }
 
 with scenarios
@@ -311,6 +312,94 @@ test "a permission that was lost is given again, and the point before it goes on
     reconnect(["sue"])
     replies = [send("sue", "ENERGIZE press air"), send("sue", "ENERGIZE press power")]
     expect replies == ["GRANTED press air", "BLOCKED 1\nRELEASED air"]
+  })
+}
+
+// Each row has a client, what it sends, and the reply with a slash between its lines.
+fn check_dialog(rows: [(Str, Str, Str)]) {
+  for (client, line, reply) in rows { expect send(client, line).replace("\n", " / ") == reply }
+}
+
+test "a point is back only when its station says so, even across a crash" {
+  with_server(() => {
+    clients: List<Text> = ["power", "air", "oil", "sue"]
+    sign_in(clients)
+    check_dialog([
+      ("power", "ISOLATE", "OK"),
+      ("air", "ISOLATE", "OK"),
+      ("sue", "ENERGIZE press air", "GRANTED press air"),
+      ("air", "ISOLATE", "ERR already-isolated"),
+      ("air", "LOCK red ann", "ERR released"),
+      ("air", "UNLOCK red ann", "ERR no-such-lock"),
+      ("sue", "ENERGIZE press power", "BLOCKED 1 / RELEASED air"),
+      ("sue", "ENERGIZE press air", "GRANTED press air"),
+    ])
+
+    kill()
+    start([])
+    reconnect(clients)
+    check_dialog([
+      ("sue", "STATUS press", "OK 3 / ISOLATED power / RELEASED air / ENERGIZED oil"),
+      ("power", "RESTORED", "ERR no-permission"),
+      ("oil", "RESTORED", "ERR not-isolated"),
+      ("air", "RESTORED now", "ERR extra-field"),
+      ("sue", "RESTORED", "ERR wrong-role"),
+      ("sue", "STATUS press", "OK 3 / ISOLATED power / RELEASED air / ENERGIZED oil"),
+      ("oil", "ISOLATE", "OK"),
+      ("oil", "LOCK blue bob", "OK"),
+      ("sue", "ENERGIZE press air", "BLOCKED 2 / ISOLATED oil / LOCK oil blue bob"),
+      (
+        "sue",
+        "ENERGIZE press power",
+        "BLOCKED 3 / RELEASED air / ISOLATED oil / LOCK oil blue bob",
+      ),
+      ("air", "RESTORED", "OK"),
+      ("air", "RESTORED", "ERR not-isolated"),
+    ])
+
+    kill()
+    start([])
+    reconnect(clients)
+    check_dialog([
+      (
+        "sue",
+        "STATUS press",
+        "OK 4 / ISOLATED power / ISOLATED oil / LOCK oil blue bob / ENERGIZED air",
+      ),
+      ("sue", "ENERGIZE press air", "ERR not-isolated"),
+      ("oil", "UNLOCK blue bob", "OK"),
+      ("sue", "ENERGIZE press oil", "GRANTED press oil"),
+      ("sue", "ENERGIZE press power", "BLOCKED 1 / RELEASED oil"),
+      ("oil", "RESTORED", "OK"),
+      ("sue", "ENERGIZE press power", "GRANTED press power"),
+      (
+        "power",
+        "LOCK red ann\nRESTORED\nISOLATE\nLOCK red ann\nLOCK red bob",
+        "ERR released / OK / OK / OK / ERR not-your-lock ann",
+      ),
+      (
+        "sue",
+        "STATUS press",
+        "OK 4 / ISOLATED power / LOCK power red ann / ENERGIZED air / ENERGIZED oil",
+      ),
+    ])
+  })
+}
+
+test "two points can be released at once, and each waits for its own station" {
+  with_server(() => {
+    sign_in(["power", "air", "oil", "sue"])
+    report([("power", "ISOLATE"), ("air", "ISOLATE")])
+    check_dialog([
+      ("sue", "ENERGIZE press air", "GRANTED press air"),
+      ("oil", "ISOLATE", "OK"),
+      ("sue", "ENERGIZE press oil", "GRANTED press oil"),
+      ("sue", "ENERGIZE press air", "BLOCKED 1 / RELEASED oil"),
+      ("sue", "ENERGIZE press power", "BLOCKED 2 / RELEASED air / RELEASED oil"),
+      ("oil", "RESTORED", "OK"),
+      ("sue", "ENERGIZE press power", "BLOCKED 1 / RELEASED air"),
+      ("sue", "ENERGIZE press air", "GRANTED press air"),
+    ])
   })
 }
 

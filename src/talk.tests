@@ -360,12 +360,14 @@ const fault_groups: List<List<sim.FaultKind>> = [
   [:error, :cut_short, :cancel, :task_panic],
 ]
 
-// `set_up` is what has been reported at the start, and by which points.
+// `set_up` is what has been reported at the start, and by which points. `released` is a point that
+// has then been given permission.
 fn check_race(
   set_up: [(Name, protocol.StationMessage)],
   station_line: Str,
   panel_line: Str,
   endings: [Ending],
+  released: Name? = none,
 ) {
   (faults, first) = (each(fault_groups), each("air", "sue"))
   lines = Map<Text, Text>.of_pairs([("air", station_line), ("sue", panel_line)])
@@ -373,6 +375,10 @@ fn check_race(
     for (point, message) in set_up {
       station = Station { machine: "press", point }
       database.change(rules.no_caller(), (state, _) => state.record(station, message))
+    }
+
+    if released is some(point) {
+      database.change(rules.no_caller(), (state, _) => state.release("press", point))
     }
 
     always(
@@ -431,4 +437,17 @@ test "whatever fails, a point is only granted once its lock's removal has been s
     Ending { panel: "BLOCKED 1\nLOCK air red ann\n", saved: "air red:ann" },
     Ending { station: "OK\n", panel: "BLOCKED 1\nLOCK air red ann\n", saved: "air" },
   ])
+}
+
+test "whatever fails, a point is only granted once the return of the next has been saved" {
+  set_time_limit(120s)
+  endings = [
+    Ending { saved: "power air!" },
+    Ending { station: "OK\n", saved: "power" },
+    Ending { station: "OK\n", panel: "GRANTED press power\n", saved: "power!" },
+    Ending { panel: "BLOCKED 1\nRELEASED air\n", saved: "power air!" },
+    Ending { station: "OK\n", panel: "BLOCKED 1\nRELEASED air\n", saved: "power" },
+  ]
+  isolated: List<(Name, protocol.StationMessage)> = [("power", :isolate), ("air", :isolate)]
+  check_race(isolated, "RESTORED", "ENERGIZE press power", endings, released: "air")
 }

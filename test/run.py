@@ -94,6 +94,14 @@ def release_the_last_point(panel):
     assert panel.ask(f"ENERGIZE press {point}") == f"GRANTED press {point}"
 
 
+def restore_the_last_point(panel):
+    earlier, point = POINTS[-2:]
+    locks = [f"LOCK {earlier} {lock}" for lock in LOCKS if earlier in FULL_POINTS]
+    panel.expect_listing(f"ENERGIZE press {earlier}", "BLOCKED", locks + [f"RELEASED {point}"])
+    assert Client(f"{point}-token").ask("RESTORED") == "OK"
+    assert panel.ask(f"ENERGIZE press {point}") == "ERR not-isolated"
+
+
 server = start_server()
 try:
     fill_the_machine()
@@ -104,6 +112,7 @@ try:
     panel = Client(PANEL)
     check_every_lock_blocks(panel)
     release_the_last_point(panel)
+    restore_the_last_point(panel)
     server.terminate()
     assert server.wait(10) == 0, "the server didn't stop cleanly"
 finally:
