@@ -23,14 +23,20 @@ pub type Requests { stages: Map<Size, Stage> = Map(), oldest: Size = 0, count: S
     if @stages.get(n) is some(:waiting(_)) { n >= @oldest }
   }
 
+  // With add's claim, no number is used twice, so a late answer can't reach some other line.
+  claim every method { @count >= old @count }
+
 pub fn new() -> Requests { Requests {} }
 
 pub fn Requests.add(edit self, take stage: Stage) -> Size {
   // It goes behind every other line, and leaves them alone.
+  claim result == old @count and @count > result
   claim @stages.get(result) == stage
   claim every n: Size {
-    if (old @stages).has(n) { n < result and @stages.get(n) == (old @stages).get(n) }
+    if (old @stages).has(n) { n < result }
   }
+
+  claim every n: Size { n == result or @stages.get(n) == (old @stages).get(n) }
 
   number = @count
   @stages[number] = stage
@@ -49,6 +55,10 @@ pub fn Requests.start_oldest(edit self) -> (Size, Request)? {
     if (old @stages).get(n) is some(:waiting(_)) { result is some((first, _)) and first <= n }
   }
 
+  claim every n: Size {
+    (result is some((first, _)) and n == first) or @stages.get(n) == (old @stages).get(n)
+  }
+
   while @oldest < @count {
     number = @oldest
     @oldest += 1
@@ -63,6 +73,15 @@ pub fn Requests.start_oldest(edit self) -> (Size, Request)? {
 }
 
 pub fn Requests.answer(edit self, number: Size, reply: Str) {
+  // The reply goes to that line, if it's still there, and to no other.
+  claim every n: Size {
+    if n == number and (old @stages).has(n) {
+      @stages.get(n) is some(:answered(kept)) and kept == reply
+    } else {
+      @stages.get(n) == (old @stages).get(n)
+    }
+  }
+
   if @stages.has(number) { @stages[number] = :answered(reply) }
   reply_added.derive(number).wake_all()
 }
@@ -71,16 +90,29 @@ pub fn Requests.is_answered(self, number: Size) -> Bool {
   @stages.get(number) is some(:answered(_))
 }
 
-pub fn Requests.remove(edit self, number: Size) -> Stage? { @stages.swap_remove(number) }
+pub fn Requests.remove(edit self, number: Size) -> Stage? {
+  claim result == (old @stages).get(number) and not @stages.has(number)
+  claim every n: Size { n == number or @stages.get(n) == (old @stages).get(n) }
+
+  @stages.swap_remove(number)
+}
 
 // A line's place in the inbox. If it's dropped before the desk has started on it, it's never run.
 pub unique type Ticket { pub readonly number: Size } cleanup Inbox.remove(number)
 
-pub fn ask(request: Request) -> Ticket { Ticket { number: Inbox.add(:waiting(request)) } }
+pub fn ask(request: Request) -> Ticket {
+  claim Inbox.add.calls.size == 1 and Inbox.add(:waiting(request)) returned result.number
+
+  Ticket { number: Inbox.add(:waiting(request)) }
+}
 
 // For a line that isn't to be run, whose reply still has to be sent in its turn.
 pub fn refuse(reply: Str) -> Ticket {
   proved require reply.starts_with("ERR ")
+  claim Inbox.add.calls.size == 1
+  claim any Inbox.add(stage) returned number {
+    number == result.number and stage is :answered(kept) and kept == reply
+  }
 
   Ticket { number: Inbox.add(:answered(reply)) }
 }
@@ -92,10 +124,13 @@ pub fn Ticket.notify(self) -> tasks.Notify { reply_added.derive(@number) }
 
 // Returns the reply. If there isn't one yet, it withdraws the request and says if it may be saved.
 pub fn Ticket.redeem(take self) -> Text {
-  claim result.starts_with("ERR ")
-    or any Inbox.remove(number) returned some(:answered(reply)) {
-      number == @number and reply == result
+  claim any Inbox.remove(number) returned some(stage) {
+    number == @number and match stage {
+      :waiting(_) => result == "ERR try-later"
+      :started => result == "ERR unconfirmed"
+      :answered(reply) => result == reply
     }
+  }
 
   match Inbox.remove(@number) else panic("only a ticket removes its line") {
     :waiting(_) => "ERR try-later"
@@ -106,6 +141,8 @@ pub fn Ticket.redeem(take self) -> Text {
 
 // Returns the oldest request that's waiting, with its number, or none once this task is canceled.
 pub fn next_request() -> (Size, Request)? {
+  claim result is none or (last Inbox.start_oldest returned oldest and oldest == result)
+
   :ok(next) = request_added.wait_for_item(() => Inbox.start_oldest()) else return none
   next
 }

@@ -67,11 +67,25 @@ fn converse(edit connection: listener.Connection, roster: Roster) {
 
   // A client can be silent for days. TCP keepalive drops one that's dead.
   connection.idle_timeout = forever
+  answer_lines(edit connection, client)
+}
+
+fn answer_lines(edit connection: listener.Connection, client: Client) {
+  // The nth reply is the one that the inbox holds for the nth line, and nothing else is sent.
+  claim before Ticket.redeem(ticket) {
+    numbers_given().get(Ticket.redeem.calls.size) == ticket.number
+  }
+
+  claim never uses Ticket.redeem except [send_ready_replies]
+  claim never uses listener.Connection.send except [send_ready_replies]
 
   // A panel's replies can be large, and no lock is missed if its requests have to wait.
   max_unanswered = if client is :station(_) { max_unanswered_reports } else { 1 }
   var owed = Deque<Ticket>()
   loop {
+    invariant Ticket.redeem.calls.size <= numbers_given().size
+    invariant numbers_in(owed) == numbers_given()[Ticket.redeem.calls.size..]
+
     send_replies(edit connection, edit owed, leave: max_unanswered - 1)
     read_next_line(edit connection, client, edit owed) catch reason {
       send_replies(edit connection, edit owed, leave: 0)
@@ -79,6 +93,23 @@ fn converse(edit connection: listener.Connection, roster: Roster) {
       fail reason
     }
   }
+}
+
+// The inbox's number for each line that this call has read, in order. Adding one can't fail.
+spec fn numbers_given() -> [Int] { Inbox.add.calls.map(call => call.result else 0) }
+
+spec fn numbers_in(owed: Deque<Ticket>) -> [Int] { owed.map(ticket => ticket.number) }
+
+// The tickets in `was` come first, and then this call's own. `now` is all of those, in order, apart
+// from the oldest few that it has redeemed.
+spec fn is_still_owed(was: Deque<Ticket>, now: Deque<Ticket>) -> Bool {
+  lines = numbers_in(was) + numbers_given()
+  Ticket.redeem.calls.size <= lines.size and numbers_in(now) == lines[Ticket.redeem.calls.size..]
+}
+
+// Whether `ticket` is the oldest of those that hasn't been redeemed.
+spec fn is_next(was: Deque<Ticket>, ticket: Ticket) -> Bool {
+  (numbers_in(was) + numbers_given()).get(Ticket.redeem.calls.size) == ticket.number
 }
 
 // It goes on reading while the desk works, so that each line joins the inbox as it arrives. It
@@ -92,6 +123,12 @@ fn read_next_line(edit connection: listener.Connection, client: Client, edit owe
   claim before submit(sender, line) {
     sender == client and last wait_for_line returned some(whole) and whole == line
   }
+
+  // A line that's whole or too long gets one ticket, which goes behind those that were owed.
+  claim Inbox.add.calls.size
+    == if wait_for_line returned some(_) or wait_for_line failed :too_long { 1 } else { 0 }
+  claim is_still_owed(old owed, owed)
+  claim before Ticket.redeem(ticket) { is_next(old owed, ticket) }
 
   line = wait_for_line(edit connection, owed) catch :too_long {
     owed.push_back(inbox.refuse("ERR line-too-long"))
@@ -145,7 +182,12 @@ fn take_buffered_line(edit connection: listener.Connection) -> List<u8>? {
 
 // The line may never end, so replies are sent in the meantime.
 fn skip_long_line(edit connection: listener.Connection, edit owed: Deque<Ticket>) {
+  claim is_still_owed(old owed, owed)
+  claim before Ticket.redeem(ticket) { is_next(old owed, ticket) }
+
   while not connection.buffered().has('\n') {
+    invariant is_still_owed(old owed, owed)
+
     send_ready_replies(edit connection, edit owed)
     oldest = owed.first() else break
     connection.skip(connection.buffered_size())
@@ -157,7 +199,12 @@ fn skip_long_line(edit connection: listener.Connection, edit owed: Deque<Ticket>
 
 // Sends the replies that are ready, and waits for more until at most `leave` are owed.
 fn send_replies(edit connection: listener.Connection, edit owed: Deque<Ticket>, leave: Int) {
+  claim is_still_owed(old owed, owed)
+  claim before Ticket.redeem(ticket) { is_next(old owed, ticket) }
+
   loop {
+    invariant is_still_owed(old owed, owed)
+
     send_ready_replies(edit connection, edit owed)
     if owed.size <= leave { return }
     _ = owed[0].notify().wait_until(() => owed[0].is_answered())
@@ -166,11 +213,18 @@ fn send_replies(edit connection: listener.Connection, edit owed: Deque<Ticket>, 
 
 // When a shutdown runs out of time, there's only one more write, so every line is answered in it.
 fn send_ready_replies(edit connection: listener.Connection, edit owed: Deque<Ticket>) {
-  // It sends the redeemed replies as they are, in order.
+  // It sends every reply that it redeems, as it is, once and in order.
   claim before listener.Connection.send(_, bytes) { bytes == lines_redeemed() }
+  claim before Ticket.redeem(_) { listener.Connection.send never called }
+  claim listener.Connection.send.calls.size == if Ticket.redeem called { 1 } else { 0 }
+
+  claim is_still_owed(old owed, owed)
+  claim before Ticket.redeem(ticket) { is_next(old owed, ticket) }
 
   var text = ""
   while owed.first() is some(oldest) and (oldest.is_answered() or tasks.is_canceled()) {
+    invariant is_still_owed(old owed, owed)
+
     ticket = owed.pop_front() else panic("it has a first ticket")
     text.add("{ticket.redeem()}\n")
   }
@@ -226,6 +280,9 @@ fn submit(client: Client, line: [u8]) -> Ticket {
   } else {
     inbox.ask.calls.size == 1 and inbox.refuse never called
   }
+
+  // Its ticket is for the one place that it takes in the inbox.
+  claim numbers_given() == [result.number]
 
   // The desk is asked just what the line says, and a station only speaks for its own point.
   claim before inbox.ask(request) {
