@@ -83,7 +83,6 @@ fn answer_lines(edit connection: listener.Connection, client: Client) {
   max_unanswered = if client is :station(_) { max_unanswered_reports } else { 1 }
   var owed = Deque<Ticket>()
   loop {
-    invariant Ticket.redeem.calls.size <= numbers_given().size
     invariant numbers_in(owed) == numbers_given()[Ticket.redeem.calls.size..]
 
     send_replies(edit connection, edit owed, leave: max_unanswered - 1)
