@@ -2,7 +2,8 @@
 
 A TCP server for lockout stations and supervisors' panels. Stations report isolations and personal
 locks. A panel gets permission to re-energize a point only when no lock remains on it, and every
-point that was isolated after it is back. Everything is saved to disk before it's confirmed.
+point that was isolated after it is back. A point is back only when its station says so. Everything
+is saved to disk before it's confirmed.
 
 ## Running it
 Build it with `stet build`, and start it:
@@ -30,6 +31,11 @@ The last of those prints:
     ISOLATED air
     GRANTED press air
 
+Before you rely on it, know that:
+- **A journal that's cut short after a crash, as by a bad copy, can lose locks.** The server starts
+  without them, and only logs it.
+- **One token can take every connection,** and so shut out the other stations and panels.
+
 ## The protocol
 A message is one line of words, which ends in LF or CR LF and has at most 256 bytes. A name is 1 to
 32 of `a`-`z`, `0`-`9` and `-`. Each message gets one reply, in order.
@@ -40,9 +46,19 @@ A message is one line of words, which ends in LF or CR LF and has at most 256 by
 | a station | `ISOLATE` | `OK` |
 | a station | `LOCK lock worker` | `OK`, even if that worker has already reported it |
 | a station | `UNLOCK lock worker` | `OK` |
+| a station | `RESTORED` | `OK`, if its point is released |
 | a panel | `MACHINES` | `OK n`, and n lines of `MACHINE name` |
 | a panel | `STATUS machine` | `OK n`, and n lines: in order of isolation, each `ISOLATED point` followed by its `LOCK point lock worker` lines, and then each `ENERGIZED point` |
 | a panel | `ENERGIZE machine point` | `GRANTED machine point`. Or `BLOCKED n`, and n lines: the point's own locks, and then each point that was isolated after it, with its locks |
+
+`GRANTED` makes a point *released*. It keeps its place in the order, and still blocks the points
+before it. Listings show it as `RELEASED point` in place of `ISOLATED point`. It may be live, so
+`LOCK` gets `ERR released`, `ISOLATE` gets `ERR already-isolated` and `UNLOCK` gets
+`ERR no-such-lock`. Another `ENERGIZE` is judged afresh, and the point stays released either way.
+
+A station sends `RESTORED` when energy is back at its point. The point is then energized and leaves
+the order, even if others have been isolated since. It gets `ERR no-permission` if the point is
+isolated and not released, and `ERR not-isolated` if it's energized.
 
 **A worker is protected only once their `LOCK` has got `OK`.** Any message may get `ERR` and one of
 these instead. Only after `unconfirmed`, or no reply, may anything have changed.
@@ -50,61 +66,75 @@ these instead. Only after `unconfirmed`, or no reply, may anything have changed.
 | Kind | Errors |
 |-|-|
 | It doesn't parse | `empty-line`, `bad-character`, `unknown-command`, `wrong-role`, `missing-field FIELD`, `bad-field FIELD`, `extra-field`, `line-too-long` |
-| It's refused | `already-isolated`, `not-isolated`, `no-such-lock`, `not-your-lock HOLDER`, `too-many-locks`, `no-such-machine`, `no-such-point` |
+| It's refused | `already-isolated`, `not-isolated`, `released`, `no-permission`, `no-such-lock`, `not-your-lock HOLDER`, `too-many-locks`, `no-such-machine`, `no-such-point` |
 | The server is full, or can't save it | `try-later`, `unconfirmed` |
 | The connection is closing | `hello-expected`, `bad-token`, `timed-out`, `unfinished-line` |
 
-If you don't know whether a message took effect, a station can send it again, **as long as it's still
-true of the point**, and a panel can ask for the `STATUS`. While the disk is failing, `STATUS` leaves
-out an `unconfirmed` change, which may yet appear after a restart.
+If you don't know whether a message took effect, a panel can send it again, and so can a station,
+**as long as it's still true of the point.** The server takes the station's word, so **a station
+mustn't resend an `ISOLATE` from before its last `RESTORED`,** or a live point would take locks. Nor
+may it resend a `RESTORED` from before its last `ISOLATE`. While the disk is failing, `STATUS`
+leaves out an `unconfirmed` change, which may yet appear after a restart.
 
 ## What's proved
 `stet prove --list-claims` lists the claims. They assume that the store works as its authors say.
 
 **The rules** (src/machine.stet, src/state.stet)
-- A point is re-energized exactly when it has no locks and is the last of its machine's isolated
-  points.
-- A point can be isolated exactly when it isn't isolated already, and then goes to the end of the
-  order. `LOCK` and `UNLOCK` leave the order alone.
-- A lock is accepted exactly when its point is isolated, its id isn't another worker's there, and the
-  point has room or already has that lock. It's recorded on its station's point, and no lock appears
-  that wasn't reported.
+- A point gets permission exactly when it has no locks and is the last in its machine's order. That
+  releases it, and changes nothing else.
+- A point stays released, with no locks, until its own station sends `RESTORED`. That's accepted
+  exactly when the point is released, and is the only way out of the order. The other points keep
+  their order and their locks.
+- A point can be isolated exactly when it's neither isolated nor released, and then goes to the end of
+  the order. `LOCK` and `UNLOCK` leave the order alone.
+- A lock is accepted exactly when its point is isolated and not released, its id isn't another
+  worker's there, and the point has room or already has that lock. It's recorded on its station's
+  point, and no lock appears that wasn't reported.
 - A lock stays until that station reports its removal with the name of the worker who placed it. Such
   a removal is always allowed, and takes the lock off.
 - A request leaves every other machine alone, and a refused one changes nothing.
 
 **Every change to the store,** including any that's added later (src/changes.stet)
-- No change reorders a machine's points, drops one from under a later one, drops a point or a machine
-  that has a lock, hands a lock over, or takes two workers' locks off a machine. The store isn't told
-  who is asking, so that it's the right worker is proved only of `UNLOCK`. No code but a report or an
-  `ENERGIZE` may make a change.
+- No change reorders a machine's points, drops one that isn't released, or releases one that has a
+  lock or a later point. None undoes a release, locks a released point, hands a lock over, or takes
+  two workers' locks off a machine. The store isn't told who is asking, so that it's the right
+  worker or station is proved only of `UNLOCK` and `RESTORED`. No code but a report or an `ENERGIZE`
+  may make a change.
 
-**Lines and replies** (src/talk.stet, src/protocol.stet, src/desk.stet, src/replies.stet)
+**Lines and replies** (src/talk.stet, src/protocol.stet, src/inbox.stet, src/desk.stet,
+src/replies.stet)
 - After sign-in, a line is accepted exactly when it fits the grammar in src/grammar.stet. Any other
   changes nothing, and gets an `ERR` line for its first fault. The words after `ERR` are only tested,
   and so are lines that are too long or never end.
+- Each reply belongs to its line. After sign-in, every line that's read takes one new place in the
+  desk's queue, the desk's answer to it goes in that place alone, and a connection's nth reply is
+  taken from its nth line's place and sent once. A line that a shutdown leaves unanswered gets
+  `try-later`, or `unconfirmed` if the desk had started on it. Each of those steps is proved by
+  itself, and their working together across tasks is tested.
 - What's saved is just what the line says, for the station that signed in. The desk answers a station
   with `OK`, and a panel with `GRANTED`, exactly when the store has confirmed that change. A bad disk
   can still turn a valid request away, and a shutdown or a lost connection can cut off the answer.
-- When an isolated point is refused, the refusal holds its locks and all the later points with theirs,
-  and the `BLOCKED` reply has exactly a line for each, as src/wording.stet spells out.
+- When an isolated or released point is refused, the refusal holds its locks and all the later
+  points with theirs, and the `BLOCKED` reply has exactly a line for each, as src/wording.stet
+  spells out.
 - The lines of a `STATUS` are exact too, for the machine that it read. That it reads the right one is
   only tested.
 - A client is only signed in once the library has accepted its token. A wrong token, or a line that
   isn't `HELLO`, gets only a fixed error.
-- The check at startup finds an isolated point that has no station exactly when there is one. That the
-  server then exits is only tested.
+- The check at startup finds an isolated or released point that has no station exactly when there is
+  one. That the server then exits is only tested.
 
 ## What's only tested
 Besides the jobs named above:
 - Reading TOKENS, and so which station a token stands for. That no token is logged or saved.
 - The `MACHINES` listing, the reply to `HELLO`, and the limit of 100 locks.
-- That a request joins the desk's queue (src/inbox.stet) as soon as it arrives and comes out
-  unchanged, and that each connection gets its own replies, in order. It's proved that the oldest
-  request in the queue goes first.
-- That what was confirmed survives a crash, a power failure or a shutdown.
+- That a request joins the desk's queue as soon as it arrives, and that its reply is sent promptly.
+  It's proved that the oldest request in the queue goes first.
+- That a line that's too long is skipped to its end and no further, and the error that a closing
+  connection is sent.
+- That what was confirmed survives a crash, a power failure or a shutdown, and that older data opens.
 
-The tests compare the server with a plain model of two machines, also with lines piling up. Four
+The tests compare the server with a plain model of two machines, also with lines piling up. Five
 short races, of one station against one panel, are checked at every step under every single fault
 that the simulator has for the network and the disk. A longer shift, of four stations and two
 panels, is checked at every step too, but only under a small sample of its faults.
