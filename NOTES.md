@@ -1,9 +1,7 @@
 # Notes
 
 ## Open questions
-- **Can permission be taken back?** If a point is released and the work turns out not to be done,
-  nobody can lock it until its station has sent `RESTORED` and then `ISOLATE`. There's no other way,
-  since the server can't know that the point is still dead.
+None.
 
 ## Rules that must always hold
 1. A point gets permission only when no lock is on it, and the station of every point isolated after
@@ -18,13 +16,21 @@
 7. Once the server has confirmed my lock, a release or a `RESTORED`, a crash or a power failure
    doesn't make it forget.
 8. The reply that I get is the reply to my line.
+9. Permission can't be taken back. If a point is released and the work turns out not to be done,
+   nobody can lock it until its station has sent `RESTORED` and then `ISOLATE`.
+10. While I'm inside a machine, every one of its points is isolated, has no permission, and carries a
+    lock of mine.
+11. I stay inside until a station of that machine reports that I've left, even through a crash.
+    Being inside never expires, and there's no override.
+12. If I'm told that it's unsafe, I'm told exactly which points lack my lock.
 
 ## Other rules
 - A lock holds back its own point, and so those isolated before it, but not a later one. Nor does it
   stop the return of an earlier point that was already released. So a worker is protected only from
-  the points that they have locked, and has to lock every one.
+  the points that they have locked, and `ENTER` checks that they have locked every one.
 - A lock on a point that isn't isolated is refused, and isn't recorded.
-- Data from before `RESTORED` existed still opens. A point that had been granted then is energized.
+- Data from before `ENTER` existed opens with nobody inside. In data from before `RESTORED`, a point
+  that had been granted is energized.
 - Requests from all connections are decided in the order that they arrived, even if a station sends
   several without waiting. A line counts as arriving later only while its connection has 256 reports
   or one panel's request unanswered, or its client has stopped reading replies.
@@ -34,9 +40,13 @@
 - Any panel may see and re-energize any machine. A station may have several connections at once.
 - Listings give a point's locks in the order that they were placed, and machines and energized
   points by name.
-- A machine has at most 100 points, and a point at most 100 locks.
+- A machine has at most 100 points, and a point at most 100 locks. That goes for a worker who is
+  inside too, so they can't swap their only lock on a full point.
+- A repeated `ENTER` keeps the worker's place in the `INSIDE` lines. One who leaves and goes in again
+  is listed last.
 - The server exits with 2 at startup if TOKENS has a name that it can't read, has too many points
-  for a machine, or has no station for a point that's isolated or released.
+  for a machine, has no station for a point that's isolated or released, or has gained a point for a
+  machine that a worker is inside. Renaming a point of such a machine is reported as gaining one.
 - Any error before sign-in closes the connection. After it, a line that doesn't parse leaves it open.
 - A client may be silent for 60 seconds before it signs in, and for any time after that. A line that
   has begun has to end within 30 seconds, and one that never ends isn't run.
