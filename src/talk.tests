@@ -111,7 +111,7 @@ const late_script: List<Text> = ["ISOLATE", "LOCK blue bob", "UNLOCK blue ann", 
 fn send_soon(line: Str) -> List<Step> { [test_peers.send(Sim.below(20), "{line}\n")] }
 
 // `sent` is how many lines the station has sent.
-fn station_hears(point: Str, reply: Str, sent: Size) -> List<Step> {
+fn station_hears(point: Str, reply: Str, sent: Size, late_ms: Int) -> List<Step> {
   script = if point == late_point { late_script } else { station_script }
   if 0 < sent <= script.size and reply == "OK" {
     if script[sent - 1] == "LOCK blue bob" { Floor.hang(point, "bob") }
@@ -121,7 +121,7 @@ fn station_hears(point: Str, reply: Str, sent: Size) -> List<Step> {
   }
 
   line = script.get(sent) else return wait_for_energy(point, sent)
-  if line == "ISOLATE" { return [test_peers.send(Sim.below(100), "ISOLATE\n")] }
+  if line == "ISOLATE" { return [test_peers.send(late_ms, "ISOLATE\n")] }
   if line == "UNLOCK red ann" { Floor.take_off(point, "ann") }
   if line == "UNLOCK blue bob" { Floor.take_off(point, "bob") }
   send_soon(line)
@@ -143,7 +143,12 @@ fn panel_hears(reply: Str, sent: Size) -> List<Step> {
   send_soon("ENERGIZE press {all_points[sent % all_points.size]}")
 }
 
-fn hears(edit sent: Map<Text, Size>, event: PeerEvent, edit received: List<u8>) -> List<Step> {
+fn hears(
+  edit sent: Map<Text, Size>,
+  event: PeerEvent,
+  edit received: List<u8>,
+  late_ms: Int,
+) -> List<Step> {
   var steps = List<Step>()
   while test_peers.read_line(edit received) is some(line) {
     reply = line.utf8_lossy()
@@ -153,7 +158,7 @@ fn hears(edit sent: Map<Text, Size>, event: PeerEvent, edit received: List<u8>) 
     steps += if panels.has(event.peer) {
       panel_hears(reply, count)
     } else {
-      station_hears(event.peer, reply, count)
+      station_hears(event.peer, reply, count, late_ms)
     }
 
     count += 1
@@ -167,8 +172,9 @@ fn peer(name: Str, token: Str) -> test_peers.Client {
   test_peers.Client { name, steps: [dial, test_peers.send(0, "HELLO {token}\n")] }
 }
 
-// Runs the server with all the stations and panels, and returns the steps that weren't taken.
-fn run_shift() -> List<Step> {
+// Runs the server with all the stations and panels, and returns the steps that weren't taken. The
+// late point is isolated `late_ms` after its station has signed in.
+fn run_shift(late_ms: Int) -> List<Step> {
   roster = roster.from_env()
   address = settings.address("LISTEN") else panic("the test sets LISTEN")
   peers = all_points.map(point => peer(point, "{point}-secret-token"))
@@ -178,15 +184,19 @@ fn run_shift() -> List<Step> {
     30s,
     [],
     peers,
-    (event, received) => hears(edit sent, event, edit received),
+    (event, received) => hears(edit sent, event, edit received, late_ms),
     () => serve(address, roster),
   ).unfinished_steps
 }
 
+// A simulation gets a fixed number of steps, so a longer shift gets fewer runs. The tests below
+// make up for that by splitting their cases among several simulations.
 test "however messages interleave, points come back in reverse order, and never under a lock" {
+  earliest_ms = 10 * each(0..10)
   with saved_state.Store = database.open_in("data") {
     lock_out()
-    unfinished = always(is_safe, () => simulate(only: [], run_shift))
+    unfinished =
+      always(is_safe, () => simulate(only: [], () => run_shift(earliest_ms + Sim.below(10))))
     expect unfinished.is_empty()
     expect Floor.granted().sorted() == ["air", "oil", "power", "steam"]
     expect isolated_points().is_empty()
@@ -196,7 +206,23 @@ test "however messages interleave, points come back in reverse order, and never 
 test "the same rules hold when the network and the disk fail" {
   with saved_state.Store = database.open_in("data") {
     lock_out()
-    _ = always(is_safe, () => simulate(run_shift))
+    _ = always(is_safe, () => simulate(() => run_shift(Sim.below(100))))
+  }
+}
+
+test "the same rules hold under each kind of fault by itself" {
+  faults = each<List<sim.FaultKind>>(
+    [:slow],
+    [:lost_request],
+    [:lost_reply],
+    [:late_request, :outage],
+    [:error, :cut_short],
+    [:cancel, :task_panic],
+    [:clock_jump],
+  )
+  with saved_state.Store = database.open_in("data") {
+    lock_out()
+    _ = always(is_safe, () => simulate(only: faults, () => run_shift(Sim.below(100))))
   }
 }
 
