@@ -34,7 +34,7 @@ pub fn serve(roster: Roster) {
 fn reply_to(roster: Roster, request: Request) -> Text {
   // A station hears OK exactly when the store has confirmed its report.
   claim if request is :from_station(station, message) {
-    (result == "OK") == (save_report(station, message) returned _)
+    (result == "OK") == (save_report(station, message, roster) returned _)
   }
 
   // A panel gets permission exactly when the store has confirmed that the point is released.
@@ -52,7 +52,7 @@ fn reply_to(roster: Roster, request: Request) -> Text {
   }
 
   // Nothing is saved but what was asked for, and only once.
-  claim before save_report(station, message) { request == :from_station(station, message) }
+  claim before save_report(station, message, _) { request == :from_station(station, message) }
   claim before save_grant(name, point) { request == :from_panel(:energize(name, point)) }
   claim save_report.calls.size + save_grant.calls.size <= 1
 
@@ -77,7 +77,7 @@ fn reply_to(roster: Roster, request: Request) -> Text {
 fn answer(roster: Roster, request: Request) -> Text {
   match request {
     :from_station(station, message) => {
-      save_report(station, message)
+      save_report(station, message, roster)
       "OK"
     }
     :from_panel(:machines) => replies.for_machines(roster.machines())
@@ -91,9 +91,12 @@ fn answer(roster: Roster, request: Request) -> Text {
   }
 }
 
-fn save_report(station: Station, message: StationMessage) {
-  claim before State.record(_, sender, report) { sender == station and report == message }
-  claim if succeeds { State.record(_, station, message) returned _ }
+fn save_report(station: Station, message: StationMessage, roster: Roster) {
+  claim before State.record(_, sender, report, used) {
+    sender == station and report == message and identical(used, roster)
+  }
+
+  claim if succeeds { State.record(_, station, message, _) returned _ }
   claim never uses State.release
 
   // It makes one change, and only the rules or the store can turn that away.
@@ -103,13 +106,13 @@ fn save_report(station: Station, message: StationMessage) {
   database.change(rules.no_caller(), (state, _) => {
     // The rules decide the report once, on the store's own state and not on a copy.
     claim if succeeds {
-      any State.record(recorded, _, _) returned _ { identical(recorded, state) }
+      any State.record(recorded, _, _, _) returned _ { identical(recorded, state) }
     }
 
     claim State.record.calls.size == 1
     claim succeeds == (State.record returned _)
 
-    state.record(station, message)
+    state.record(station, message, roster)
   })
 }
 

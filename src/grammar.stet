@@ -15,6 +15,10 @@ pub spec fn station_fault(line: [u8]) -> Fault? {
       else end_fault(words, 3)
   }
 
+  if command == "ENTER" or command == "LEAVE" {
+    return field_fault(words, 1, "worker") else end_fault(words, 2)
+  }
+
   if command == "MACHINES" or command == "STATUS" or command == "ENERGIZE" {
     :wrong_role
   } else {
@@ -38,7 +42,12 @@ pub spec fn panel_fault(line: [u8]) -> Fault? {
       else end_fault(words, 3)
   }
 
-  if command == "ISOLATE" or command == "LOCK" or command == "UNLOCK" or command == "RESTORED" {
+  if command == "ISOLATE"
+      or command == "LOCK"
+      or command == "UNLOCK"
+      or command == "RESTORED"
+      or command == "ENTER"
+      or command == "LEAVE" {
     :wrong_role
   } else {
     :unknown_command
@@ -63,6 +72,8 @@ pub spec fn station_words(message: StationMessage) -> [[u8]] {
     :lock(lock) => ["LOCK", lock.id, lock.worker]
     :unlock(lock) => ["UNLOCK", lock.id, lock.worker]
     :restored => ["RESTORED"]
+    :enter(worker) => ["ENTER", worker]
+    :leave(worker) => ["LEAVE", worker]
   }
 }
 

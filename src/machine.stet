@@ -16,8 +16,9 @@ pub data Lock { id: Name, worker: Name }
 pub data Point { name: Name, holders: Map<Name, Name> = Map(), is_released: Bool = false }
 
 // `isolated` is in the order of isolation, and includes the released points. Any point that isn't
-// in it is energized.
-pub type Machine { pub readonly isolated: List<Point> = [] }
+// in it is energized. `inside` has the workers who are in the machine, in the order that they went
+// in.
+pub type Machine { pub readonly isolated: List<Point> = [], pub readonly inside: List<Name> = [] }
   // No point is isolated twice.
   // allow(slow-guard): the roster gives a machine 100 points at most.
   claim every i in 0..@isolated.size {
@@ -33,9 +34,15 @@ pub type Machine { pub readonly isolated: List<Point> = [] }
       and every i, point in old @isolated { @isolated[i].name == point.name }
   }
 
+  // Nobody goes in or comes out as a side effect of something else.
+  claim every method except [enter, leave] { @inside == old @inside }
+
 pub Machine is store.Row
 
 pub fn Machine.new() -> Machine { Machine {} }
+
+// A point that lacks the lock of a worker who wants to go in, and the state that it's in.
+pub type Gap = energized(point: Name) | released(point: Name) | needs_lock(point: Name)
 
 // Why a request was refused. A refused request changes nothing.
 pub type Refusal =
@@ -48,6 +55,9 @@ pub type Refusal =
   | no_such_lock
   | not_your_lock(holder: Name)
   | too_many_locks
+  | still_inside
+  | not_inside
+  | unsafe(List<Gap>)
   | blocked(point: Point, later: List<Point>)  // `later` is the points isolated after `point`.
 
 pub fn Machine.is_isolated(self, name: Name) -> Bool {
@@ -67,6 +77,19 @@ pub spec fn Machine.has_lock(self, name: Name, lock: Lock) -> Bool {
   any point in @isolated {
     point.name == name and point.holders.get(lock.id) == lock.worker
   }
+}
+
+pub spec fn Machine.is_locked_by(self, name: Name, worker: Name) -> Bool {
+  any id: Name { @has_lock(name, Lock { id, worker }) }
+}
+
+// A lock can come off unless it's the last that a worker who is inside has on that point.
+pub spec fn Machine.can_remove(self, name: Name, lock: Lock) -> Bool {
+  has_another = any id: Name {
+    id != lock.id and @has_lock(name, Lock { id, worker: lock.worker })
+  }
+
+  @has_lock(name, lock) and (has_another or not @inside.has(lock.worker))
 }
 
 // A point takes a lock if it's isolated and not released, the lock isn't someone else's, and it has
@@ -119,19 +142,22 @@ pub fn Machine.place_lock(edit self, name: Name, lock: Lock) {
 }
 
 pub fn Machine.remove_lock(edit self, name: Name, lock: Lock) {
-  // The worker who placed a lock can always remove it, and nobody else can.
-  claim succeeds == (old self).has_lock(name, lock)
+  // Only the worker who placed a lock can remove it, and they can unless they're relying on it.
+  claim succeeds == (old self).can_remove(name, lock)
   claim if fails { identical(self, old self) }
   claim @order() == (old self).order()
 
   // It removes this lock, and leaves every other alone.
   claim every at: Name, other: Lock {
-    @has_lock(at, other) == ((old self).has_lock(at, other) and not (at == name and other == lock))
+    @has_lock(at, other)
+      == ((old self).has_lock(at, other) and not (succeeds and at == name and other == lock))
   }
 
   edit holders = @isolated[@position(name)].holders
   holder = holders.get(lock.id) else fail Refusal.no_such_lock
   if holder != lock.worker { fail Refusal.not_your_lock(holder) }
+  has_another = holders.any((id, worker) => id != lock.id and worker == lock.worker)
+  if @inside.has(lock.worker) and not has_another { fail Refusal.still_inside }
   holders.retain((id, _) => id != lock.id)
 }
 
@@ -180,4 +206,39 @@ pub fn Machine.restore(edit self, name: Name) {
   at = @position(name)
   if not @isolated[at].is_released { fail Refusal.no_permission }
   @isolated.remove(at)
+}
+
+// `points` is all of the machine's points, whether or not they're isolated.
+pub fn Machine.enter(edit self, worker: Name, points: [Name]) {
+  claim succeeds == every point in points { (old self).is_locked_by(point, worker) }
+  claim if fails { identical(self, old self) }
+  claim identical(@isolated, old @isolated)
+
+  // They go behind those who are inside, unless they're already among them.
+  claim if succeeds {
+    @inside == if (old @inside).has(worker) { old @inside } else { old @inside + [worker] }
+  }
+
+  gaps = points.filter_map(point => @gap_at(point, worker))
+  if not gaps.is_empty() { fail Refusal.unsafe(gaps) }
+  @inside.push_unique(worker)
+}
+
+// Returns none if the worker has a lock on that point.
+fn Machine.gap_at(self, name: Name, worker: Name) -> Gap? {
+  point = @isolated.first_where(point => point.name == name) else return :energized(name)
+  if point.is_released { return :released(name) }
+  if point.holders.any((_, holder) => holder == worker) { none } else { :needs_lock(name) }
+}
+
+pub fn Machine.leave(edit self, worker: Name) {
+  claim succeeds == (old @inside).has(worker)
+  claim if fails { identical(self, old self) }
+
+  // Everyone else keeps their place, and every lock stays on.
+  claim if succeeds { @inside == (old @inside).filter(other => other != worker) }
+  claim identical(@isolated, old @isolated)
+
+  if not @inside.has(worker) { fail Refusal.not_inside }
+  @inside.retain(other => other != worker)
 }

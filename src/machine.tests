@@ -43,3 +43,49 @@ test "a point takes 100 locks, and a repeated report still works when it's full"
   expect machine.place_lock("air", Lock { id: "100", worker: "bob" }) fails :too_many_locks
   machine.place_lock("air", anns_lock)
 }
+
+test "a worker is told of each point that lacks their own lock" {
+  var machine = machine_with(["oil", "power", "steam"])
+  machine.place_lock("oil", Lock { id: "ann", worker: "bob" })
+  machine.place_lock("power", anns_lock)
+  machine.release("steam")
+
+  expect machine.enter("ann", ["air", "oil", "power", "steam"]) fails :unsafe(gaps)
+    and gaps == [:energized("air"), :needs_lock("oil"), :released("steam")]
+  expect machine.inside.is_empty()
+}
+
+test "a worker who is inside can swap a lock, but can't take off their last on a point" {
+  var machine = machine_with(["air", "oil"])
+  machine.place_lock("air", anns_lock)
+  machine.place_lock("oil", anns_lock)
+  machine.place_lock("air", Lock { id: "blue-1", worker: "bob" })
+  machine.enter("ann", ["air", "oil"])
+  expect machine.remove_lock("air", anns_lock) fails :still_inside
+
+  spare = Lock { id: "red-2", worker: "ann" }
+  machine.place_lock("air", spare)
+  machine.remove_lock("air", anns_lock)
+  machine.remove_lock("air", Lock { id: "blue-1", worker: "bob" })
+  expect machine.remove_lock("air", spare) fails :still_inside
+
+  machine.leave("ann")
+  machine.remove_lock("air", spare)
+}
+
+test "workers keep the order that they went in, and a repeat doesn't change it" {
+  var machine = machine_with(["air"])
+  workers: List<Name> = ["cy", "ann", "bob"]
+  for worker in workers {
+    machine.place_lock("air", Lock { id: worker, worker })
+    machine.enter(worker, ["air"])
+  }
+
+  machine.enter("cy", ["air"])
+  expect machine.inside == workers
+
+  machine.leave("cy")
+  expect machine.leave("cy") fails :not_inside
+  machine.enter("cy", ["air"])
+  expect machine.inside == ["ann", "bob", "cy"]
+}

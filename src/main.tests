@@ -706,6 +706,56 @@ test "whatever fails, a point whose return was confirmed is shown as energized" 
   })
 }
 
+// ## Going in
+
+test "a worker who forgot a point isn't cleared, and one who is inside holds every point" {
+  with_server(() => {
+    sign_in(["power", "air", "oil"])
+    report([("power", "ISOLATE"), ("air", "ISOLATE"), ("oil", "ISOLATE")])
+    report([("power", "LOCK red ann"), ("oil", "LOCK red ann")])
+    check_dialog([
+      ("oil", "ENTER ann", "UNSAFE 1 / NEEDS-LOCK air"),
+      ("air", "LOCK red ann", "OK"),
+      ("oil", "ENTER ann", "OK"),
+    ])
+
+    wait(48h, jumps: 10)
+    check_dialog([
+      ("air", "UNLOCK red ann", "ERR still-inside"),
+      ("power", "LEAVE ann", "OK"),
+      ("air", "UNLOCK red ann", "OK"),
+    ])
+  })
+}
+
+// If it got OK, the first LEAVE could appear after a restart, with the worker in the machine.
+test "after a LEAVE that may have been saved, a worker isn't cleared on the old record" {
+  with_server(() => {
+    sign_in(["motor"])
+    report([("motor", "ISOLATE"), ("motor", "LOCK 1 ann"), ("motor", "ENTER ann")])
+    set_disk_fault(:error)
+    check_dialog([
+      ("motor", "LEAVE ann", "ERR unconfirmed"),
+      ("motor", "ENTER ann", "ERR try-later"),
+    ])
+  })
+}
+
+test "on a full disk, a worker is told what's unsafe, and isn't cleared unless that's saved" {
+  with_server(() => {
+    sign_in(["motor"])
+    report([("motor", "ISOLATE"), ("motor", "LOCK 1 ann")])
+    set_disk_fault(:full)
+    check_dialog([
+      ("motor", "ENTER bob", "UNSAFE 1 / NEEDS-LOCK motor"),
+      ("motor", "ENTER ann", "ERR try-later"),
+    ])
+
+    set_disk_fault(:ok)
+    expect send("motor", "LEAVE ann") == "ERR not-inside"
+  })
+}
+
 // ## A model
 // It's written from the spec, and keeps the time of each isolation where the server keeps a list.
 // Each machine has a model of its own. They use the same names for their points, locks and workers,
@@ -713,7 +763,7 @@ test "whatever fails, a point whose return was confirmed is shown as energized" 
 
 type MachineName = press | saw
 type PointName = power | air | oil
-type Tag = red | blue
+type Tag = red | blue | green
 type Worker = ann | bob
 data Padlock { point: PointName, tag: Tag, worker: Worker }
 
@@ -723,6 +773,8 @@ type Action =
   | unlock(Padlock)
   | energize(PointName)
   | restore(PointName)
+  | enter(PointName, Worker)
+  | leave(PointName, Worker)
   | garble(Padlock)
   | lose_power
 
@@ -733,6 +785,7 @@ type Model {
   isolated_at: Map<PointName, Int> = Map(),
   released: Set<PointName> = Set(),
   padlocks: List<Padlock> = [],
+  entered_at: Map<Worker, Int> = Map(),
   now: Int = 0,
 }
 
@@ -760,6 +813,8 @@ fn Model.lock(edit self, padlock: Padlock) -> Text {
 fn Model.unlock(edit self, padlock: Padlock) -> Text {
   if @objection(padlock) is some(error) { return error }
   if not @padlocks.has(padlock) { return "ERR no-such-lock" }
+  own = @padlocks.count(it => it.point == padlock.point and it.worker == padlock.worker)
+  if own == 1 and @entered_at.has(padlock.worker) { return "ERR still-inside" }
   @padlocks.retain(it => it != padlock)
   "OK"
 }
@@ -798,6 +853,31 @@ fn Model.restore(edit self, point: PointName) -> Text {
   "OK"
 }
 
+fn Model.enter(edit self, worker: Worker) -> Text {
+  var lines = List<Text>()
+  for point in PointName.all.sorted_by(point => point.name) {
+    if @padlocks.any(it => it.point == point and it.worker == worker) { continue }
+    word = if not @isolated_at.has(point) {
+      "ENERGIZED"
+    } else if @released.has(point) {
+      "RELEASED"
+    } else {
+      "NEEDS-LOCK"
+    }
+
+    lines.push("{word} {point.name}")
+  }
+
+  if not lines.is_empty() { return "UNSAFE {lines.size}\n{lines.join("\n")}" }
+  @now += 1
+  if not @entered_at.has(worker) { @entered_at[worker] = @now }
+  "OK"
+}
+
+fn Model.leave(edit self, worker: Worker) -> Text {
+  if @entered_at.swap_remove(worker) is none { "ERR not-inside" } else { "OK" }
+}
+
 fn Model.status(self) -> Text {
   live = PointName.all.filter(point => not @isolated_at.has(point))
   lines = @isolated_after(0) + live.map(point => "ENERGIZED {point.name}").sorted()
@@ -817,6 +897,8 @@ fn Model.act(edit self, action: Action) -> Exchange? {
     :unlock(it) => (station_at(@machine, it.point), "UNLOCK {words_for(it)}", @unlock(it))
     :energize(point) => ("sue", "ENERGIZE {@machine.name} {point.name}", @energize(point))
     :restore(point) => (station_at(@machine, point), "RESTORED", @restore(point))
+    :enter(point, worker) => (station_at(@machine, point), "ENTER {worker.name}", @enter(worker))
+    :leave(point, worker) => (station_at(@machine, point), "LEAVE {worker.name}", @leave(worker))
     :garble(it) => (station_at(@machine, it.point), "UNLOCK x {words_for(it)}", "ERR extra-field")
     :lose_power => return none
   }
@@ -876,7 +958,7 @@ test "the server agrees with a plain model of two machines" (actions: Actions) {
 
 // No station waits for a reply, and the disk is slow, so the lines pile up. A panel does wait, so
 // each of its requests has a connection of its own.
-test "lines that pile up are decided in the order that they arrived" (actions: Actions) {
+fn check_piled_up(actions: [(MachineName, Action)]) {
   var models = MachineName.all.map(machine => Model { machine })
   var owed = Map<Text, List<Text>>()  // The lines that each connection should be sent.
   with_two_machines(_ => {
@@ -902,6 +984,33 @@ test "lines that pile up are decided in the order that they arrived" (actions: A
 
     check_statuses(models)
   })
+}
+
+test "lines that pile up are decided in the order that they arrived" (actions: Actions) {
+  check_piled_up(actions)
+}
+
+// Generated actions seldom get a worker in. After these, both workers have locked every point of
+// both machines, and each is inside one of them.
+fn start_of_job() -> List<(MachineName, Action)> {
+  var actions = List<(MachineName, Action)>()
+  for machine in MachineName.all {
+    for point in PointName.all {
+      actions.push((machine, :isolate(point)))
+      actions.push((machine, :lock(Padlock { point, tag: :red, worker: :ann })))
+      actions.push((machine, :lock(Padlock { point, tag: :blue, worker: :bob })))
+    }
+  }
+
+  actions + [(:press, :enter(:air, :bob)), (:saw, :enter(:oil, :ann))]
+}
+
+test "the server agrees with the model when workers are inside" (actions: Actions) {
+  _ = check_against_models(start_of_job() + actions)
+}
+
+test "going in and coming out take their turn among lines that pile up" (actions: Actions) {
+  check_piled_up(start_of_job() + actions)
 }
 
 // Generated actions seldom get a whole machine locked out and then back.

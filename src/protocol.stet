@@ -3,7 +3,14 @@ import ./grammar
 import ./machine { Lock }
 import ./names { Name }
 
-pub type StationMessage = isolate | lock(Lock) | unlock(Lock) | restored
+pub type StationMessage =
+  | isolate
+  | lock(Lock)
+  | unlock(Lock)
+  | restored
+  | enter(worker: Name)
+  | leave(worker: Name)
+
 pub type PanelMessage = machines | status(machine: Name) | energize(machine: Name, point: Name)
 
 // What's wrong with a line that doesn't parse.
@@ -33,6 +40,8 @@ pub fn parse_station_message(line: [u8]) -> StationMessage {
     "LOCK" => :lock(words.lock())
     "UNLOCK" => :unlock(words.lock())
     "RESTORED" => :restored
+    "ENTER" => :enter(words.name("worker"))
+    "LEAVE" => :leave(words.name("worker"))
     "MACHINES" | "STATUS" | "ENERGIZE" => fail Fault.wrong_role
     else => fail Fault.unknown_command
   }
@@ -55,7 +64,7 @@ pub fn parse_panel_message(line: [u8]) -> PanelMessage {
     "MACHINES" => :machines
     "STATUS" => :status(words.name("machine"))
     "ENERGIZE" => :energize(words.name("machine"), words.name("point"))
-    "ISOLATE" | "LOCK" | "UNLOCK" | "RESTORED" => fail Fault.wrong_role
+    "ISOLATE" | "LOCK" | "UNLOCK" | "RESTORED" | "ENTER" | "LEAVE" => fail Fault.wrong_role
     else => fail Fault.unknown_command
   }
 

@@ -4,6 +4,8 @@ expect parse_station_message("ISOLATE") == :isolate
 expect parse_station_message("RESTORED") == :restored
 expect parse_station_message(" LOCK  red-1 ann ") == :lock(Lock { id: "red-1", worker: "ann" })
 expect parse_station_message("UNLOCK red-1 ann") == :unlock(Lock { id: "red-1", worker: "ann" })
+expect parse_station_message("ENTER ann") == :enter("ann")
+expect parse_station_message("LEAVE ann") == :leave("ann")
 
 fn station_error(line: [u8]) -> Text? {
   _ = parse_station_message(line) catch fault { return replies.for_fault(fault) }
@@ -26,6 +28,10 @@ test "a station's line that doesn't parse is told its fault" {
     ("LOCK red-1 ann bob", "extra-field"),
     ("ISOLATE air", "extra-field"),
     ("RESTORED now", "extra-field"),
+    ("ENTER", "missing-field worker"),
+    ("LEAVE", "missing-field worker"),
+    ("ENTER Ann", "bad-field worker"),
+    ("LEAVE ann now", "extra-field"),
   ] {
     expect station_error(line) == "ERR {error}"
   }
@@ -38,6 +44,7 @@ test "a panel's line that doesn't parse is told its fault" {
   expect parse_panel_message("MACHINES all") fails :extra_field
   expect parse_panel_message("UNLOCK red-1 ann") fails :wrong_role
   expect parse_panel_message("RESTORED") fails :wrong_role
+  expect parse_panel_message(each("ENTER ann", "LEAVE ann")) fails :wrong_role
   expect parse_panel_message("HELLO again") fails :unknown_command
 }
 

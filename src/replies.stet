@@ -1,6 +1,6 @@
 // The text of each reply, without its last newline. README.md lists them.
 import error
-import ./machine { Machine, Point, Refusal }
+import ./machine { Gap, Machine, Point, Refusal }
 import ./names { Name }
 import ./protocol { Fault }
 import ./roster { Client }
@@ -28,10 +28,10 @@ pub fn for_fault(fault: Fault) -> Text {
 }
 
 pub fn for_refusal(refusal: Refusal) -> Text {
-  claim if refusal is :blocked(point, later) {
-    result == wording.blocked(point, later)
-  } else {
-    result.starts_with("ERR ")
+  claim match refusal {
+    :blocked(point, later) => result == wording.blocked(point, later)
+    :unsafe(gaps) => result == wording.unsafe(gaps)
+    else => result.starts_with("ERR ")
   }
 
   match refusal {
@@ -44,6 +44,9 @@ pub fn for_refusal(refusal: Refusal) -> Text {
     :no_such_lock => "ERR no-such-lock"
     :not_your_lock(holder) => "ERR not-your-lock {holder}"
     :too_many_locks => "ERR too-many-locks"
+    :still_inside => "ERR still-inside"
+    :not_inside => "ERR not-inside"
+    :unsafe(gaps) => listing("UNSAFE", gaps.map(gap => gap_line(gap)))
     :blocked(point, later) => listing("BLOCKED", lock_lines(point) + isolation_lines(later))
   }
 }
@@ -83,6 +86,14 @@ fn lock_lines(point: Point) -> List<Text> {
   claim result == wording.lock_lines(point)
 
   point.holders.map((id, worker) => "LOCK {point.name} {id} {worker}")
+}
+
+fn gap_line(gap: Gap) -> Text {
+  match gap {
+    :energized(point) => "ENERGIZED {point}"
+    :released(point) => "RELEASED {point}"
+    :needs_lock(point) => "NEEDS-LOCK {point}"
+  }
 }
 
 fn listing(heading: Str, lines: [Text]) -> Text {

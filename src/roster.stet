@@ -53,6 +53,8 @@ pub spec fn Roster.has(self, station: Station) -> Bool {
   @points.get(station.machine) is some(points) and points.has(station.point)
 }
 
+pub spec fn Roster.has_machine(self, machine: Name) -> Bool { @points.has(machine) }
+
 pub fn Roster.machines(self) -> List<Name> { @points.keys().sorted() }
 
 // Returns none if the machine has no stations.

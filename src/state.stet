@@ -28,19 +28,29 @@ pub fn State.machine(self, name: Name) -> Machine {
   claim if @machines.row(name) is some(row) {
     identical(result, row)
   } else {
-    result.isolated.is_empty()
+    result.isolated.is_empty() and result.inside.is_empty()
   }
 
   @machines.get(name) else Machine.new()
 }
 
-pub fn State.record(edit self, station: Station, message: StationMessage) {
+// Whether the worker has a lock on every point that the roster gives the machine.
+spec fn is_covered(machine: Machine, name: Name, worker: Name, roster: Roster) -> Bool {
+  every point: Name {
+    if roster.has(Station { machine: name, point }) { machine.is_locked_by(point, worker) }
+  }
+}
+
+pub fn State.record(edit self, station: Station, message: StationMessage, roster: Roster) {
   spec was = (old self).machine(station.machine)
   claim succeeds == match message {
     :isolate => not was.order().has(station.point)
     :lock(lock) => was.can_take(station.point, lock)
-    :unlock(lock) => was.has_lock(station.point, lock)
+    :unlock(lock) => was.can_remove(station.point, lock)
     :restored => was.is_released(station.point)
+    :enter(worker) =>
+      roster.has_machine(station.machine) and is_covered(was, station.machine, worker, roster)
+    :leave(worker) => was.inside.has(worker)
   }
 
   claim if fails { identical(self, old self) }
@@ -49,7 +59,7 @@ pub fn State.record(edit self, station: Station, message: StationMessage) {
   claim if succeeds {
     @machine(station.machine).order() == match message {
       :isolate => was.order() + [station.point]
-      :lock(_) | :unlock(_) => was.order()
+      :lock(_) | :unlock(_) | :enter(_) | :leave(_) => was.order()
       :restored => was.order().filter(point => point != station.point)
     }
   }
@@ -96,6 +106,11 @@ pub fn State.record(edit self, station: Station, message: StationMessage) {
     :lock(lock) => changed.place_lock(station.point, lock)
     :unlock(lock) => changed.remove_lock(station.point, lock)
     :restored => changed.restore(station.point)
+    :enter(worker) => {
+      points = roster.points_of(station.machine) else fail Refusal.no_such_machine
+      changed.enter(worker, points)
+    }
+    :leave(worker) => changed.leave(worker)
   }
 
   @machines.put(station.machine, changed)

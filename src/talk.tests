@@ -89,11 +89,12 @@ fn is_safe() -> Bool {
 
 // Ann isolates each point and locks it.
 fn lock_out() {
+  roster = roster.from_env()
   for point in isolation_order {
     database.change(rules.no_caller(), (state, _) => {
       station = Station { machine: "press", point }
-      state.record(station, :isolate)
-      state.record(station, :lock(Lock { id: "red", worker: "ann" }))
+      state.record(station, :isolate, roster)
+      state.record(station, :lock(Lock { id: "red", worker: "ann" }), roster)
     })
 
     Floor.hang(point, "ann")
@@ -396,11 +397,12 @@ fn check_race(
   released: Name? = none,
 ) {
   (faults, first) = (each(fault_groups), each("air", "sue"))
+  roster = roster.from_env()
   lines = Map<Text, Text>.of_pairs([("air", station_line), ("sue", panel_line)])
   with saved_state.Store = database.open_in("data") {
     for (point, message) in set_up {
       station = Station { machine: "press", point }
-      database.change(rules.no_caller(), (state, _) => state.record(station, message))
+      database.change(rules.no_caller(), (state, _) => state.record(station, message, roster))
     }
 
     if released is some(point) {

@@ -1,6 +1,6 @@
-// What a panel has to be told, byte for byte. It's only for claims, and shares no code with the
+// What a client has to be told, byte for byte. It's only for claims, and shares no code with the
 // replies, so that one slip can't change both.
-import ./machine { Machine, Point }
+import ./machine { Gap, Machine, Point }
 import ./names { Name }
 
 // The point's own locks, and then each point that was isolated after it, with its locks.
@@ -12,6 +12,16 @@ pub spec fn blocked(point: Point, later: [Point]) -> [u8] {
 pub spec fn status(machine: Machine, points: [Name]) -> [u8] {
   energized = points.filter(point => not machine.order().has(point))
   listing("OK", isolation_lines(machine.isolated) + energized.map(point => "ENERGIZED " + point))
+}
+
+pub spec fn unsafe(gaps: [Gap]) -> [u8] { listing("UNSAFE", gaps.map(gap => gap_line(gap))) }
+
+spec fn gap_line(gap: Gap) -> [u8] {
+  match gap {
+    :energized(point) => "ENERGIZED " + point
+    :released(point) => "RELEASED " + point
+    :needs_lock(point) => "NEEDS-LOCK " + point
+  }
 }
 
 pub spec fn listing(heading: [u8], lines: [[u8]]) -> [u8] {
