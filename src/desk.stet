@@ -48,7 +48,9 @@ fn reply_to(roster: Roster, request: Request) -> Text {
 
   // If the point is blocked, the panel is sent every line of what's blocking.
   claim every save_grant failed failure {
-    if failure is Refusal.blocked(point, later) { result == wording.blocked(point, later) }
+    if failure is Refusal.blocked(point, later, inside) {
+      result == wording.blocked(point, later, inside)
+    }
   }
 
   // Nothing is saved but what was asked for, and only once.

@@ -58,7 +58,8 @@ pub type Refusal =
   | still_inside
   | not_inside
   | unsafe(List<Gap>)
-  | blocked(point: Point, later: List<Point>)  // `later` is the points isolated after `point`.
+  // `later` is the points isolated after `point`, and `inside` is the workers in its machine.
+  | blocked(point: Point, later: List<Point>, inside: List<Name>)
 
 pub fn Machine.is_isolated(self, name: Name) -> Bool {
   claim result == @order().has(name)
@@ -169,18 +170,19 @@ pub fn Machine.release(edit self, name: Name) {
   claim if succeeds { is_last_released(order, @isolated) }
   claim if fails { identical(self, old self) }
 
-  // A refusal of an isolated point has its locks, and all of the points after it.
+  // A refusal of an isolated point has its locks, all of the points after it and everyone inside.
   claim every i in 0..order.size {
     if fails and order[i].name == name {
-      fails Refusal.blocked(point, later)
+      fails Refusal.blocked(point, later, inside)
         and identical(point, order[i])
         and identical(later, order[i + 1..])
+        and inside == old @inside
     }
   }
 
   at = @position(name)
   if at < @isolated.size - 1 or not @isolated[at].holders.is_empty() {
-    fail Refusal.blocked(@isolated[at], @isolated[at + 1..])
+    fail Refusal.blocked(@isolated[at], @isolated[at + 1..], @inside)
   }
 
   @isolated[at].is_released = true

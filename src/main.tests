@@ -728,6 +728,20 @@ test "a worker who forgot a point isn't cleared, and one who is inside holds eve
   })
 }
 
+test "a panel sees who is inside, in the order that they went in" {
+  with_server(() => {
+    sign_in(["motor", "sue"])
+    report([("motor", "ISOLATE"), ("motor", "LOCK 1 ann"), ("motor", "LOCK 2 bob")])
+    report([("motor", "ENTER bob"), ("motor", "ENTER ann")])
+    lines = "LOCK motor 1 ann / LOCK motor 2 bob / INSIDE bob / INSIDE ann"
+    check_dialog([
+      ("sue", "STATUS saw", "OK 5 / ISOLATED motor / {lines}"),
+      ("sue", "ENERGIZE saw motor", "BLOCKED 4 / {lines}"),
+      ("sue", "STATUS press", "OK 3 / ENERGIZED air / ENERGIZED oil / ENERGIZED power"),
+    ])
+  })
+}
+
 // If it got OK, the first LEAVE could appear after a restart, with the worker in the machine.
 test "after a LEAVE that may have been saved, a worker isn't cleared on the old record" {
   with_server(() => {
@@ -837,9 +851,13 @@ fn Model.isolated_after(self, time: Int) -> List<Text> {
   lines
 }
 
+fn Model.inside_lines(self) -> List<Text> {
+  @entered_at.entry_list().sorted_by(it => it.value).map(it => "INSIDE {it.key.name}")
+}
+
 fn Model.energize(edit self, point: PointName) -> Text {
   time = @isolated_at.get(point) else return "ERR not-isolated"
-  blockers = @locks_on(point) + @isolated_after(time)
+  blockers = @locks_on(point) + @isolated_after(time) + @inside_lines()
   if not blockers.is_empty() { return "BLOCKED {blockers.size}\n{blockers.join("\n")}" }
   @released.add(point)
   "GRANTED {@machine.name} {point.name}"
@@ -880,7 +898,8 @@ fn Model.leave(edit self, worker: Worker) -> Text {
 
 fn Model.status(self) -> Text {
   live = PointName.all.filter(point => not @isolated_at.has(point))
-  lines = @isolated_after(0) + live.map(point => "ENERGIZED {point.name}").sorted()
+  lines =
+    @isolated_after(0) + live.map(point => "ENERGIZED {point.name}").sorted() + @inside_lines()
   "OK {lines.size}\n{lines.join("\n")}"
 }
 

@@ -29,7 +29,7 @@ pub fn for_fault(fault: Fault) -> Text {
 
 pub fn for_refusal(refusal: Refusal) -> Text {
   claim match refusal {
-    :blocked(point, later) => result == wording.blocked(point, later)
+    :blocked(point, later, inside) => result == wording.blocked(point, later, inside)
     :unsafe(gaps) => result == wording.unsafe(gaps)
     else => result.starts_with("ERR ")
   }
@@ -47,7 +47,8 @@ pub fn for_refusal(refusal: Refusal) -> Text {
     :still_inside => "ERR still-inside"
     :not_inside => "ERR not-inside"
     :unsafe(gaps) => listing("UNSAFE", gaps.map(gap => gap_line(gap)))
-    :blocked(point, later) => listing("BLOCKED", lock_lines(point) + isolation_lines(later))
+    :blocked(point, later, inside) =>
+      listing("BLOCKED", lock_lines(point) + isolation_lines(later) + inside_lines(inside))
   }
 }
 
@@ -67,7 +68,8 @@ pub fn for_status(machine: Machine, points: [Name]) -> Text {
   claim result == wording.status(machine, points)
 
   energized = points.filter(point => not machine.is_isolated(point))
-  listing("OK", isolation_lines(machine.isolated) + energized.map(point => "ENERGIZED {point}"))
+  point_lines = isolation_lines(machine.isolated) + energized.map(point => "ENERGIZED {point}")
+  listing("OK", point_lines + inside_lines(machine.inside))
 }
 
 fn isolation_lines(points: [Point]) -> List<Text> {
@@ -86,6 +88,12 @@ fn lock_lines(point: Point) -> List<Text> {
   claim result == wording.lock_lines(point)
 
   point.holders.map((id, worker) => "LOCK {point.name} {id} {worker}")
+}
+
+fn inside_lines(workers: [Name]) -> List<Text> {
+  claim result == wording.inside_lines(workers)
+
+  workers.map(worker => "INSIDE {worker}")
 }
 
 fn gap_line(gap: Gap) -> Text {

@@ -122,12 +122,14 @@ pub fn State.release(edit self, name: Name, point: Name) {
   claim if succeeds { is_last_released(order, @machine(name).isolated) }
   claim if fails { identical(self, old self) }
 
-  // A refusal of an isolated point has its saved locks, and all of the points after it.
+  // A refusal of an isolated point has its saved locks, all the points after it and everyone
+  // inside.
   claim every i in 0..order.size {
     if fails and order[i].name == point {
-      fails Refusal.blocked(held, later)
+      fails Refusal.blocked(held, later, inside)
         and identical(held, order[i])
         and identical(later, order[i + 1..])
+        and inside == (old self).machine(name).inside
     }
   }
 

@@ -3,15 +3,16 @@
 import ./machine { Gap, Machine, Point }
 import ./names { Name }
 
-// The point's own locks, and then each point that was isolated after it, with its locks.
-pub spec fn blocked(point: Point, later: [Point]) -> [u8] {
-  listing("BLOCKED", lock_lines(point) + isolation_lines(later))
+// The point's own locks, each point that was isolated after it with its locks, and who is inside.
+pub spec fn blocked(point: Point, later: [Point], inside: [Name]) -> [u8] {
+  listing("BLOCKED", lock_lines(point) + isolation_lines(later) + inside_lines(inside))
 }
 
-// Each isolated point with its locks, and then the rest of the machine's points.
+// Each isolated point with its locks, the rest of the machine's points, and who is inside.
 pub spec fn status(machine: Machine, points: [Name]) -> [u8] {
   energized = points.filter(point => not machine.order().has(point))
-  listing("OK", isolation_lines(machine.isolated) + energized.map(point => "ENERGIZED " + point))
+  point_lines = isolation_lines(machine.isolated) + energized.map(point => "ENERGIZED " + point)
+  listing("OK", point_lines + inside_lines(machine.inside))
 }
 
 pub spec fn unsafe(gaps: [Gap]) -> [u8] { listing("UNSAFE", gaps.map(gap => gap_line(gap))) }
@@ -39,3 +40,5 @@ spec fn point_line(point: Point) -> [u8] {
 pub spec fn lock_lines(point: Point) -> [[u8]] {
   point.holders.entry_list().map(lock => "LOCK " + point.name + " " + lock.key + " " + lock.value)
 }
+
+pub spec fn inside_lines(workers: [Name]) -> [[u8]] { workers.map(worker => "INSIDE " + worker) }
