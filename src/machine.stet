@@ -227,7 +227,7 @@ pub fn Machine.enter(edit self, worker: Name, points: [Name]) {
 }
 
 // Returns none if the worker has a lock on that point.
-fn Machine.gap_at(self, name: Name, worker: Name) -> Gap? {
+pub fn Machine.gap_at(self, name: Name, worker: Name) -> Gap? {
   point = @isolated.first_where(point => point.name == name) else return :energized(name)
   if point.is_released { return :released(name) }
   if point.holders.any((_, holder) => holder == worker) { none } else { :needs_lock(name) }

@@ -21,6 +21,16 @@ data Options is cli.Cli {
   data: cli.File?,      // the folder that holds the isolations and locks (data by default)
 }
 
+// A point that's new in TOKENS is energized, so it would put the workers in its machine at risk.
+fn check_workers(clients: Roster) {
+  if database.state().unlocked_station(clients) is some((station, worker)) {
+    fail config.exit_error(
+      2,
+      "{worker} is inside {station.machine}, so TOKENS can't add the point {station.point}",
+    )
+  }
+}
+
 // If an isolated point were renamed in TOKENS, its locks would stay under the old name, and the new
 // name could be re-energized without them.
 fn check_stations(clients: Roster) {
@@ -38,6 +48,7 @@ fn main() {
   clients = roster.from_env()
   data: Path = options.data?.path() else "data"
   with saved_state.Store = database.open_in(data) {
+    check_workers(clients)
     check_stations(clients)
     database.upkeep().run(() => talk.serve(options.listen, clients))
   }

@@ -742,6 +742,42 @@ test "a panel sees who is inside, in the order that they went in" {
   })
 }
 
+test "a machine can't gain a point while a worker is inside it, even by renaming one" {
+  changed =
+    each("{tokens},station/saw/blade:blade-secret-token", tokens.replace("saw/motor", "saw/blade"))
+  with_server(() => {
+    sign_in(["motor"])
+    report([("motor", "ISOLATE"), ("motor", "LOCK 1 ann"), ("motor", "ENTER ann")])
+    send_sigterm()
+
+    since = checkpoint()
+    start(["TOKENS={changed}"])
+    expect since.exit_codes() == [2]
+    expect since.was_logged(`"ann" is inside saw, so TOKENS can't add the point blade`)
+
+    start(["TOKENS={tokens}"])
+    reconnect(["motor"])
+    expect send("motor", "UNLOCK 1 ann") == "ERR still-inside"
+  })
+}
+
+test "a machine that nobody is inside can gain a point, which a worker then has to lock" {
+  with_server(() => {
+    sign_in(["motor"])
+    report([("motor", "ISOLATE"), ("motor", "LOCK 1 ann"), ("motor", "ENTER ann")])
+    send_sigterm()
+
+    start(["TOKENS={tokens},station/press/ram:ram-secret-token"])
+    reconnect(["motor"])
+    report([("motor", "LEAVE ann")])
+    send_sigterm()
+
+    start(["TOKENS={tokens},station/saw/blade:blade-secret-token"])
+    reconnect(["motor"])
+    expect send("motor", "ENTER ann") == "UNSAFE 1\nENERGIZED blade"
+  })
+}
+
 // If it got OK, the first LEAVE could appear after a restart, with the worker in the machine.
 test "after a LEAVE that may have been saved, a worker isn't cleared on the old record" {
   with_server(() => {

@@ -41,6 +41,13 @@ spec fn is_covered(machine: Machine, name: Name, worker: Name, roster: Roster) -
   }
 }
 
+// Everyone who is inside a machine has a lock on every one of its points.
+pub spec fn State.protects_workers(self, roster: Roster) -> Bool {
+  every name: Name, worker: Name {
+    if @machine(name).inside.has(worker) { is_covered(@machine(name), name, worker, roster) }
+  }
+}
+
 pub fn State.record(edit self, station: Station, message: StationMessage, roster: Roster) {
   spec was = (old self).machine(station.machine)
   claim succeeds == match message {
@@ -176,6 +183,29 @@ pub fn State.missing_station(self, roster: Roster) -> Station? {
     points = roster.points_of(row.key()) else []
     for point in row.value().isolated {
       if not points.has(point.name) { return Station { machine: row.key(), point: point.name } }
+    }
+  }
+
+  none
+}
+
+// Returns a point in the roster that lacks the lock of a worker who is inside its machine, with
+// that worker, if there is one.
+pub fn State.unlocked_station(self, roster: Roster) -> (Station, Name)? {
+  claim (result is none) == @protects_workers(roster)
+  claim if result is some((station, worker)) {
+    roster.has(station)
+      and @machine(station.machine).inside.has(worker)
+      and not @machine(station.machine).is_locked_by(station.point, worker)
+  }
+
+  for row in @machines.all() {
+    machine = row.value()
+    points = roster.points_of(row.key()) else []
+    for worker in machine.inside {
+      if points.first_where(point => machine.gap_at(point, worker) is not none) is some(point) {
+        return (Station { machine: row.key(), point }, worker)
+      }
     }
   }
 
