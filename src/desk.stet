@@ -85,6 +85,7 @@ fn answer(roster: Roster, request: Request) -> Text {
     :from_panel(:machines) => replies.for_machines(roster.machines())
     :from_panel(:status(name)) =>
       replies.for_status(database.state().machine(name), points_of(roster, name))
+    :from_panel(:worker(worker)) => replies.for_worker(worker, database.state(), roster.machines())
     :from_panel(:energize(name, point)) => {
       if not points_of(roster, name).has(point) { fail Refusal.no_such_point }
       save_grant(name, point)

@@ -19,7 +19,7 @@ pub spec fn station_fault(line: [u8]) -> Fault? {
     return field_fault(words, 1, "worker") else end_fault(words, 2)
   }
 
-  if command == "MACHINES" or command == "STATUS" or command == "ENERGIZE" {
+  if command == "MACHINES" or command == "STATUS" or command == "ENERGIZE" or command == "WORKER" {
     :wrong_role
   } else {
     :unknown_command
@@ -34,6 +34,10 @@ pub spec fn panel_fault(line: [u8]) -> Fault? {
   if command == "MACHINES" { return end_fault(words, 1) }
   if command == "STATUS" {
     return field_fault(words, 1, "machine") else end_fault(words, 2)
+  }
+
+  if command == "WORKER" {
+    return field_fault(words, 1, "worker") else end_fault(words, 2)
   }
 
   if command == "ENERGIZE" {
@@ -82,5 +86,6 @@ pub spec fn panel_words(message: PanelMessage) -> [[u8]] {
     :machines => ["MACHINES"]
     :status(machine) => ["STATUS", machine]
     :energize(machine, point) => ["ENERGIZE", machine, point]
+    :worker(worker) => ["WORKER", worker]
   }
 }

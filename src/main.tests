@@ -806,6 +806,25 @@ test "on a full disk, a worker is told what's unsafe, and isn't cleared unless t
   })
 }
 
+test "a worker's locks are listed by machine, and then as STATUS gives them" {
+  with_server(() => {
+    sign_in(["power", "air", "motor", "sue"])
+    report([("motor", "ISOLATE"), ("motor", "LOCK 1 ann"), ("motor", "ENTER ann")])
+    report([("power", "ISOLATE"), ("air", "ISOLATE"), ("air", "LOCK 2 ann")])
+    report([("power", "LOCK 5 ann"), ("power", "LOCK 4 anna"), ("power", "LOCK 3 ann")])
+
+    expect send("sue", "WORKER ann").lines() == [
+      "OK 5",
+      "HOLDS press power 5",
+      "HOLDS press power 3",
+      "HOLDS press air 2",
+      "IN saw",
+      "HOLDS saw motor 1",
+    ]
+    expect send("sue", "WORKER an") == "OK 0"
+  })
+}
+
 // ## A model
 // It's written from the spec, and keeps the time of each isolation where the server keeps a list.
 // Each machine has a model of its own. They use the same names for their points, locks and workers,
@@ -939,6 +958,14 @@ fn Model.status(self) -> Text {
   "OK {lines.size}\n{lines.join("\n")}"
 }
 
+fn Model.worker_lines(self, worker: Worker) -> List<Text> {
+  locks = @padlocks
+    .filter(it => it.worker == worker)
+    .sorted_by(it => @isolated_at[it.point])
+    .map(it => "HOLDS {@machine.name} {it.point.name} {it.tag.name}")
+  if @entered_at.has(worker) { ["IN {@machine.name}"] + locks } else { locks }
+}
+
 fn station_at(machine: MachineName, point: PointName) -> Text { "{machine.name}-{point.name}" }
 
 // A client's line, and the reply that it should get.
@@ -981,9 +1008,14 @@ fn with_two_machines(scenario: fn([Text])) {
   })
 }
 
-fn check_statuses(models: [Model]) {
+fn check_listings(models: [Model]) {
   for model in models {
     expect send("sue", "STATUS {model.machine.name}") == model.status()
+  }
+
+  for worker in Worker.all {
+    lines = models.flat_map(model => model.worker_lines(worker))
+    expect send("sue", "WORKER {worker.name}") == (["OK {lines.size}"] + lines).join("\n")
   }
 }
 
@@ -1000,7 +1032,7 @@ fn check_against_models(actions: [(MachineName, Action)]) -> List<Model> {
         reconnect(clients)
       }
 
-      check_statuses(models)
+      check_listings(models)
     }
   })
 
@@ -1037,7 +1069,7 @@ fn check_piled_up(actions: [(MachineName, Action)]) {
       expect early + late == lines
     }
 
-    check_statuses(models)
+    check_listings(models)
   })
 }
 

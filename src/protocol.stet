@@ -11,7 +11,11 @@ pub type StationMessage =
   | enter(worker: Name)
   | leave(worker: Name)
 
-pub type PanelMessage = machines | status(machine: Name) | energize(machine: Name, point: Name)
+pub type PanelMessage =
+  | machines
+  | status(machine: Name)
+  | energize(machine: Name, point: Name)
+  | worker(Name)
 
 // What's wrong with a line that doesn't parse.
 pub type Fault =
@@ -42,7 +46,7 @@ pub fn parse_station_message(line: [u8]) -> StationMessage {
     "RESTORED" => :restored
     "ENTER" => :enter(words.name("worker"))
     "LEAVE" => :leave(words.name("worker"))
-    "MACHINES" | "STATUS" | "ENERGIZE" => fail Fault.wrong_role
+    "MACHINES" | "STATUS" | "ENERGIZE" | "WORKER" => fail Fault.wrong_role
     else => fail Fault.unknown_command
   }
 
@@ -64,6 +68,7 @@ pub fn parse_panel_message(line: [u8]) -> PanelMessage {
     "MACHINES" => :machines
     "STATUS" => :status(words.name("machine"))
     "ENERGIZE" => :energize(words.name("machine"), words.name("point"))
+    "WORKER" => :worker(words.name("worker"))
     "ISOLATE" | "LOCK" | "UNLOCK" | "RESTORED" | "ENTER" | "LEAVE" => fail Fault.wrong_role
     else => fail Fault.unknown_command
   }

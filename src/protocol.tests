@@ -21,6 +21,7 @@ test "a station's line that doesn't parse is told its fault" {
     ("lock red-1 ann", "unknown-command"),
     ("STATUS press", "wrong-role"),
     ("ENERGIZE press air", "wrong-role"),
+    ("WORKER ann", "wrong-role"),
     ("LOCK", "missing-field lock"),
     ("UNLOCK red-1", "missing-field worker"),
     ("LOCK red/1 ann", "bad-field lock"),
@@ -41,6 +42,9 @@ test "a panel's line that doesn't parse is told its fault" {
   expect parse_panel_message("STATUS") fails :missing("machine")
   expect parse_panel_message("STATUS Press") fails :bad("machine")
   expect parse_panel_message("ENERGIZE press") fails :missing("point")
+  expect parse_panel_message("WORKER") fails :missing("worker")
+  expect parse_panel_message("WORKER Ann") fails :bad("worker")
+  expect parse_panel_message("WORKER ann bob") fails :extra_field
   expect parse_panel_message("MACHINES all") fails :extra_field
   expect parse_panel_message("UNLOCK red-1 ann") fails :wrong_role
   expect parse_panel_message("RESTORED") fails :wrong_role

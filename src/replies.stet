@@ -4,6 +4,7 @@ import ./machine { Gap, Machine, Point, Refusal }
 import ./names { Name }
 import ./protocol { Fault }
 import ./roster { Client }
+import ./state { State }
 import ./wording
 
 pub fn for_sign_in(client: Client) -> Text {
@@ -70,6 +71,33 @@ pub fn for_status(machine: Machine, points: [Name]) -> Text {
   energized = points.filter(point => not machine.is_isolated(point))
   point_lines = isolation_lines(machine.isolated) + energized.map(point => "ENERGIZED {point}")
   listing("OK", point_lines + inside_lines(machine.inside))
+}
+
+// `names` is all of the machines, in the order that they're to be listed.
+pub fn for_worker(worker: Name, state: State, names: [Name]) -> Text {
+  claim result == wording.worker(worker, state, names)
+
+  listing("OK", names.flat_map(name => worker_lines(worker, name, state.machine(name))))
+}
+
+fn worker_lines(worker: Name, name: Name, machine: Machine) -> List<Text> {
+  claim result == wording.worker_lines(worker, name, machine)
+
+  var lines = List<Text>()
+  if machine.inside.has(worker) { lines.push("IN {name}") }
+  for point in machine.isolated { lines.append(holds_lines(worker, name, point)) }
+  lines
+}
+
+fn holds_lines(worker: Name, machine: Name, point: Point) -> List<Text> {
+  claim result == wording.holds_lines(worker, machine, point)
+
+  var lines = List<Text>()
+  for id, holder in point.holders {
+    if holder == worker { lines.push("HOLDS {machine} {point.name} {id}") }
+  }
+
+  lines
 }
 
 fn isolation_lines(points: [Point]) -> List<Text> {

@@ -2,6 +2,7 @@
 // replies, so that one slip can't change both.
 import ./machine { Gap, Machine, Point }
 import ./names { Name }
+import ./state { State }
 
 // The point's own locks, each point that was isolated after it with its locks, and who is inside.
 pub spec fn blocked(point: Point, later: [Point], inside: [Name]) -> [u8] {
@@ -13,6 +14,21 @@ pub spec fn status(machine: Machine, points: [Name]) -> [u8] {
   energized = points.filter(point => not machine.order().has(point))
   point_lines = isolation_lines(machine.isolated) + energized.map(point => "ENERGIZED " + point)
   listing("OK", point_lines + inside_lines(machine.inside))
+}
+
+// For each of the machines in turn, whether the worker is inside it, and then their locks there.
+pub spec fn worker(worker: Name, state: State, names: [Name]) -> [u8] {
+  listing("OK", names.flat_map(name => worker_lines(worker, name, state.machine(name))))
+}
+
+pub spec fn worker_lines(worker: Name, name: Name, machine: Machine) -> [[u8]] {
+  locks = machine.isolated.flat_map(point => holds_lines(worker, name, point))
+  if machine.inside.has(worker) { ["IN " + name] + locks } else { locks }
+}
+
+pub spec fn holds_lines(worker: Name, machine: Name, point: Point) -> [[u8]] {
+  locks = point.holders.entry_list().filter(lock => lock.value == worker)
+  locks.map(lock => "HOLDS " + machine + " " + point.name + " " + lock.key)
 }
 
 pub spec fn unsafe(gaps: [Gap]) -> [u8] { listing("UNSAFE", gaps.map(gap => gap_line(gap))) }
