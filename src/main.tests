@@ -825,6 +825,141 @@ test "a worker's locks are listed by machine, and then as STATUS gives them" {
   })
 }
 
+test "workers are cleared to go in, and stay covered through crashes until they're out" {
+  with_server(() => {
+    clients: List<Text> = ["power", "air", "oil", "motor", "sue"]
+    sign_in(clients)
+    report([("power", "ISOLATE"), ("power", "LOCK red ann")])
+    report([("oil", "ISOLATE"), ("oil", "LOCK blue bob"), ("air", "ISOLATE")])
+    check_dialog([
+      ("sue", "ENERGIZE press air", "GRANTED press air"),
+      ("power", "ENTER ann", "UNSAFE 2 / RELEASED air / NEEDS-LOCK oil"),
+      ("air", "RESTORED", "OK"),
+      ("air", "ENTER bob", "UNSAFE 2 / ENERGIZED air / NEEDS-LOCK power"),
+      ("power", "LEAVE ann", "ERR not-inside"),
+    ])
+
+    report([("air", "ISOLATE"), ("air", "LOCK red ann"), ("air", "LOCK blue bob")])
+    report([("oil", "LOCK red ann"), ("power", "LOCK blue bob")])
+    report([("oil", "ENTER bob"), ("air", "ENTER ann"), ("power", "ENTER bob")])
+    expect send("sue", "STATUS press").lines() == [
+      "OK 11",
+      "ISOLATED power",
+      "LOCK power red ann",
+      "LOCK power blue bob",
+      "ISOLATED oil",
+      "LOCK oil blue bob",
+      "LOCK oil red ann",
+      "ISOLATED air",
+      "LOCK air red ann",
+      "LOCK air blue bob",
+      "INSIDE bob",
+      "INSIDE ann",
+    ]
+
+    check_dialog([
+      ("air", "UNLOCK red ann", "ERR still-inside"),
+      ("air", "UNLOCK red bob", "ERR not-your-lock ann"),
+      ("air", "LOCK green ann", "OK"),
+      ("air", "UNLOCK red ann", "OK"),
+      ("air", "UNLOCK green ann", "ERR still-inside"),
+      (
+        "sue",
+        "ENERGIZE press air",
+        "BLOCKED 4 / LOCK air blue bob / LOCK air green ann / INSIDE bob / INSIDE ann",
+      ),
+      ("motor", "ISOLATE", "OK"),
+      ("motor", "LOCK gold ann", "OK"),
+      ("motor", "LEAVE ann", "ERR not-inside"),
+      ("motor", "ENTER ann", "OK"),
+    ])
+
+    kill()
+    start([])
+    reconnect(clients)
+    in_both = [
+      "OK 6",
+      "IN press",
+      "HOLDS press power red",
+      "HOLDS press oil red",
+      "HOLDS press air green",
+      "IN saw",
+      "HOLDS saw motor gold",
+    ].join(" / ")
+    check_dialog([("sue", "WORKER ann", in_both), ("sue", "WORKER cy", "OK 0")])
+
+    send_sigterm()
+    since = checkpoint()
+    start(["TOKENS={tokens},station/press/ram:ram-secret-token"])
+    expect since.exit_codes() == [2]
+    expect since.was_logged(`"bob" is inside press, so TOKENS can't add the point ram`)
+
+    start(["TOKENS={tokens}"])
+    reconnect(clients)
+    check_dialog([
+      ("sue", "WORKER ann", in_both),
+      (
+        "motor",
+        "LEAVE ann\nUNLOCK gold ann\nENTER ann\nLEAVE ann",
+        "OK / OK / UNSAFE 1 / NEEDS-LOCK motor / ERR not-inside",
+      ),
+      ("sue", "ENERGIZE saw motor", "GRANTED saw motor"),
+      ("power", "LEAVE ann", "OK"),
+    ])
+
+    kill()
+    start([])
+    reconnect(clients)
+    check_dialog([
+      ("air", "UNLOCK green ann", "OK"),
+      ("air", "UNLOCK blue bob", "ERR still-inside"),
+      ("sue", "ENERGIZE press air", "BLOCKED 2 / LOCK air blue bob / INSIDE bob"),
+      ("air", "LEAVE bob", "OK"),
+      ("air", "UNLOCK blue bob", "OK"),
+      ("sue", "ENERGIZE press air", "GRANTED press air"),
+      ("sue", "WORKER ann", "OK 2 / HOLDS press power red / HOLDS press oil red"),
+      ("power", "ENTER", "ERR missing-field worker"),
+      ("power", "LEAVE Ann", "ERR bad-field worker"),
+      ("power", "ENTER ann now", "ERR extra-field"),
+      ("power", "WORKER ann", "ERR wrong-role"),
+      ("sue", "LEAVE ann", "ERR wrong-role"),
+      ("sue", "WORKER", "ERR missing-field worker"),
+    ])
+  })
+}
+
+test "whatever fails, a worker who was cleared is inside, and one who was told OK to LEAVE is out" {
+  (inside, outside) = ("OK 2\nIN saw\nHOLDS saw motor 1", "OK 1\nHOLDS saw motor 1")
+  (line, before, after) = each(("ENTER ann", outside, inside), ("LEAVE ann", inside, outside))
+  with_server(() => {
+    sign_in(["motor"])
+    report([("motor", "ISOLATE"), ("motor", "LOCK 1 ann")])
+    if before == inside { report([("motor", "ENTER ann")]) }
+    reply = simulate(() => send("motor", line))
+
+    sign_in(["sue"])
+    listing = send("sue", "WORKER ann")
+    was_dropped = listing == before and reply != "OK"
+    expect listing == after or was_dropped
+  })
+}
+
+test "when a worker's entry, their lock's removal and a panel race, it's never cleared and granted" {
+  with_server(() => {
+    sign_in(["motor", "sue"])
+    expect send("spare", "HELLO motor-secret-token") == "OK station saw motor"
+    report([("motor", "ISOLATE"), ("motor", "LOCK 1 ann")])
+    lines = [("motor", "ENTER ann"), ("spare", "UNLOCK 1 ann"), ("sue", "ENERGIZE saw motor")]
+    replies = simulate(only: [], () => send_together(lines))
+    expect replies.join(", ")
+      .replace("\n", " / ")[..] is "OK, ERR still-inside, BLOCKED 2 / LOCK motor 1 ann / INSIDE ann"
+        | "OK, ERR still-inside, BLOCKED 1 / LOCK motor 1 ann"
+        | "UNSAFE 1 / NEEDS-LOCK motor, OK, BLOCKED 1 / LOCK motor 1 ann"
+        | "UNSAFE 1 / NEEDS-LOCK motor, OK, GRANTED saw motor"
+        | "UNSAFE 1 / RELEASED motor, OK, GRANTED saw motor"
+  })
+}
+
 // ## A model
 // It's written from the spec, and keeps the time of each isolation where the server keeps a list.
 // Each machine has a model of its own. They use the same names for their points, locks and workers,

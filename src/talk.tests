@@ -168,7 +168,8 @@ fn hears(
   steps
 }
 
-fn peer(name: Str, token: Str) -> test_peers.Client {
+fn peer(name: Str) -> test_peers.Client {
+  token = if panels.has(name) { "{name}-very-secret-token" } else { "{name}-secret-token" }
   dial = Step { after_ms: 1000, action: :dial(9000) }
   test_peers.Client { name, steps: [dial, test_peers.send(0, "HELLO {token}\n")] }
 }
@@ -178,8 +179,7 @@ fn peer(name: Str, token: Str) -> test_peers.Client {
 fn run_shift(late_ms: Int) -> List<Step> {
   roster = roster.from_env()
   address = settings.address("LISTEN") else panic("the test sets LISTEN")
-  peers = all_points.map(point => peer(point, "{point}-secret-token"))
-    + panels.map(panel => peer(panel, "{panel}-very-secret-token"))
+  peers = all_points.map(point => peer(point)) + panels.map(panel => peer(panel))
   var sent = Map<Text, Size>()
   with_peers(
     30s,
@@ -310,11 +310,12 @@ test "a browser's request isn't answered, and its body doesn't run" {
 
 // ## Short races
 // The shift above is too long to try every fault in. In each of these, one station's line races
-// with one panel's, and every way that it may rightly end is written out.
+// with a rival's, who is a panel or another station. Every way that it may rightly end is written
+// out.
 
-// What the station and the panel are each told, and the points and locks that are then saved. A
+// What the station and its rival are each told, and what's then saved. A
 // reply is empty if that line hasn't been run.
-data Ending { station: Text = "", panel: Text = "", saved: Text }
+data Ending { station: Text = "", rival: Text = "", saved: Text }
 
 shared port Heard = Replies { add, of }
 
@@ -325,15 +326,15 @@ fn Replies.of(self, peer: Str) -> Text { @by_peer.get(peer) else "" }
 
 with Heard = Replies {}
 
-// A released point has a `!` after its name.
+// A released point has a `!` after its name, and a worker who is inside has `in:` before theirs.
 fn saved_points() -> Text {
-  database.state()
-    .machine("press").isolated
-    .flat_map(point => {
-      name = if point.is_released { "{point.name}!" } else { "{point.name}" }
-      [name] + point.holders.map((id, worker) => "{id}:{worker}")
-    })
-    .join(" ")
+  press = database.state().machine("press")
+  words = press.isolated.flat_map(point => {
+    name = if point.is_released { "{point.name}!" } else { "{point.name}" }
+    [name] + point.holders.map((id, worker) => "{id}:{worker}")
+  })
+
+  (words + press.inside.map(worker => "in:{worker}")).join(" ")
 }
 
 // A client may have had only the start of its reply, or none, or been told that the server failed.
@@ -345,10 +346,10 @@ fn could_have_heard(peer: Str, reply: Str) -> Bool {
   }
 }
 
-fn fits(ending: Ending) -> Bool {
+fn fits(ending: Ending, rival: Str) -> Bool {
   saved_points() == ending.saved
     and could_have_heard("air", ending.station)
-    and could_have_heard("sue", ending.panel)
+    and could_have_heard(rival, ending.rival)
 }
 
 // Both sign in, and then the one that's named `first` sends its line a millisecond before the
@@ -359,7 +360,7 @@ fn run_race(lines: Map<Text, Text>, first: Str) {
   _ = with_peers(
     3s,
     [],
-    [peer("air", "air-secret-token"), peer("sue", "sue-very-secret-token")],
+    lines.keys().map(name => peer(name)),
     (event, received) => {
       var steps = List<Step>()
       while test_peers.read_line(edit received) is some(line) {
@@ -392,13 +393,14 @@ const fault_groups: List<List<sim.FaultKind>> = [
 fn check_race(
   set_up: [(Name, protocol.StationMessage)],
   station_line: Str,
-  panel_line: Str,
+  rival_line: Str,
   endings: [Ending],
   released: Name? = none,
+  rival: Str = "sue",
 ) {
-  (faults, first) = (each(fault_groups), each("air", "sue"))
+  (faults, first) = (each(fault_groups), each("air", rival))
   roster = roster.from_env()
-  lines = Map<Text, Text>.of_pairs([("air", station_line), ("sue", panel_line)])
+  lines = Map<Text, Text>.of_pairs([("air", station_line), (rival, rival_line)])
   with saved_state.Store = database.open_in("data") {
     for (point, message) in set_up {
       station = Station { machine: "press", point }
@@ -410,12 +412,12 @@ fn check_race(
     }
 
     always(
-      () => endings.any(ending => fits(ending)),
+      () => endings.any(ending => fits(ending, rival)),
       () => simulate(only: faults, () => run_race(lines, first)),
     )
     if faults.is_empty() {
-      ending = Ending { station: Heard.of("air"), panel: Heard.of("sue"), saved: saved_points() }
-      expect endings.has(ending) and not ending.station.is_empty() and not ending.panel.is_empty()
+      ending = Ending { station: Heard.of("air"), rival: Heard.of(rival), saved: saved_points() }
+      expect endings.has(ending) and not ending.station.is_empty() and not ending.rival.is_empty()
     }
   }
 }
@@ -425,9 +427,9 @@ test "whatever fails, an isolation holds back the point before it, unless that w
   check_race([("power", :isolate)], "ISOLATE", "ENERGIZE press power", [
     Ending { saved: "power" },
     Ending { station: "OK\n", saved: "power air" },
-    Ending { station: "OK\n", panel: "BLOCKED 1\nISOLATED air\n", saved: "power air" },
-    Ending { panel: "GRANTED press power\n", saved: "power!" },
-    Ending { station: "OK\n", panel: "GRANTED press power\n", saved: "power! air" },
+    Ending { station: "OK\n", rival: "BLOCKED 1\nISOLATED air\n", saved: "power air" },
+    Ending { rival: "GRANTED press power\n", saved: "power!" },
+    Ending { station: "OK\n", rival: "GRANTED press power\n", saved: "power! air" },
   ])
 }
 
@@ -436,8 +438,8 @@ test "whatever fails, permission doesn't let a point be isolated again" {
   check_race([("air", :isolate)], "ISOLATE", "ENERGIZE press air", [
     Ending { saved: "air" },
     Ending { station: "ERR already-isolated\n", saved: "air" },
-    Ending { station: "ERR already-isolated\n", panel: "GRANTED press air\n", saved: "air!" },
-    Ending { panel: "GRANTED press air\n", saved: "air!" },
+    Ending { station: "ERR already-isolated\n", rival: "GRANTED press air\n", saved: "air!" },
+    Ending { rival: "GRANTED press air\n", saved: "air!" },
   ])
 }
 
@@ -446,9 +448,9 @@ test "whatever fails, a lock is only confirmed if it blocks its point" {
   check_race([("air", :isolate)], "LOCK red ann", "ENERGIZE press air", [
     Ending { saved: "air" },
     Ending { station: "OK\n", saved: "air red:ann" },
-    Ending { station: "OK\n", panel: "BLOCKED 1\nLOCK air red ann\n", saved: "air red:ann" },
-    Ending { panel: "GRANTED press air\n", saved: "air!" },
-    Ending { station: "ERR released\n", panel: "GRANTED press air\n", saved: "air!" },
+    Ending { station: "OK\n", rival: "BLOCKED 1\nLOCK air red ann\n", saved: "air red:ann" },
+    Ending { rival: "GRANTED press air\n", saved: "air!" },
+    Ending { station: "ERR released\n", rival: "GRANTED press air\n", saved: "air!" },
   ])
 }
 
@@ -461,9 +463,9 @@ test "whatever fails, a point is only granted once its lock's removal has been s
   check_race(locked, "UNLOCK red ann", "ENERGIZE press air", [
     Ending { saved: "air red:ann" },
     Ending { station: "OK\n", saved: "air" },
-    Ending { station: "OK\n", panel: "GRANTED press air\n", saved: "air!" },
-    Ending { panel: "BLOCKED 1\nLOCK air red ann\n", saved: "air red:ann" },
-    Ending { station: "OK\n", panel: "BLOCKED 1\nLOCK air red ann\n", saved: "air" },
+    Ending { station: "OK\n", rival: "GRANTED press air\n", saved: "air!" },
+    Ending { rival: "BLOCKED 1\nLOCK air red ann\n", saved: "air red:ann" },
+    Ending { station: "OK\n", rival: "BLOCKED 1\nLOCK air red ann\n", saved: "air" },
   ])
 }
 
@@ -472,10 +474,30 @@ test "whatever fails, a point is only granted once the return of the next has be
   endings = [
     Ending { saved: "power air!" },
     Ending { station: "OK\n", saved: "power" },
-    Ending { station: "OK\n", panel: "GRANTED press power\n", saved: "power!" },
-    Ending { panel: "BLOCKED 1\nRELEASED air\n", saved: "power air!" },
-    Ending { station: "OK\n", panel: "BLOCKED 1\nRELEASED air\n", saved: "power" },
+    Ending { station: "OK\n", rival: "GRANTED press power\n", saved: "power!" },
+    Ending { rival: "BLOCKED 1\nRELEASED air\n", saved: "power air!" },
+    Ending { station: "OK\n", rival: "BLOCKED 1\nRELEASED air\n", saved: "power" },
   ]
   isolated: List<(Name, protocol.StationMessage)> = [("power", :isolate), ("air", :isolate)]
   check_race(isolated, "RESTORED", "ENERGIZE press power", endings, released: "air")
+}
+
+test "whatever fails, a worker is only cleared to go in if their lock then stays on" {
+  set_time_limit(120s)
+  var locked = List<(Name, protocol.StationMessage)>()
+  for point in all_points {
+    locked.push((point, :isolate))
+    locked.push((point, :lock(Lock { id: "red", worker: "ann" })))
+  }
+
+  all_on = "power red:ann air red:ann oil red:ann steam red:ann"
+  one_off = "power red:ann air red:ann oil steam red:ann"
+  endings = [
+    Ending { saved: all_on },
+    Ending { station: "OK\n", saved: "{all_on} in:ann" },
+    Ending { station: "OK\n", rival: "ERR still-inside\n", saved: "{all_on} in:ann" },
+    Ending { rival: "OK\n", saved: one_off },
+    Ending { station: "UNSAFE 1\nNEEDS-LOCK oil\n", rival: "OK\n", saved: one_off },
+  ]
+  check_race(locked, "ENTER ann", "UNLOCK red ann", endings, rival: "oil")
 }
