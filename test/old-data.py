@@ -1,13 +1,14 @@
 #!/usr/bin/env python3
-"""Starts the built server on data from before points could be released.
+"""Starts the built server on data that two earlier versions wrote.
 
-That server wrote old-data.tar.xz after power was isolated and locked, air and then oil were isolated,
-and oil was granted.
+Each saved it after power was isolated and locked, air and then oil were isolated, and oil was granted.
+old-data.tar.xz is from before points could be released, and before-enter.tar.xz from before ENTER.
 """
 import os
 import socket
 import subprocess
 import tarfile
+from contextlib import contextmanager
 from pathlib import Path
 
 PORT = int(os.environ["PORT"])
@@ -22,18 +23,28 @@ def ask(client, line):
         return " / ".join(connection.makefile().read().splitlines()[1:])
 
 
-with tarfile.open(Path(__file__).with_name("old-data.tar.xz")) as archive:
-    Path("data").mkdir()
-    for file in archive:
-        Path(file.name).write_bytes(archive.extractfile(file).read())
+@contextmanager
+def server_on(archive_name):
+    folder = Path(archive_name.split(".")[0])
+    (folder / "data").mkdir(parents=True)
+    with tarfile.open(Path(__file__).with_name(archive_name)) as archive:
+        for file in archive:
+            (folder / file.name).write_bytes(archive.extractfile(file).read())
 
-server = subprocess.Popen(
-    [os.environ["PROGRAM"], "--listen", f"127.0.0.1:{PORT}"],
-    env={**os.environ, "TOKENS": ",".join(TOKENS), "DATA_THERE": "1"},
-    stdout=subprocess.PIPE,
-)
-try:
-    assert server.stdout.readline().startswith(b"listening"), "the server didn't start"
+    server = subprocess.Popen(
+        [os.environ["PROGRAM"], "--listen", f"127.0.0.1:{PORT}", "--data", folder / "data"],
+        env={**os.environ, "TOKENS": ",".join(TOKENS), "DATA_THERE": "1"},
+        stdout=subprocess.PIPE,
+    )
+    try:
+        assert server.stdout.readline().startswith(b"listening"), "the server didn't start"
+        yield
+    finally:
+        server.kill()
+        server.wait()
+
+
+with server_on("old-data.tar.xz"):
     status = ask("sue", "STATUS press")
     assert status == "OK 4 / ISOLATED power / LOCK power red ann / ISOLATED air / ENERGIZED oil"
     assert ask("oil", "RESTORED") == "ERR not-isolated"
@@ -41,5 +52,12 @@ try:
     assert ask("sue", "ENERGIZE press air") == "GRANTED press air"
     assert ask("air", "RESTORED") == "OK"
     assert ask("sue", "ENERGIZE press power") == "BLOCKED 1 / LOCK power red ann"
-finally:
-    server.kill()
+
+with server_on("before-enter.tar.xz"):
+    status = ask("sue", "STATUS press")
+    assert status == "OK 4 / ISOLATED power / LOCK power red ann / ISOLATED air / RELEASED oil"
+    assert ask("air", "LEAVE ann") == "ERR not-inside"
+    assert ask("air", "ENTER ann") == "UNSAFE 2 / NEEDS-LOCK air / RELEASED oil"
+    assert ask("oil", "RESTORED\nISOLATE\nLOCK red ann") == "OK / OK / OK"
+    assert ask("air", "LOCK red ann\nENTER ann") == "OK / OK"
+    assert ask("power", "UNLOCK red ann") == "ERR still-inside"

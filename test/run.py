@@ -2,7 +2,7 @@
 """Tries the built server on real sockets and a real disk.
 
 A machine has the most points allowed, and its last few have the most locks allowed. An argument says
-how many of them do.
+how many of them do. If they all do, 100 workers go in, and otherwise one does.
 
 It starts in an empty folder, with the program's path in PROGRAM and a free port in PORT.
 """
@@ -68,14 +68,42 @@ def fill_the_machine():
         list(pool.map(hang_every_lock, stations[-len(FULL_POINTS) :]))
 
 
-def check_every_lock_blocks(panel):
+def check_every_lock_blocks(panel, crew=()):
     lines = []
     for point in POINTS:
         lines.append(f"ISOLATED {point}")
-        if point in FULL_POINTS:
-            lines += [f"LOCK {point} {lock}" for lock in LOCKS]
+        lines += [f"LOCK {point} {lock}" for lock in (LOCKS if point in FULL_POINTS else crew)]
+    lines += [f"INSIDE {lock.split()[1]}" for lock in crew]
     panel.expect_listing("STATUS press", "OK", lines)
     panel.expect_listing(f"ENERGIZE press {POINTS[0]}", "BLOCKED", lines[1:])
+
+
+def turn_a_stranger_away():
+    station = Client(f"{POINTS[0]}-token")
+    station.socket.sendall(b"ENTER stranger\n" * 256)
+    lines = ["UNSAFE 100"] + [f"NEEDS-LOCK {point}" for point in sorted(POINTS)]
+    assert [station.read_line() for _ in lines * 256] == lines * 256
+
+
+def go_in_and_out(panel):
+    crew = LOCKS if FULL_POINTS == POINTS else LOCKS[:1]
+    stations = [Client(f"{point}-token") for point in POINTS]
+    without_locks = stations[: -len(FULL_POINTS)]
+    for station in without_locks:
+        assert station.ask(f"LOCK {crew[0]}") == "OK"
+
+    for station, lock in zip(stations, crew):
+        tag, worker = lock.split()
+        assert station.ask(f"ENTER {worker}") == "OK"
+        assert station.ask(f"UNLOCK {lock}") == "ERR still-inside"
+        held = [f"HOLDS press {point} {tag}" for point in POINTS]
+        panel.expect_listing(f"WORKER {worker}", "OK", ["IN press"] + held)
+    check_every_lock_blocks(panel, crew)
+
+    for lock in crew:
+        assert stations[-1].ask(f"LEAVE {lock.split()[1]}") == "OK"
+    for station in without_locks:
+        assert station.ask(f"UNLOCK {crew[0]}") == "OK"
 
 
 def release_the_last_point(panel):
@@ -111,6 +139,8 @@ try:
     server = start_server()
     panel = Client(PANEL)
     check_every_lock_blocks(panel)
+    turn_a_stranger_away()
+    go_in_and_out(panel)
     release_the_last_point(panel)
     restore_the_last_point(panel)
     server.terminate()
