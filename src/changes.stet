@@ -1,7 +1,7 @@
 // What any change to a machine's saved row has to respect, whichever code makes it. Each function
-// takes the machine's isolated points as they were and as they are now. None of them calls a method
+// takes the machine or its points as they were and as they are now. None of them calls a method
 // of Machine, since a mistake in that would then be in the rule too.
-import ./machine { Point }
+import ./machine { Machine, Point }
 import ./names { Name }
 
 pub fn is_safe(was: [Point], now: [Point]) -> Bool {
@@ -53,4 +53,31 @@ fn takes_only_locks_of(remover: Name, was: [Point], now: [Point]) -> Bool {
 
 fn holder(points: [Point], position: Int, id: Name) -> read Name? {
   (try points.get(position)).holders.get(id)
+}
+
+pub fn is_safe_for_workers(was: Machine, now: Machine) -> Bool {
+  keeps_workers_locks(was.inside, was.isolated, now.isolated)
+    and lets_one_worker_out(was.inside, now.inside)
+}
+
+// A worker who was inside still has a lock on each point that had one, though it may be another.
+fn keeps_workers_locks(inside: [Name], was: [Point], now: [Point]) -> Bool {
+  every _, point in was {
+    every _, worker in point.holders {
+      not inside.has(worker) or has_lock_of(worker, point.name, now)
+    }
+  }
+}
+
+fn has_lock_of(worker: Name, name: Name, points: [Point]) -> Bool {
+  any _, point in points {
+    point.name == name and any _, holder in point.holders { holder == worker }
+  }
+}
+
+// As with locks, a change can't be for two workers.
+fn lets_one_worker_out(was: [Name], now: [Name]) -> Bool {
+  every i in 0..was.size {
+    every j in 0..i { was[i] == was[j] or now.has(was[i]) or now.has(was[j]) }
+  }
 }

@@ -1,5 +1,6 @@
 // These tests break each of the store's rules on purpose. No request does, so nothing else would
 // notice if one were weakened.
+import ./machine { Lock }
 
 // Builds a machine's points from words such as `air` for an isolated point, `air!` for a released
 // one, and `red:ann` for a lock on the last one.
@@ -64,5 +65,41 @@ test "the store allows fair changes, even several at once" {
     ("air!", ""),
   ] {
     expect is_allowed(was, now)
+  }
+}
+
+// The workers are put inside without any check, so that the rule can be shown a bad machine.
+fn machine_of(description: Str, inside: [Name]) -> Machine {
+  var machine = Machine.new()
+  for point in points_of(description) {
+    machine.isolate(point.name)
+    for id, worker in point.holders { machine.place_lock(point.name, Lock { id, worker }) }
+  }
+
+  for worker in inside { machine.enter(worker, []) }
+  machine
+}
+
+test "the store refuses to take a worker's last lock off a point, even as they come out" {
+  was = machine_of("air red:ann blue:bob oil red:ann", ["ann"])
+  points = each("air blue:bob oil red:ann", "air red:ann blue:bob oil", "air red:ann blue:bob", "")
+  expect not is_safe_for_workers(was, machine_of(points, ["ann"]))
+  expect not is_safe_for_workers(was, machine_of(points, []))
+}
+
+test "the store refuses to let two workers out at once" {
+  points = "air red:ann blue:bob"
+  expect not is_safe_for_workers(machine_of(points, ["ann", "bob"]), machine_of(points, []))
+}
+
+test "the store allows a swap, anyone else's removal, and a worker going in or out" {
+  was = machine_of("air red:ann blue:bob", ["ann"])
+  for now in [
+    machine_of("air green:ann blue:bob", ["ann"]),
+    machine_of("air red:ann", ["ann"]),
+    machine_of("air red:ann blue:bob", ["ann", "bob"]),
+    machine_of("air red:ann blue:bob", []),
+  ] {
+    expect is_safe_for_workers(was, now)
   }
 }

@@ -53,8 +53,16 @@ fn reply_to(roster: Roster, request: Request) -> Text {
     }
   }
 
+  // If it's unsafe to go in, the station is sent a line for every point that lacks the lock.
+  claim every save_report failed failure {
+    if failure is Refusal.unsafe(gaps) { result == wording.unsafe(gaps) }
+  }
+
   // Nothing is saved but what was asked for, and only once.
-  claim before save_report(station, message, _) { request == :from_station(station, message) }
+  claim before save_report(station, message, used) {
+    request == :from_station(station, message) and identical(used, roster)
+  }
+
   claim before save_grant(name, point) { request == :from_panel(:energize(name, point)) }
   claim save_report.calls.size + save_grant.calls.size <= 1
 
@@ -104,19 +112,26 @@ fn save_report(station: Station, message: StationMessage, roster: Roster) {
 
   // It makes one change, and only the rules or the store can turn that away.
   claim saved_state.Database.change.calls.size == 1
-  claim succeeds == (saved_state.Database.change returned _)
+  claim if succeeds { saved_state.Database.change returned _ }
+  claim if fails error.Error(_) { saved_state.Database.change failed _ }
+  claim if fails Refusal(passed_on) {
+    any State.record failed original { identical(original, passed_on) }
+  }
 
-  database.change(rules.no_caller(), (state, _) => {
+  // As in save_grant, a refusal comes back as the change's result.
+  refusal: Refusal? = database.change(rules.no_caller(), (state, _) => {
     // The rules decide the report once, on the store's own state and not on a copy.
-    claim if succeeds {
+    claim State.record.calls.size == 1
+    claim succeeds and (result is none) == (State.record returned _)
+    claim if succeeds and result is none {
       any State.record(recorded, _, _, _) returned _ { identical(recorded, state) }
     }
 
-    claim State.record.calls.size == 1
-    claim succeeds == (State.record returned _)
-
-    state.record(station, message, roster)
+    state.record(station, message, roster) catch reason { return some(reason) }
+    none
   })
+
+  if refusal is some(reason) { fail reason }
 }
 
 fn save_grant(name: Name, point: Name) {

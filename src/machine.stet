@@ -2,6 +2,7 @@
 must not panic
 
 import server/store
+import ./changes
 import ./names { Name }
 
 // Each change saves the whole machine. This and the roster's limit on points keep that under 1 MB.
@@ -36,6 +37,10 @@ pub type Machine { pub readonly isolated: List<Point> = [], pub readonly inside:
 
   // Nobody goes in or comes out as a side effect of something else.
   claim every method except [enter, leave] { @inside == old @inside }
+
+  // The store's rules are proved from these, which is quicker than from a whole change.
+  claim every method { changes.is_safe(old @isolated, @isolated) }
+  claim every method { changes.is_safe_for_workers(old self, self) }
 
 pub Machine is store.Row
 
@@ -91,6 +96,16 @@ pub spec fn Machine.can_remove(self, name: Name, lock: Lock) -> Bool {
   }
 
   @has_lock(name, lock) and (has_another or not @inside.has(lock.worker))
+}
+
+// Those of the points that lack the worker's lock, each with the state that it's in.
+pub spec fn Machine.gaps(self, worker: Name, points: [Name]) -> [Gap] {
+  points.filter(point => not @is_locked_by(point, worker)).map(point => @state_of(point))
+}
+
+spec fn Machine.state_of(self, point: Name) -> Gap {
+  if not @order().has(point) { return :energized(point) }
+  if @is_released(point) { :released(point) } else { :needs_lock(point) }
 }
 
 // A point takes a lock if it's isolated and not released, the lock isn't someone else's, and it has
@@ -221,6 +236,11 @@ pub fn Machine.enter(edit self, worker: Name, points: [Name]) {
     @inside == if (old @inside).has(worker) { old @inside } else { old @inside + [worker] }
   }
 
+  // A refusal names just the points that lack their lock.
+  claim if fails {
+    fails Refusal.unsafe(named) and named == (old self).gaps(worker, points)
+  }
+
   gaps = points.filter_map(point => @gap_at(point, worker))
   if not gaps.is_empty() { fail Refusal.unsafe(gaps) }
   @inside.push_unique(worker)
@@ -228,6 +248,8 @@ pub fn Machine.enter(edit self, worker: Name, points: [Name]) {
 
 // Returns none if the worker has a lock on that point.
 pub fn Machine.gap_at(self, name: Name, worker: Name) -> Gap? {
+  claim result == if @is_locked_by(name, worker) { none } else { some(@state_of(name)) }
+
   point = @isolated.first_where(point => point.name == name) else return :energized(name)
   if point.is_released { return :released(name) }
   if point.holders.any((_, holder) => holder == worker) { none } else { :needs_lock(name) }

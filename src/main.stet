@@ -8,7 +8,7 @@ import server/config
 import server/saved_state
 import ./desk
 import ./roster { Roster }
-import ./state { database }
+import ./state { State, database }
 import ./talk
 
 // The saved state only changes by a station's report or a panel's request, whose rules are proved.
@@ -23,6 +23,10 @@ data Options is cli.Cli {
 
 // A point that's new in TOKENS is energized, so it would put the workers in its machine at risk.
 fn check_workers(clients: Roster) {
+  claim if succeeds {
+    any State.unlocked_station(_, roster) returned none { identical(roster, clients) }
+  }
+
   if database.state().unlocked_station(clients) is some((station, worker)) {
     fail config.exit_error(
       2,
@@ -43,6 +47,11 @@ fn check_stations(clients: Roster) {
 }
 
 fn main() {
+  // It only serves the stations that it has checked for.
+  claim before talk.serve(_, served) {
+    any check_workers(checked) returned _ { identical(checked, served) }
+  }
+
   system.private_file_modes()  // so that this machine's other users can't read what it saves
   options = cli.read<Options>("lock-station")
   clients = roster.from_env()

@@ -58,4 +58,12 @@ pub spec fn Roster.has_machine(self, machine: Name) -> Bool { @points.has(machin
 pub fn Roster.machines(self) -> List<Name> { @points.keys().sorted() }
 
 // Returns none if the machine has no stations.
-pub fn Roster.points_of(self, machine: Name) -> List<Name>? { (try @points.get(machine)).sorted() }
+pub fn Roster.points_of(self, machine: Name) -> List<Name>? {
+  claim (result is not none) == @has_machine(machine)
+  claim if result is some(points) {
+    points.is_sorted()
+      and every point: Name { points.has(point) == @has(Station { machine, point }) }
+  }
+
+  (try @points.get(machine)).sorted()
+}

@@ -18,6 +18,10 @@ pub State is saved_state.Stored {
     proved require every name: Name {
       changes.is_safe(before.machine(name).isolated, after.machine(name).isolated)
     }
+
+    proved require every name: Name {
+      changes.is_safe_for_workers(before.machine(name), after.machine(name))
+    }
   }
 }
 
@@ -46,6 +50,14 @@ pub spec fn State.protects_workers(self, roster: Roster) -> Bool {
   every name: Name, worker: Name {
     if @machine(name).inside.has(worker) { is_covered(@machine(name), name, worker, roster) }
   }
+}
+
+// What that means for a worker who is inside: every point is isolated, and none has permission.
+pub proof fn nothing_can_be_live(state: State, roster: Roster, station: Station, worker: Name) {
+  require state.protects_workers(roster) and roster.has(station)
+  require state.machine(station.machine).inside.has(worker)
+  claim state.machine(station.machine).order().has(station.point)
+  claim not state.machine(station.machine).is_released(station.point)
 }
 
 pub fn State.record(edit self, station: Station, message: StationMessage, roster: Roster) {
@@ -107,6 +119,26 @@ pub fn State.record(edit self, station: Station, message: StationMessage, roster
     }
   }
 
+  // I go in and come out only when a station of that machine says so, and then I do.
+  claim every name: Name, worker: Name {
+    @machine(name).inside.has(worker)
+      == if succeeds and name == station.machine {
+        message == :enter(worker) or (was.inside.has(worker) and message != :leave(worker))
+      } else {
+        (old self).machine(name).inside.has(worker)
+      }
+  }
+
+  // Whatever a station reports, nobody who is inside is left exposed.
+  claim if (old self).protects_workers(roster) { @protects_workers(roster) }
+
+  // If I'm not cleared to go in, I'm told just which of the machine's points lack my lock.
+  claim if fails
+      and message is :enter(worker)
+      and roster.points_of(station.machine) is some(points) {
+    fails Refusal.unsafe(gaps) and gaps == was.gaps(worker, points)
+  }
+
   var changed = @machine(station.machine)
   match message {
     :isolate => changed.isolate(station.point)
@@ -162,6 +194,12 @@ pub fn State.release(edit self, name: Name, point: Name) {
   // No lock on any machine is forgotten.
   claim every other: Name, at: Name, lock: Lock {
     @machine(other).has_lock(at, lock) == (old self).machine(other).has_lock(at, lock)
+  }
+
+  // Everyone who is inside stays inside, and stays covered.
+  claim every other: Name { @machine(other).inside == (old self).machine(other).inside }
+  claim every roster: Roster {
+    if (old self).protects_workers(roster) { @protects_workers(roster) }
   }
 
   var changed = @machine(name)
