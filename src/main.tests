@@ -788,6 +788,13 @@ test "after a LEAVE that may have been saved, a worker isn't cleared on the old 
       ("motor", "LEAVE ann", "ERR unconfirmed"),
       ("motor", "ENTER ann", "ERR try-later"),
     ])
+
+    set_disk_fault(:ok)
+    report([("motor", "ENTER ann")])
+    power_loss()
+    start([])
+    reconnect(["motor"])
+    expect send("motor", "UNLOCK 1 ann") == "ERR still-inside"
   })
 }
 
