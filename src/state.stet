@@ -129,6 +129,15 @@ pub fn State.record(edit self, station: Station, message: StationMessage, roster
       }
   }
 
+  // Those who are inside stay in the order that they went in.
+  claim if succeeds {
+    @machine(station.machine).inside == match message {
+      :enter(worker) if not was.inside.has(worker) => was.inside + [worker]
+      :leave(worker) => was.inside.filter(other => other != worker)
+      else => was.inside
+    }
+  }
+
   // Whatever a station reports, nobody who is inside is left exposed.
   claim if (old self).protects_workers(roster) { @protects_workers(roster) }
 
