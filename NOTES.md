@@ -43,7 +43,7 @@ None.
 - A machine has at most 100 points, and a point at most 100 locks. That goes for a worker who is
   inside too, so they can't swap their only lock on a full point.
 - A repeated `ENTER` keeps the worker's place in the `INSIDE` lines. One who leaves and goes in again
-  is listed last.
+  is listed last. Like a repeated `LOCK`, it gets `ERR try-later` while nothing can be saved.
 - The server exits with 2 at startup if TOKENS has a name that it can't read, has too many points
   for a machine, has no station for a point that's isolated or released, or has gained a point for a
   machine that a worker is inside. Renaming a point of such a machine is reported as gaining one.

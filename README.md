@@ -2,8 +2,9 @@
 
 A TCP server for lockout stations and supervisors' panels. Stations report isolations and personal
 locks. A panel gets permission to re-energize a point only when no lock remains on it, and every
-point that was isolated after it is back. A point is back only when its station says so. Everything
-is saved to disk before it's confirmed.
+point that was isolated after it is back. A point is back only when its station says so. A worker
+is cleared to go into a machine only with a lock on every one of its points, and keeps one on each
+until they're out. Everything is saved to disk before it's confirmed.
 
 ## Running it
 Build it with `stet build`, and start it:
@@ -16,24 +17,43 @@ For real use, make each token with `openssl rand -hex 16`. After the first start
 so that the server refuses to start if its data is missing, and doesn't start with no locks. There's
 no encryption, so keep it on a network that you trust.
 
-Then try it from another bash shell:
+Then try a whole job from another bash shell. The replies are on the right, with a slash between
+their lines:
 
-    say() { exec 3<>/dev/tcp/127.0.0.1/9000; printf '%s\n' "$@" >&3; timeout 1 cat <&3; exec 3>&-; }
-    say 'HELLO demo-power-token' 'ISOLATE' 'LOCK red-1 ann'
-    say 'HELLO demo-air-token-1' 'ISOLATE'
-    say 'HELLO demo-panel-token' 'ENERGIZE press power' 'ENERGIZE press air'
+    say() { exec 3<>/dev/tcp/127.0.0.1/9000; printf '%s\n' "$@" >&3; timeout 1 cat <&3 | tail -n +2; exec 3>&-; }
+    power() { say 'HELLO demo-power-token' "$*"; }
+    air() { say 'HELLO demo-air-token-1' "$*"; }
+    panel() { say 'HELLO demo-panel-token' "$*"; }
 
-The last of those prints:
+    # Ann isolates the press, and forgets a lock.
+    power ISOLATE               # OK
+    power LOCK red-1 ann        # OK
+    air ISOLATE                 # OK
+    air ENTER ann               # UNSAFE 1 / NEEDS-LOCK air
 
-    OK panel sue
-    BLOCKED 2
-    LOCK power red-1 ann
-    ISOLATED air
-    GRANTED press air
+    # She hangs it, and is cleared to go in.
+    air LOCK red-2 ann          # OK
+    air ENTER ann               # OK
+    air UNLOCK red-2 ann        # ERR still-inside
+    panel ENERGIZE press air    # BLOCKED 2 / LOCK air red-2 ann / INSIDE ann
+    panel WORKER ann            # OK 3 / IN press / HOLDS press power red-1 / HOLDS press air red-2
+
+    # She comes out, and takes her locks off.
+    power LEAVE ann             # OK
+    power UNLOCK red-1 ann      # OK
+    air UNLOCK red-2 ann        # OK
+
+    # The points come back in reverse order.
+    panel ENERGIZE press power  # BLOCKED 1 / ISOLATED air
+    panel ENERGIZE press air    # GRANTED press air
+    air RESTORED                # OK
+    panel ENERGIZE press power  # GRANTED press power
+    power RESTORED              # OK
+    panel STATUS press          # OK 2 / ENERGIZED air / ENERGIZED power
 
 Before you rely on it, know that:
-- **A journal that's cut short after a crash, as by a bad copy, can lose locks.** The server starts
-  without them, and only logs it.
+- **A journal that's cut short after a crash, as by a bad copy, can lose locks and who is
+  inside.** The server starts without them, and only logs it.
 - **One token can take every connection,** and so shut out the other stations and panels.
 
 ## The protocol
@@ -45,11 +65,14 @@ A message is one line of words, which ends in LF or CR LF and has at most 256 by
 | either, first | `HELLO token` | `OK station machine point` or `OK panel name` |
 | a station | `ISOLATE` | `OK` |
 | a station | `LOCK lock worker` | `OK`, even if that worker has already reported it |
-| a station | `UNLOCK lock worker` | `OK` |
+| a station | `UNLOCK lock worker` | `OK`, unless that worker is inside and it's their last lock on the point |
 | a station | `RESTORED` | `OK`, if its point is released |
+| a station | `ENTER worker` | `OK`, if they have a lock on every point of its machine, even if they're already inside. Or `UNSAFE n`, and n lines: in order of name, `ENERGIZED point`, `RELEASED point` or else `NEEDS-LOCK point` for each point that lacks their lock |
+| a station | `LEAVE worker` | `OK`, if they're inside its machine. Their locks stay on |
 | a panel | `MACHINES` | `OK n`, and n lines of `MACHINE name` |
-| a panel | `STATUS machine` | `OK n`, and n lines: in order of isolation, each `ISOLATED point` followed by its `LOCK point lock worker` lines, and then each `ENERGIZED point` |
-| a panel | `ENERGIZE machine point` | `GRANTED machine point`. Or `BLOCKED n`, and n lines: the point's own locks, and then each point that was isolated after it, with its locks |
+| a panel | `STATUS machine` | `OK n`, and n lines: in order of isolation, each `ISOLATED point` followed by its `LOCK point lock worker` lines, then each `ENERGIZED point`, and then each `INSIDE worker`, in the order that they went in |
+| a panel | `ENERGIZE machine point` | `GRANTED machine point`. Or `BLOCKED n`, and n lines: the point's own locks, then each point that was isolated after it, with its locks, and then each `INSIDE worker` |
+| a panel | `WORKER worker` | `OK n`, and n lines: for each machine in order of name, `IN machine` if they're inside it, and then `HOLDS machine point lock` for each of their locks there, in the order of `STATUS` |
 
 `GRANTED` makes a point *released*. It keeps its place in the order, and still blocks the points
 before it. Listings show it as `RELEASED point` in place of `ISOLATED point`. It may be live, so
@@ -60,21 +83,29 @@ A station sends `RESTORED` when energy is back at its point. The point is then e
 the order, even if others have been isolated since. It gets `ERR no-permission` if the point is
 isolated and not released, and `ERR not-isolated` if it's energized.
 
-**A worker is protected only once their `LOCK` has got `OK`.** Any message may get `ERR` and one of
-these instead. Only after `unconfirmed`, or no reply, may anything have changed.
+**Only `OK` to `ENTER` clears a worker to go in.** An `OK` to `LOCK` doesn't, and nor does a
+listing. They're then *inside* until any station of that machine sends `LEAVE`. That never expires,
+and there's no override. Meanwhile they can swap a lock, by hanging the new one before removing the
+old, and the server won't start if TOKENS has gained a point for that machine. A worker may be
+inside several machines, and each is judged by itself.
+
+Any message may get `ERR` and one of these instead. Only after `unconfirmed`, or no reply, may
+anything have changed.
 
 | Kind | Errors |
 |-|-|
 | It doesn't parse | `empty-line`, `bad-character`, `unknown-command`, `wrong-role`, `missing-field FIELD`, `bad-field FIELD`, `extra-field`, `line-too-long` |
-| It's refused | `already-isolated`, `not-isolated`, `released`, `no-permission`, `no-such-lock`, `not-your-lock HOLDER`, `too-many-locks`, `no-such-machine`, `no-such-point` |
+| It's refused | `already-isolated`, `not-isolated`, `released`, `no-permission`, `no-such-lock`, `not-your-lock HOLDER`, `too-many-locks`, `still-inside`, `not-inside`, `no-such-machine`, `no-such-point` |
 | The server is full, or can't save it | `try-later`, `unconfirmed` |
 | The connection is closing | `hello-expected`, `bad-token`, `timed-out`, `unfinished-line` |
 
 If you don't know whether a message took effect, a panel can send it again, and so can a station,
-**as long as it's still true of the point.** The server takes the station's word, so **a station
-mustn't resend an `ISOLATE` from before its last `RESTORED`,** or a live point would take locks. Nor
-may it resend a `RESTORED` from before its last `ISOLATE`. While the disk is failing, `STATUS`
-leaves out an `unconfirmed` change, which may yet appear after a restart.
+**as long as it's still true.** The server takes the station's word, so **a station mustn't resend
+an `ISOLATE` from before its last `RESTORED`,** or a live point would take locks. Nor may it resend
+a `RESTORED` from before its last `ISOLATE`. And **a station mustn't resend a `LEAVE` from before
+that worker's last `ENTER`,** at any station of the machine, or their locks could come off while
+they're inside. While the disk is failing, `STATUS` and `WORKER` leave out an `unconfirmed` change,
+which may yet appear after a restart.
 
 ## What's proved
 `stet prove --list-claims` lists the claims. They assume that the store works as its authors say.
@@ -85,21 +116,28 @@ leaves out an `unconfirmed` change, which may yet appear after a restart.
 - A point stays released, with no locks, until its own station sends `RESTORED`. That's accepted
   exactly when the point is released, and is the only way out of the order. The other points keep
   their order and their locks.
-- A point can be isolated exactly when it's neither isolated nor released, and then goes to the end of
-  the order. `LOCK` and `UNLOCK` leave the order alone.
+- A point can be isolated exactly when it's neither isolated nor released, and then goes to the end
+  of the order. `LOCK`, `UNLOCK`, `ENTER` and `LEAVE` leave the order alone.
 - A lock is accepted exactly when its point is isolated and not released, its id isn't another
   worker's there, and the point has room or already has that lock. It's recorded on its station's
   point, and no lock appears that wasn't reported.
-- A lock stays until that station reports its removal with the name of the worker who placed it. Such
-  a removal is always allowed, and takes the lock off.
+- A lock stays until that station reports its removal with the name of the worker who placed it.
+  Such a removal takes the lock off, and is allowed unless they're inside and it's their last on
+  that point.
+- `ENTER` is accepted exactly when the worker has a lock on every point that TOKENS gives the
+  machine, and `LEAVE` exactly when they're inside it. Nothing else puts a worker in or takes them
+  out, and those who are inside keep the order that they went in.
+- If everyone who is inside a machine has a lock on every one of its points, that's still so after
+  any request. Those points are then all isolated, and none has permission.
 - A request leaves every other machine alone, and a refused one changes nothing.
 
 **Every change to the store,** including any that's added later (src/changes.stet)
 - No change reorders a machine's points, drops one that isn't released, or releases one that has a
   lock or a later point. None undoes a release, locks a released point, hands a lock over, or takes
-  two workers' locks off a machine. The store isn't told who is asking, so that it's the right
-  worker or station is proved only of `UNLOCK` and `RESTORED`. No code but a report or an `ENERGIZE`
-  may make a change.
+  two workers' locks off a machine. None takes the last lock on a point from a worker who is inside,
+  or lets two workers out of a machine. The store isn't told who is asking, so that it's the right
+  worker or station is proved only of `UNLOCK`, `RESTORED` and `LEAVE`. No code but a report or an
+  `ENERGIZE` may make a change.
 
 **Lines and replies** (src/talk.stet, src/protocol.stet, src/inbox.stet, src/desk.stet,
 src/replies.stet)
@@ -114,19 +152,24 @@ src/replies.stet)
 - What's saved is just what the line says, for the station that signed in. The desk answers a station
   with `OK`, and a panel with `GRANTED`, exactly when the store has confirmed that change. A bad disk
   can still turn a valid request away, and a shutdown or a lost connection can cut off the answer.
-- When an isolated or released point is refused, the refusal holds its locks and all the later
-  points with theirs, and the `BLOCKED` reply has exactly a line for each, as src/wording.stet
-  spells out.
-- The lines of a `STATUS` are exact too, for the machine that it read. That it reads the right one is
-  only tested.
+- When an isolated or released point is refused, the refusal holds its locks, all the later points
+  with theirs and everyone who is inside, and the `BLOCKED` reply has exactly a line for each, as
+  src/wording.stet spells out.
+- An `UNSAFE` reply has a line for each point that lacks the worker's lock, with its state, in order
+  of name, and no others.
+- The lines of a `STATUS` or a `WORKER` are exact too, for the machines and the worker that it looked
+  up. That it looks up the right ones, and the order of the machines, are only tested.
 - A client is only signed in once the library has accepted its token. A wrong token, or a line that
   isn't `HELLO`, gets only a fixed error.
 - The check at startup finds an isolated or released point that has no station exactly when there is
-  one. That the server then exits is only tested.
+  one. The same goes for a point in TOKENS that lacks the lock of a worker who is inside, and the
+  server only serves once that check has found none. That the checks read the saved data, that the
+  first stops the server, and the exit code and messages, are only tested.
 
 ## What's only tested
 Besides the jobs named above:
-- Reading TOKENS, and so which station a token stands for. That no token is logged or saved.
+- Reading TOKENS, and so which station a token stands for and which points a machine has. That no
+  token is logged or saved.
 - The `MACHINES` listing, the reply to `HELLO`, and the limit of 100 locks.
 - That a request joins the desk's queue as soon as it arrives, and that its reply is sent promptly.
   It's proved that the oldest request in the queue goes first.
@@ -134,10 +177,11 @@ Besides the jobs named above:
   connection is sent.
 - That what was confirmed survives a crash, a power failure or a shutdown, and that older data opens.
 
-The tests compare the server with a plain model of two machines, also with lines piling up. Five
-short races, of one station against one panel, are checked at every step under every single fault
-that the simulator has for the network and the disk. A longer shift, of four stations and two
-panels, is checked at every step too, but only under a small sample of its faults.
-`stet test src/talk.tests --for 10m` tries more. slow/largest.sh tries the largest machine allowed.
+The tests compare the server with a plain model of two machines, also with lines piling up. Six
+short races, of one station against a panel or another station, are checked at every step under
+every single fault that the simulator has for the network and the disk. A longer shift, of four
+stations and two panels, is checked at every step too, but only under about a hundred of its ten
+thousand single faults. Nobody goes in during that shift. `stet test src/talk.tests --for 10m` tries
+more. slow/largest.sh tries the largest machine allowed.
 
 Which worker is at a station is up to that station, as by reading a badge. The server can't check it.
