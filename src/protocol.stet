@@ -81,6 +81,14 @@ pub fn parse_panel_message(line: [u8]) -> PanelMessage {
 type Words { rest: Deque<Text> }
 
 fn split_words(line: [u8]) -> Words {
+  claim if any byte in line { byte < ' ' or byte > '~' } {
+    fails Fault.bad_character
+  } else {
+    succeeds
+  }
+
+  claim if succeeds { result.rest.map(word => word.bytes) == line.word_list() }
+
   if not line.all(byte => byte is ' '..='~') { fail Fault.bad_character }
   var rest = Deque<Text>()
   for word in line.utf8_lossy().words() { rest.push_back(word) }
