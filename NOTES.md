@@ -1,20 +1,24 @@
 # Notes
 
 ## Open questions
-None.
+- May a worker who is inside hand over their last lock on a point? The ticket for `HANDOVER` lists no
+  such refusal, but allowing it would break rule 10: the successor could take the lock off, and a
+  panel could get permission with the worker still in the machine. So it gets `ERR still-inside`, as
+  `UNLOCK` does, and they have to come out first.
 
 ## Rules that must always hold
 1. A point gets permission only when no lock is on it, and the station of every point isolated after
    it has reported that point back.
 2. Once a point has permission, it takes no lock and no isolation until its station has reported it
    back.
-3. Nobody but me can take my lock off. There's no override for an absent worker.
+3. Nobody but me can take my lock off, or hand it over. There's no override for an absent worker. A
+   lock that's handed to me is mine, just as if I had placed it.
 4. A point can't be isolated again until its station has reported it back.
 5. The panel is told exactly what is blocking, and gets permission when nothing is. While the disk is
    failing, it may get `ERR try-later` instead.
 6. A message that doesn't parse changes nothing, and gets an error line that names the fault.
-7. Once the server has confirmed my lock, a release or a `RESTORED`, a crash or a power failure
-   doesn't make it forget.
+7. Once the server has confirmed my lock, a handover, a release or a `RESTORED`, a crash or a power
+   failure doesn't make it forget.
 8. The reply that I get is the reply to my line.
 9. Permission can't be taken back. If a point is released and the work turns out not to be done,
    nobody can lock it until its station has sent `RESTORED` and then `ISOLATE`.
@@ -23,6 +27,8 @@ None.
 11. I stay inside until a station of that machine reports that I've left, even through a crash.
     Being inside never expires, and there's no override.
 12. If I'm told that it's unsafe, I'm told exactly which points lack my lock.
+13. A lock that's being handed over is never off its point, even through a crash. It belongs to one
+    of us or to the other.
 
 ## Other rules
 - A lock holds back its own point, and so those isolated before it, but not a later one. Nor does it
@@ -36,6 +42,9 @@ None.
   or one panel's request unanswered, or its client has stopped reading replies.
 - Lines that are still waiting when their connection is reset may never be run.
 - A lock's id only has to be unique on its point, and a worker may hang several locks on one point.
+- `HANDOVER` only gets `ERR still-inside` if no other error applies. A worker who is inside can hand
+  over a spare lock, and can hand any of theirs to themselves. Like a repeated `LOCK`, a handover to
+  the lock's own holder gets `ERR try-later` while nothing can be saved.
 - A lock stays on when its station disconnects. Locks and isolations never expire.
 - Any panel may see and re-energize any machine. A station may have several connections at once.
 - Listings give a point's locks in the order that they were placed, and machines and energized
