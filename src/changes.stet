@@ -6,6 +6,7 @@ import ./names { Name }
 
 pub fn is_safe(was: [Point], now: [Point]) -> Bool {
   only_drops_a_released_point(was, now)
+    or only_hands_over_one_lock(was, now)
     or (keeps_order(was, now) and releases_safely(was, now) and takes_one_workers_locks(was, now))
 }
 
@@ -13,6 +14,25 @@ pub fn is_safe(was: [Point], now: [Point]) -> Bool {
 fn only_drops_a_released_point(was: [Point], now: [Point]) -> Bool {
   any i, point in was {
     point.is_released and point.holders.is_empty() and now == was[..i] + was[i + 1..]
+  }
+}
+
+// This is the only way for a lock to change hands.
+fn only_hands_over_one_lock(was: [Point], now: [Point]) -> Bool {
+  any i, point in was {
+    any id, _ in point.holders { only_changes_holder_of(i, id, was, now) }
+  }
+}
+
+// Every point and every lock stays in its place, and all but this lock keep their holders.
+fn only_changes_holder_of(position: Int, handed: Name, was: [Point], now: [Point]) -> Bool {
+  was.size == now.size and every i, point in was {
+    now[i].name == point.name
+      and now[i].is_released == point.is_released
+      and now[i].holders.keys() == point.holders.keys()
+      and every id, worker in point.holders {
+        holder(now, i, id) == worker or (i == position and id == handed)
+      }
   }
 }
 
@@ -33,8 +53,8 @@ fn releases_safely(was: [Point], now: [Point]) -> Bool {
   }
 }
 
-// The store isn't told which worker a change is for, but it can't be for two of them. Nor can a
-// lock change hands.
+// The store isn't told which worker a change is for, but it can't be for two of them. The locks
+// that stay on keep their holders.
 fn takes_one_workers_locks(was: [Point], now: [Point]) -> Bool {
   every i, point in was {
     every id, worker in point.holders {

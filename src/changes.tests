@@ -29,10 +29,27 @@ test "the store refuses to drop a point or a row that has a lock" {
   expect not is_allowed(each("air red:ann", "air red:ann oil"), "")
 }
 
-test "the store refuses to clear several workers' locks, or to hand a lock over" {
+test "the store refuses to clear several workers' locks" {
   expect not is_allowed("air red:ann blue:bob", "air")
   expect not is_allowed("air red:ann oil red:bob", "air oil")
-  expect not is_allowed("air red:ann", "air red:bob")
+}
+
+test "the store allows one lock to change hands, but nothing else to change with it" {
+  was = "air red:ann blue:ann oil red:ann power"
+  expect is_allowed(was, "air red:bob blue:ann oil red:ann power")
+  for now in [
+    "air red:bob blue:bob oil red:ann power",
+    "air red:bob blue:ann oil red:bob power",
+    "air red:bob oil red:ann power",
+    "air red:bob blue:ann green:cy oil red:ann power",
+    "air blue:ann red:bob oil red:ann power",
+    "air red:bob blue:ann oil red:ann power!",
+    "air red:bob blue:ann oil red:ann steam",
+    "air red:bob blue:ann oil red:ann",
+    "air red:bob blue:ann oil red:ann power steam",
+  ] {
+    expect not is_allowed(was, now)
+  }
 }
 
 test "the store refuses to drop a point that isn't released, or to change another with it" {
@@ -85,6 +102,11 @@ test "the store refuses to take a worker's last lock off a point, even as they c
   points = each("air blue:bob oil red:ann", "air red:ann blue:bob oil", "air red:ann blue:bob", "")
   expect not is_safe_for_workers(was, machine_of(points, ["ann"]))
   expect not is_safe_for_workers(was, machine_of(points, []))
+}
+
+test "the store refuses to hand over the last lock on a point of a worker who is inside" {
+  was = machine_of("air red:ann oil red:ann", ["ann"])
+  expect not is_safe_for_workers(was, machine_of("air red:cy oil red:ann", ["ann"]))
 }
 
 test "the store refuses to let two workers out at once" {

@@ -8,10 +8,10 @@ import ./names { Name }
 // Each change saves the whole machine. This and the roster's limit on points keep that under 1 MB.
 const max_locks_per_point = 100
 
-// A personal lock, and the worker who is placing or removing it.
+// A personal lock, and the worker who is placing it, removing it or handing it over.
 pub data Lock { id: Name, worker: Name }
 
-// An energy-isolating point that is isolated. `holders` has the worker who placed each lock, by
+// An energy-isolating point that is isolated. `holders` has the worker who holds each lock, by
 // the lock's id, in the order that they were placed. A point is released once a panel has been
 // given permission for it, and from then on it may be live.
 pub data Point { name: Name, holders: Map<Name, Name> = Map(), is_released: Bool = false }
@@ -158,7 +158,7 @@ pub fn Machine.place_lock(edit self, name: Name, lock: Lock) {
 }
 
 pub fn Machine.remove_lock(edit self, name: Name, lock: Lock) {
-  // Only the worker who placed a lock can remove it, and they can unless they're relying on it.
+  // Only the worker who holds a lock can remove it, and they can unless they're relying on it.
   claim succeeds == (old self).can_remove(name, lock)
   claim if fails { identical(self, old self) }
   claim @order() == (old self).order()
@@ -169,12 +169,30 @@ pub fn Machine.remove_lock(edit self, name: Name, lock: Lock) {
       == ((old self).has_lock(at, other) and not (succeeds and at == name and other == lock))
   }
 
-  edit holders = @isolated[@position(name)].holders
-  holder = holders.get(lock.id) else fail Refusal.no_such_lock
+  edit point = @isolated[@position(name)]
+  point.check_holder(lock)
+  point.check_not_relied_on(lock, @inside)
+  point.holders.retain((id, _) => id != lock.id)
+}
+
+// The lock stays where it hangs, and only its holder changes.
+pub fn Machine.hand_over(edit self, name: Name, lock: Lock, successor: Name) {
+  edit point = @isolated[@position(name)]
+  point.check_holder(lock)
+  if successor == lock.worker { return }
+  point.check_not_relied_on(lock, @inside)
+  point.holders[lock.id] = successor
+}
+
+fn Point.check_holder(self, lock: Lock) {
+  holder = @holders.get(lock.id) else fail Refusal.no_such_lock
   if holder != lock.worker { fail Refusal.not_your_lock(holder) }
-  has_another = holders.any((id, worker) => id != lock.id and worker == lock.worker)
-  if @inside.has(lock.worker) and not has_another { fail Refusal.still_inside }
-  holders.retain((id, _) => id != lock.id)
+}
+
+// A worker who is inside has to keep a lock of their own on every point.
+fn Point.check_not_relied_on(self, lock: Lock, inside: [Name]) {
+  has_another = @holders.any((id, worker) => id != lock.id and worker == lock.worker)
+  if inside.has(lock.worker) and not has_another { fail Refusal.still_inside }
 }
 
 // Only the last point in the order gets permission, and only once its locks are off. It gets it as

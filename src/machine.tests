@@ -89,3 +89,45 @@ test "workers keep the order that they went in, and a repeat doesn't change it" 
   machine.enter("cy", ["air"])
   expect machine.inside == ["ann", "bob", "cy"]
 }
+
+test "a lock that's handed over keeps its place, and is then the successor's alone" {
+  var machine = machine_with(["air", "oil"])
+  machine.place_lock("air", anns_lock)
+  machine.place_lock("air", Lock { id: "blue-1", worker: "bob" })
+  machine.place_lock("oil", anns_lock)
+
+  machine.hand_over("air", anns_lock, "cy")
+  expect machine.isolated[0].holders.keys() == ["red-1", "blue-1"]
+  expect machine.isolated[0].holders.values() == ["cy", "bob"]
+  expect machine.isolated[1].holders.values() == ["ann"]
+
+  expect machine.remove_lock("air", anns_lock) fails :not_your_lock("cy")
+  machine.remove_lock("air", Lock { id: "red-1", worker: "cy" })
+}
+
+test "only its holder can hand a lock over, and only on its own point" {
+  var machine = machine_with(["air", "oil"])
+  machine.place_lock("air", anns_lock)
+
+  successor = each<Name>("ann", "bob", "cy")
+  not_bobs = Lock { id: "red-1", worker: "bob" }
+  expect machine.hand_over("air", not_bobs, successor) fails :not_your_lock("ann")
+  expect machine.hand_over("oil", anns_lock, successor) fails :no_such_lock
+  expect machine.hand_over("power", anns_lock, successor) fails :not_isolated
+}
+
+test "a worker who is inside can hand over a spare lock, but not their last on a point" {
+  var machine = machine_with(["air"])
+  spare = Lock { id: "red-2", worker: "ann" }
+  machine.place_lock("air", anns_lock)
+  machine.place_lock("air", spare)
+  machine.enter("ann", ["air"])
+
+  machine.hand_over("air", spare, "cy")
+  expect machine.hand_over("air", anns_lock, "cy") fails :still_inside
+  machine.hand_over("air", anns_lock, "ann")
+
+  machine.leave("ann")
+  machine.hand_over("air", anns_lock, "cy")
+  expect machine.isolated[0].holders.values() == ["cy", "cy"]
+}
