@@ -15,6 +15,13 @@ pub spec fn station_fault(line: [u8]) -> Fault? {
       else end_fault(words, 3)
   }
 
+  if command == "HANDOVER" {
+    return field_fault(words, 1, "lock")
+      else field_fault(words, 2, "worker")
+      else field_fault(words, 3, "successor")
+      else end_fault(words, 4)
+  }
+
   if command == "ENTER" or command == "LEAVE" {
     return field_fault(words, 1, "worker") else end_fault(words, 2)
   }
@@ -49,6 +56,7 @@ pub spec fn panel_fault(line: [u8]) -> Fault? {
   if command == "ISOLATE"
       or command == "LOCK"
       or command == "UNLOCK"
+      or command == "HANDOVER"
       or command == "RESTORED"
       or command == "ENTER"
       or command == "LEAVE" {
@@ -75,6 +83,7 @@ pub spec fn station_words(message: StationMessage) -> [[u8]] {
     :isolate => ["ISOLATE"]
     :lock(lock) => ["LOCK", lock.id, lock.worker]
     :unlock(lock) => ["UNLOCK", lock.id, lock.worker]
+    :handover(lock, successor) => ["HANDOVER", lock.id, lock.worker, successor]
     :restored => ["RESTORED"]
     :enter(worker) => ["ENTER", worker]
     :leave(worker) => ["LEAVE", worker]

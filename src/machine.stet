@@ -98,6 +98,11 @@ pub spec fn Machine.can_remove(self, name: Name, lock: Lock) -> Bool {
   @has_lock(name, lock) and (has_another or not @inside.has(lock.worker))
 }
 
+// A lock can go to a successor whenever it could come off, and can always stay with its holder.
+pub spec fn Machine.can_hand_over(self, name: Name, lock: Lock, successor: Name) -> Bool {
+  if successor == lock.worker { @has_lock(name, lock) } else { @can_remove(name, lock) }
+}
+
 // Those of the points that lack the worker's lock, each with the state that it's in.
 pub spec fn Machine.gaps(self, worker: Name, points: [Name]) -> [Gap] {
   points.filter(point => not @is_locked_by(point, worker)).map(point => @state_of(point))

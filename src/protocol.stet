@@ -7,6 +7,7 @@ pub type StationMessage =
   | isolate
   | lock(Lock)
   | unlock(Lock)
+  | handover(lock: Lock, successor: Name)
   | restored
   | enter(worker: Name)
   | leave(worker: Name)
@@ -43,6 +44,7 @@ pub fn parse_station_message(line: [u8]) -> StationMessage {
     "ISOLATE" => :isolate
     "LOCK" => :lock(words.lock())
     "UNLOCK" => :unlock(words.lock())
+    "HANDOVER" => :handover(words.lock(), words.name("successor"))
     "RESTORED" => :restored
     "ENTER" => :enter(words.name("worker"))
     "LEAVE" => :leave(words.name("worker"))
@@ -69,7 +71,8 @@ pub fn parse_panel_message(line: [u8]) -> PanelMessage {
     "STATUS" => :status(words.name("machine"))
     "ENERGIZE" => :energize(words.name("machine"), words.name("point"))
     "WORKER" => :worker(words.name("worker"))
-    "ISOLATE" | "LOCK" | "UNLOCK" | "RESTORED" | "ENTER" | "LEAVE" => fail Fault.wrong_role
+    "ISOLATE" | "LOCK" | "UNLOCK" | "HANDOVER" | "RESTORED" | "ENTER" | "LEAVE" =>
+      fail Fault.wrong_role
     else => fail Fault.unknown_command
   }
 

@@ -27,6 +27,13 @@ test "a station's line that doesn't parse is told its fault" {
     ("LOCK red/1 ann", "bad-field lock"),
     ("UNLOCK red-1 Ann", "bad-field worker"),
     ("LOCK red-1 ann bob", "extra-field"),
+    ("HANDOVER", "missing-field lock"),
+    ("HANDOVER red-1", "missing-field worker"),
+    ("HANDOVER red-1 ann", "missing-field successor"),
+    ("HANDOVER red/1 Ann Cy", "bad-field lock"),
+    ("HANDOVER red-1 Ann", "bad-field worker"),
+    ("HANDOVER red-1 ann Cy now", "bad-field successor"),
+    ("HANDOVER red-1 ann cy now", "extra-field"),
     ("ISOLATE air", "extra-field"),
     ("RESTORED now", "extra-field"),
     ("ENTER", "missing-field worker"),
@@ -47,6 +54,7 @@ test "a panel's line that doesn't parse is told its fault" {
   expect parse_panel_message("WORKER ann bob") fails :extra_field
   expect parse_panel_message("MACHINES all") fails :extra_field
   expect parse_panel_message("UNLOCK red-1 ann") fails :wrong_role
+  expect parse_panel_message("HANDOVER red-1 ann cy") fails :wrong_role
   expect parse_panel_message("RESTORED") fails :wrong_role
   expect parse_panel_message(each("ENTER ann", "LEAVE ann")) fails :wrong_role
   expect parse_panel_message("HELLO again") fails :unknown_command
@@ -60,6 +68,11 @@ test "a name has at most 32 characters" {
 test "any lock's report reads back" (lock: Lock) {
   expect parse_station_message("LOCK {lock.id} {lock.worker}") == :lock(lock)
   expect parse_station_message("UNLOCK {lock.id} {lock.worker}") == :unlock(lock)
+}
+
+test "any handover reads back" (lock: Lock, successor: Name) {
+  line = "HANDOVER {lock.id} {lock.worker} {successor}"
+  expect parse_station_message(line) == :handover(lock, successor)
 }
 
 test "whatever a station sends, an error is one printable line" (line: List<u8>) {

@@ -66,6 +66,7 @@ pub fn State.record(edit self, station: Station, message: StationMessage, roster
     :isolate => not was.order().has(station.point)
     :lock(lock) => was.can_take(station.point, lock)
     :unlock(lock) => was.can_remove(station.point, lock)
+    :handover(lock, successor) => was.can_hand_over(station.point, lock, successor)
     :restored => was.is_released(station.point)
     :enter(worker) =>
       roster.has_machine(station.machine) and is_covered(was, station.machine, worker, roster)
@@ -78,7 +79,7 @@ pub fn State.record(edit self, station: Station, message: StationMessage, roster
   claim if succeeds {
     @machine(station.machine).order() == match message {
       :isolate => was.order() + [station.point]
-      :lock(_) | :unlock(_) | :enter(_) | :leave(_) => was.order()
+      :lock(_) | :unlock(_) | :handover(_, _) | :enter(_) | :leave(_) => was.order()
       :restored => was.order().filter(point => point != station.point)
     }
   }
@@ -153,6 +154,7 @@ pub fn State.record(edit self, station: Station, message: StationMessage, roster
     :isolate => changed.isolate(station.point)
     :lock(lock) => changed.place_lock(station.point, lock)
     :unlock(lock) => changed.remove_lock(station.point, lock)
+    :handover(lock, successor) => changed.hand_over(station.point, lock, successor)
     :restored => changed.restore(station.point)
     :enter(worker) => {
       points = roster.points_of(station.machine) else fail Refusal.no_such_machine
