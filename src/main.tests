@@ -1073,6 +1073,7 @@ type Action =
   | isolate(PointName)
   | lock(Padlock)
   | unlock(Padlock)
+  | hand_over(Padlock, successor: Worker)
   | energize(PointName)
   | restore(PointName)
   | enter(PointName, Worker)
@@ -1118,6 +1119,21 @@ fn Model.unlock(edit self, padlock: Padlock) -> Text {
   own = @padlocks.count(it => it.point == padlock.point and it.worker == padlock.worker)
   if own == 1 and @entered_at.has(padlock.worker) { return "ERR still-inside" }
   @padlocks.retain(it => it != padlock)
+  "OK"
+}
+
+// It makes the change on a copy, and keeps it only if it leaves nobody inside without a lock there.
+fn Model.hand_over(edit self, padlock: Padlock, successor: Worker) -> Text {
+  if @objection(padlock) is some(error) { return error }
+  if not @padlocks.has(padlock) { return "ERR no-such-lock" }
+  handed = @padlocks.map(it => if it == padlock { Padlock { ..it, worker: successor } } else { it })
+  for worker in @entered_at.keys() {
+    if not handed.any(it => it.point == padlock.point and it.worker == worker) {
+      return "ERR still-inside"
+    }
+  }
+
+  @padlocks = handed
   "OK"
 }
 
@@ -1210,6 +1226,11 @@ fn Model.act(edit self, action: Action) -> Exchange? {
     :isolate(point) => (station_at(@machine, point), "ISOLATE", @isolate(point))
     :lock(it) => (station_at(@machine, it.point), "LOCK {words_for(it)}", @lock(it))
     :unlock(it) => (station_at(@machine, it.point), "UNLOCK {words_for(it)}", @unlock(it))
+    :hand_over(it, successor) => (
+      station_at(@machine, it.point),
+      "HANDOVER {words_for(it)} {successor.name}",
+      @hand_over(it, successor),
+    )
     :energize(point) => ("sue", "ENERGIZE {@machine.name} {point.name}", @energize(point))
     :restore(point) => (station_at(@machine, point), "RESTORED", @restore(point))
     :enter(point, worker) => (station_at(@machine, point), "ENTER {worker.name}", @enter(worker))
@@ -1331,6 +1352,17 @@ test "the server agrees with the model when workers are inside" (actions: Action
 
 test "going in and coming out take their turn among lines that pile up" (actions: Actions) {
   check_piled_up(start_of_job() + actions)
+}
+
+// Generated actions seldom hand one lock over twice. Bob is inside the press, and Ann isn't.
+test "the server agrees with the model on any two handovers at a point" {
+  var actions = start_of_job()
+  for _ in 0..2 {
+    padlock = Padlock { point: :air, tag: each<Tag>(:red, :blue), worker: each(Worker.all) }
+    actions.push((:press, :hand_over(padlock, each(Worker.all))))
+  }
+
+  _ = check_against_models(actions + [(:press, :lose_power), (:press, :enter(:oil, :ann))])
 }
 
 // Generated actions seldom get a whole machine locked out and then back.
