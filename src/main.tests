@@ -1058,6 +1058,59 @@ test "a worker has to come out before handing over, and the successor has to be 
   })
 }
 
+test "whatever fails, a lock that's being handed over stays on, as one worker's or the other's" {
+  with_server(() => {
+    sign_in(["motor"])
+    report([("motor", "ISOLATE"), ("motor", "LOCK 1 ann")])
+    reply = simulate(() => send("motor", "HANDOVER 1 ann cy"))
+
+    sign_in(["sue"])
+    answer = send("sue", "ENERGIZE saw motor")
+    was_dropped = answer == "BLOCKED 1\nLOCK motor 1 ann" and reply != "OK"
+    expect answer == "BLOCKED 1\nLOCK motor 1 cy" or was_dropped
+  })
+}
+
+// If they got OK, the first handover could appear after a restart, and the lock wouldn't be Ann's.
+test "after a handover that may have been saved, the old holder isn't told OK on the old record" {
+  line = each("ENTER ann", "HANDOVER 1 ann ann")
+  with_server(() => {
+    sign_in(["motor"])
+    report([("motor", "ISOLATE"), ("motor", "LOCK 1 ann")])
+    set_disk_fault(:error)
+    check_dialog([
+      ("motor", "HANDOVER 1 ann cy", "ERR unconfirmed"),
+      ("motor", line, "ERR try-later"),
+    ])
+
+    set_disk_fault(:ok)
+    report([("motor", line)])
+    power_loss()
+    start([])
+    reconnect(["motor"])
+    expect send("motor", "UNLOCK 1 cy") == "ERR not-your-lock ann"
+  })
+}
+
+test "when a lock is handed to two successors at once, just one gets it, and a panel is blocked" {
+  with_server(() => {
+    sign_in(["motor", "sue"])
+    expect send("spare", "HELLO motor-secret-token") == "OK station saw motor"
+    report([("motor", "ISOLATE"), ("motor", "LOCK 1 ann")])
+    replies = simulate(only: [], () => send_together([
+      ("motor", "HANDOVER 1 ann bob"),
+      ("spare", "HANDOVER 1 ann cy"),
+      ("sue", "ENERGIZE saw motor"),
+    ]))
+
+    winner = if replies[0] == "OK" { "bob" } else { "cy" }
+    expect replies[..2].sorted() == ["ERR not-your-lock {winner}", "OK"]
+    expect replies[2] == "BLOCKED 1\nLOCK motor 1 ann"
+      or replies[2] == "BLOCKED 1\nLOCK motor 1 {winner}"
+    expect send("sue", "WORKER {winner}") == "OK 1\nHOLDS saw motor 1"
+  })
+}
+
 // ## A model
 // It's written from the spec, and keeps the time of each isolation where the server keeps a list.
 // Each machine has a model of its own. They use the same names for their points, locks and workers,

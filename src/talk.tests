@@ -482,14 +482,18 @@ test "whatever fails, a point is only granted once the return of the next has be
   check_race(isolated, "RESTORED", "ENERGIZE press power", endings, released: "air")
 }
 
-test "whatever fails, a worker is only cleared to go in if their lock then stays on" {
-  set_time_limit(120s)
+fn anns_lockout() -> List<(Name, protocol.StationMessage)> {
   var locked = List<(Name, protocol.StationMessage)>()
   for point in all_points {
     locked.push((point, :isolate))
     locked.push((point, :lock(Lock { id: "red", worker: "ann" })))
   }
 
+  locked
+}
+
+test "whatever fails, a worker is only cleared to go in if their lock then stays on" {
+  set_time_limit(120s)
   all_on = "power red:ann air red:ann oil red:ann steam red:ann"
   one_off = "power red:ann air red:ann oil steam red:ann"
   endings = [
@@ -499,5 +503,34 @@ test "whatever fails, a worker is only cleared to go in if their lock then stays
     Ending { rival: "OK\n", saved: one_off },
     Ending { station: "UNSAFE 1\nNEEDS-LOCK oil\n", rival: "OK\n", saved: one_off },
   ]
-  check_race(locked, "ENTER ann", "UNLOCK red ann", endings, rival: "oil")
+  check_race(anns_lockout(), "ENTER ann", "UNLOCK red ann", endings, rival: "oil")
+}
+
+test "whatever fails, a worker is only cleared to go in if their lock then stays theirs" {
+  set_time_limit(120s)
+  all_anns = "power red:ann air red:ann oil red:ann steam red:ann"
+  one_handed = "power red:ann air red:ann oil red:cy steam red:ann"
+  endings = [
+    Ending { saved: all_anns },
+    Ending { station: "OK\n", saved: "{all_anns} in:ann" },
+    Ending { station: "OK\n", rival: "ERR still-inside\n", saved: "{all_anns} in:ann" },
+    Ending { rival: "OK\n", saved: one_handed },
+    Ending { station: "UNSAFE 1\nNEEDS-LOCK oil\n", rival: "OK\n", saved: one_handed },
+  ]
+  check_race(anns_lockout(), "ENTER ann", "HANDOVER red ann cy", endings, rival: "oil")
+}
+
+test "whatever fails, a lock blocks its point all through a handover" {
+  set_time_limit(120s)
+  locked: List<(Name, protocol.StationMessage)> = [
+    ("air", :isolate),
+    ("air", :lock(Lock { id: "red", worker: "ann" })),
+  ]
+  check_race(locked, "HANDOVER red ann cy", "ENERGIZE press air", [
+    Ending { saved: "air red:ann" },
+    Ending { station: "OK\n", saved: "air red:cy" },
+    Ending { station: "OK\n", rival: "BLOCKED 1\nLOCK air red cy\n", saved: "air red:cy" },
+    Ending { rival: "BLOCKED 1\nLOCK air red ann\n", saved: "air red:ann" },
+    Ending { station: "OK\n", rival: "BLOCKED 1\nLOCK air red ann\n", saved: "air red:cy" },
+  ])
 }
