@@ -75,6 +75,9 @@ pub fn Machine.is_isolated(self, name: Name) -> Bool {
 // The names of the isolated points, from the first that was isolated to the last.
 pub spec fn Machine.order(self) -> [Name] { @isolated.map(point => point.name) }
 
+// For each of those points, the ids of its locks in the order that they're listed.
+pub spec fn Machine.lock_ids(self) -> [[Name]] { @isolated.map(point => point.holders.keys()) }
+
 pub spec fn Machine.is_released(self, name: Name) -> Bool {
   any point in @isolated { point.name == name and point.is_released }
 }
@@ -182,6 +185,23 @@ pub fn Machine.remove_lock(edit self, name: Name, lock: Lock) {
 
 // The lock stays where it hangs, and only its holder changes.
 pub fn Machine.hand_over(edit self, name: Name, lock: Lock, successor: Name) {
+  claim succeeds == (old self).can_hand_over(name, lock, successor)
+  claim if fails or successor == lock.worker { identical(self, old self) }
+  claim @order() == (old self).order()
+
+  // Every lock keeps its point and its place.
+  claim @lock_ids() == (old self).lock_ids()
+
+  // This lock is then the successor's, and every other keeps its holder.
+  claim every at: Name, other: Lock {
+    @has_lock(at, other)
+      == if succeeds and at == name and other.id == lock.id {
+        other.worker == successor
+      } else {
+        (old self).has_lock(at, other)
+      }
+  }
+
   edit point = @isolated[@position(name)]
   point.check_holder(lock)
   if successor == lock.worker { return }

@@ -60,6 +60,17 @@ pub proof fn nothing_can_be_live(state: State, roster: Roster, station: Station,
   claim not state.machine(station.machine).is_released(station.point)
 }
 
+// Whether the message says that this lock is now its worker's.
+spec fn gives(message: StationMessage, lock: Lock) -> Bool {
+  message == :lock(lock)
+    or (message is :handover(handed, successor) and lock == Lock { ..handed, worker: successor })
+}
+
+// Whether the message says that this lock's own worker is parting with it.
+spec fn gives_up(message: StationMessage, lock: Lock) -> Bool {
+  message == :unlock(lock) or (message is :handover(handed, _) and handed == lock)
+}
+
 pub fn State.record(edit self, station: Station, message: StationMessage, roster: Roster) {
   spec was = (old self).machine(station.machine)
   claim succeeds == match message {
@@ -99,24 +110,36 @@ pub fn State.record(edit self, station: Station, message: StationMessage, roster
     not @machine(station.machine).has_lock(station.point, lock)
   }
 
+  // A handover that's confirmed makes the lock the successor's alone.
+  claim if succeeds and message is :handover(lock, successor) {
+    every worker: Name {
+      @machine(station.machine).has_lock(station.point, Lock { id: lock.id, worker })
+        == (worker == successor)
+    }
+  }
+
+  // Whatever becomes of a handover, no lock comes off, goes on or moves in the listings.
+  claim if message is :handover(_, _) { @machine(station.machine).lock_ids() == was.lock_ids() }
+
   // Every other machine keeps its order and its locks.
   claim every other: Name {
     other == station.machine or identical(@machine(other), (old self).machine(other))
   }
 
-  // No lock appears unless the station at its point has reported it.
+  // No lock becomes mine unless the station at its point says that I placed it or was handed it.
   claim every name: Name, point: Name, lock: Lock {
     if @machine(name).has_lock(point, lock) {
       (old self).machine(name).has_lock(point, lock)
-        or (station == Station { machine: name, point } and message == :lock(lock))
+        or (station == Station { machine: name, point } and gives(message, lock))
     }
   }
 
-  // Whatever a station reports, my lock stays unless I take it off at its own point.
+  // Whatever a station reports, my lock stays mine unless I take it off or hand it over, at its own
+  // point.
   claim every name: Name, point: Name, lock: Lock {
     if (old self).machine(name).has_lock(point, lock) {
       @machine(name).has_lock(point, lock)
-        or (station == Station { machine: name, point } and message == :unlock(lock))
+        or (station == Station { machine: name, point } and gives_up(message, lock))
     }
   }
 
