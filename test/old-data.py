@@ -61,3 +61,5 @@ with server_on("before-enter.tar.xz"):
     assert ask("oil", "RESTORED\nISOLATE\nLOCK red ann") == "OK / OK / OK"
     assert ask("air", "LOCK red ann\nENTER ann") == "OK / OK"
     assert ask("power", "UNLOCK red ann") == "ERR still-inside"
+    assert ask("power", "LEAVE ann\nHANDOVER red ann cy") == "OK / OK"
+    assert ask("sue", "WORKER cy") == "OK 1 / HOLDS press power red"

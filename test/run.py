@@ -49,6 +49,10 @@ class Client:
         self.socket.sendall(f"{line}\n".encode())
         return self.read_line()
 
+    def expect_all_ok(self, lines):
+        self.socket.sendall("".join(f"{line}\n" for line in lines).encode())
+        assert [self.read_line() for _ in lines] == ["OK"] * len(lines)
+
     def expect_listing(self, request, heading, lines):
         assert self.ask(request) == f"{heading} {len(lines)}"
         assert [self.read_line() for _ in lines] == lines
@@ -85,6 +89,18 @@ def turn_a_stranger_away():
     assert [station.read_line() for _ in lines * 256] == lines * 256
 
 
+def change_shift_and_back(panel):
+    point, successor = POINTS[-1], long_names("successor")[0]
+    station = Client(f"{point}-token")
+    locks = [lock.split() for lock in LOCKS]
+    station.expect_all_ok([f"HANDOVER {tag} {worker} {successor}" for tag, worker in locks])
+    held = [f"HOLDS press {point} {tag}" for tag, _ in locks]
+    panel.expect_listing(f"WORKER {successor}", "OK", held)
+
+    station.expect_all_ok([f"HANDOVER {tag} {successor} {worker}" for tag, worker in locks[::-1]])
+    check_every_lock_blocks(panel)
+
+
 def go_in_and_out(panel):
     crew = LOCKS if FULL_POINTS == POINTS else LOCKS[:1]
     stations = [Client(f"{point}-token") for point in POINTS]
@@ -96,6 +112,7 @@ def go_in_and_out(panel):
         tag, worker = lock.split()
         assert station.ask(f"ENTER {worker}") == "OK"
         assert station.ask(f"UNLOCK {lock}") == "ERR still-inside"
+        assert station.ask(f"HANDOVER {lock} stranger") == "ERR still-inside"
         held = [f"HOLDS press {point} {tag}" for point in POINTS]
         panel.expect_listing(f"WORKER {worker}", "OK", ["IN press"] + held)
     check_every_lock_blocks(panel, crew)
@@ -140,6 +157,7 @@ try:
     panel = Client(PANEL)
     check_every_lock_blocks(panel)
     turn_a_stranger_away()
+    change_shift_and_back(panel)
     go_in_and_out(panel)
     release_the_last_point(panel)
     restore_the_last_point(panel)
