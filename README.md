@@ -4,7 +4,8 @@ A TCP server for lockout stations and supervisors' panels. Stations report isola
 locks. A panel gets permission to re-energize a point only when no lock remains on it, and every
 point that was isolated after it is back. A point is back only when its station says so. A worker
 is cleared to go into a machine only with a lock on every one of its points, and keeps one on each
-until they're out. Everything is saved to disk before it's confirmed.
+until they're out. A lock can be handed to the next shift without coming off. Everything is saved to
+disk before it's confirmed.
 
 ## Running it
 Build it with `stet build`, and start it:
@@ -38,10 +39,19 @@ their lines:
     panel ENERGIZE press air    # BLOCKED 2 / LOCK air red-2 ann / INSIDE ann
     panel WORKER ann            # OK 3 / IN press / HOLDS press power red-1 / HOLDS press air red-2
 
-    # She comes out, and takes her locks off.
+    # Her shift ends. She comes out, and then hands her locks over to Cy.
+    air HANDOVER red-2 ann cy   # ERR still-inside
     power LEAVE ann             # OK
-    power UNLOCK red-1 ann      # OK
-    air UNLOCK red-2 ann        # OK
+    power HANDOVER red-1 ann cy # OK
+    air HANDOVER red-2 ann cy   # OK
+    air UNLOCK red-2 ann        # ERR not-your-lock cy
+    panel ENERGIZE press air    # BLOCKED 1 / LOCK air red-2 cy
+
+    # He goes in, finishes the job, comes out and takes the locks off.
+    air ENTER cy                # OK
+    air LEAVE cy                # OK
+    power UNLOCK red-1 cy       # OK
+    air UNLOCK red-2 cy         # OK
 
     # The points come back in reverse order.
     panel ENERGIZE press power  # BLOCKED 1 / ISOLATED air
@@ -66,6 +76,7 @@ A message is one line of words, which ends in LF or CR LF and has at most 256 by
 | a station | `ISOLATE` | `OK` |
 | a station | `LOCK lock worker` | `OK`, even if that worker has already reported it |
 | a station | `UNLOCK lock worker` | `OK`, unless that worker is inside and it's their last lock on the point |
+| a station | `HANDOVER lock worker successor` | `OK`, unless that worker is inside and it would leave them no lock on the point |
 | a station | `RESTORED` | `OK`, if its point is released |
 | a station | `ENTER worker` | `OK`, if they have a lock on every point of its machine, even if they're already inside. Or `UNSAFE n`, and n lines: in order of name, `ENERGIZED point`, `RELEASED point` or else `NEEDS-LOCK point` for each point that lacks their lock |
 | a station | `LEAVE worker` | `OK`, if they're inside its machine. Their locks stay on |
@@ -76,7 +87,7 @@ A message is one line of words, which ends in LF or CR LF and has at most 256 by
 
 `GRANTED` makes a point *released*. It keeps its place in the order, and still blocks the points
 before it. Listings show it as `RELEASED point` in place of `ISOLATED point`. It may be live, so
-`LOCK` gets `ERR released`, `ISOLATE` gets `ERR already-isolated` and `UNLOCK` gets
+`LOCK` gets `ERR released`, `ISOLATE` gets `ERR already-isolated`, and `UNLOCK` and `HANDOVER` get
 `ERR no-such-lock`. Another `ENERGIZE` is judged afresh, and the point stays released either way.
 
 A station sends `RESTORED` when energy is back at its point. The point is then energized and leaves
@@ -88,6 +99,11 @@ listing. They're then *inside* until any station of that machine sends `LEAVE`. 
 and there's no override. Meanwhile they can swap a lock, by hanging the new one before removing the
 old, and the server won't start if TOKENS has gained a point for that machine. A worker may be
 inside several machines, and each is judged by itself.
+
+`HANDOVER` makes `worker`'s lock the successor's, just as if they had placed it. It keeps its id and
+its place in the listings, and works on a full point. The successor may be anyone, and still needs
+their own `OK` to `ENTER`. Handing a lock to its own holder changes nothing. A repeat of a handover
+that took effect gets `ERR not-your-lock HOLDER`, which says who has the lock now.
 
 Any message may get `ERR` and one of these instead. Only after `unconfirmed`, or no reply, may
 anything have changed.
@@ -104,8 +120,9 @@ If you don't know whether a message took effect, a panel can send it again, and 
 an `ISOLATE` from before its last `RESTORED`,** or a live point would take locks. Nor may it resend
 a `RESTORED` from before its last `ISOLATE`. And **a station mustn't resend a `LEAVE` from before
 that worker's last `ENTER`,** at any station of the machine, or their locks could come off while
-they're inside. While the disk is failing, `STATUS` and `WORKER` leave out an `unconfirmed` change,
-which may yet appear after a restart.
+they're inside. Nor may it resend a `HANDOVER` once the lock has come back to that worker, or they
+would lose it again. While the disk is failing, `STATUS` and `WORKER` leave out an `unconfirmed`
+change, which may yet appear after a restart.
 
 ## What's proved
 `stet prove --list-claims` lists the claims. They assume that the store works as its authors say.
@@ -117,13 +134,16 @@ which may yet appear after a restart.
   exactly when the point is released, and is the only way out of the order. The other points keep
   their order and their locks.
 - A point can be isolated exactly when it's neither isolated nor released, and then goes to the end
-  of the order. `LOCK`, `UNLOCK`, `ENTER` and `LEAVE` leave the order alone.
+  of the order. `LOCK`, `UNLOCK`, `HANDOVER`, `ENTER` and `LEAVE` leave the order alone.
 - A lock is accepted exactly when its point is isolated and not released, its id isn't another
   worker's there, and the point has room or already has that lock. It's recorded on its station's
   point, and no lock appears that wasn't reported.
-- A lock stays until that station reports its removal with the name of the worker who placed it.
-  Such a removal takes the lock off, and is allowed unless they're inside and it's their last on
-  that point.
+- A lock stays its holder's until that station reports its removal or its handover, with the
+  holder's name. Such a removal takes the lock off, and is allowed unless they're inside and it's
+  their last on that point.
+- A handover is accepted exactly when its holder could remove the lock, or is handing it to
+  themselves. The lock is then the successor's alone, and every other keeps its holder. No handover
+  takes a lock off, adds one or moves one in the listings.
 - `ENTER` is accepted exactly when the worker has a lock on every point that TOKENS gives the
   machine, and `LEAVE` exactly when they're inside it. Nothing else puts a worker in or takes them
   out, and those who are inside keep the order that they went in.
@@ -133,11 +153,12 @@ which may yet appear after a restart.
 
 **Every change to the store,** including any that's added later (src/changes.stet)
 - No change reorders a machine's points, drops one that isn't released, or releases one that has a
-  lock or a later point. None undoes a release, locks a released point, hands a lock over, or takes
-  two workers' locks off a machine. None takes the last lock on a point from a worker who is inside,
-  or lets two workers out of a machine. The store isn't told who is asking, so that it's the right
-  worker or station is proved only of `UNLOCK`, `RESTORED` and `LEAVE`. No code but a report or an
-  `ENERGIZE` may make a change.
+  lock or a later point. None undoes a release, locks a released point, or takes two workers' locks
+  off a machine. One that hands a lock over does nothing else to that machine's points or locks.
+  None takes the last lock on a point from a worker who is inside, or lets two workers out of a
+  machine. The store isn't told who is asking, so that it's the right worker or station is proved
+  only of `UNLOCK`, `HANDOVER`, `RESTORED` and `LEAVE`. No code but a report or an `ENERGIZE` may
+  make a change.
 
 **Lines and replies** (src/talk.stet, src/protocol.stet, src/inbox.stet, src/desk.stet,
 src/replies.stet)
@@ -170,18 +191,20 @@ src/replies.stet)
 Besides the jobs named above:
 - Reading TOKENS, and so which station a token stands for and which points a machine has. That no
   token is logged or saved.
+- Which error a refused report gets, and the holder that it names.
 - The `MACHINES` listing, the reply to `HELLO`, and the limit of 100 locks.
 - That a request joins the desk's queue as soon as it arrives, and that its reply is sent promptly.
   It's proved that the oldest request in the queue goes first.
 - That a line that's too long is skipped to its end and no further, and the error that a closing
   connection is sent.
 - That what was confirmed survives a crash, a power failure or a shutdown, and that older data opens.
+  That a crash during a handover leaves the lock on, as one worker's or the other's.
 
-The tests compare the server with a plain model of two machines, also with lines piling up. Six
+The tests compare the server with a plain model of two machines, also with lines piling up. Eight
 short races, of one station against a panel or another station, are checked at every step under
 every single fault that the simulator has for the network and the disk. A longer shift, of four
 stations and two panels, is checked at every step too, but only under about a hundred of its ten
-thousand single faults. Nobody goes in during that shift. `stet test src/talk.tests --for 10m` tries
-more. slow/largest.sh tries the largest machine allowed.
+thousand single faults. Nobody goes in or hands a lock over during that shift.
+`stet test src/talk.tests --for 10m` tries more. slow/largest.sh tries the largest machine allowed.
 
 Which worker is at a station is up to that station, as by reading a badge. The server can't check it.
