@@ -63,7 +63,7 @@ their lines:
 
 Before you rely on it, know that:
 - **A journal that's cut short after a crash, as by a bad copy, can lose locks and who is
-  inside.** The server starts without them, and only logs it.
+  inside.** The server starts without them, and may not even log it.
 - **One token can take every connection,** and so shut out the other stations and panels.
 
 ## The protocol
@@ -125,7 +125,14 @@ would lose it again. While the disk is failing, `STATUS` and `WORKER` leave out 
 change, which may yet appear after a restart.
 
 ## What's proved
-`stet prove --list-claims` lists the claims. They assume that the store works as its authors say.
+`stet prove --list-claims` lists the claims. They assume that the store, which is the library that
+saves the data, works as its authors say.
+
+Requests wait in one queue, and one task, the *desk*, decides them in turn. The rules say what it
+decides, given what's saved by then. A bad disk can still turn a valid request away. A shutdown or a
+lost connection can cut off a reply, or drop a line before it's run. **It isn't proved that requests
+join the queue in the order that they arrived, and they don't always:** a panel can overtake a
+`LOCK` at the end of a long burst (REVIEWS.md). Don't count on a `LOCK` until it gets `OK`.
 
 **The rules** (src/machine.stet, src/state.stet)
 - A point gets permission exactly when it has no locks and is the last in its machine's order. That
@@ -135,12 +142,11 @@ change, which may yet appear after a restart.
   their order and their locks.
 - A point can be isolated exactly when it's neither isolated nor released, and then goes to the end
   of the order. `LOCK`, `UNLOCK`, `HANDOVER`, `ENTER` and `LEAVE` leave the order alone.
-- A lock is accepted exactly when its point is isolated and not released, its id isn't another
-  worker's there, and the point has room or already has that lock. It's recorded on its station's
-  point, and no lock appears that wasn't reported.
-- A lock stays its holder's until that station reports its removal or its handover, with the
-  holder's name. Such a removal takes the lock off, and is allowed unless they're inside and it's
-  their last on that point.
+- A lock is accepted exactly when its point is isolated and not released, no other worker has a lock
+  with that id there, and the point has room or already has that lock. It's recorded on its
+  station's point, and no lock appears that wasn't reported.
+- A lock stays its holder's until its point's station sends `UNLOCK` or `HANDOVER` in their name.
+  That `UNLOCK` takes it off, unless they're inside and it's their last lock on that point.
 - A handover is accepted exactly when its holder could remove the lock, or is handing it to
   themselves. The lock is then the successor's alone, and every other keeps its holder. No handover
   takes a lock off, adds one or moves one in the listings.
@@ -152,49 +158,54 @@ change, which may yet appear after a restart.
 - A request leaves every other machine alone, and a refused one changes nothing.
 
 **Every change to the store,** including any that's added later (src/changes.stet)
-- No change reorders a machine's points, drops one that isn't released, or releases one that has a
-  lock or a later point. None undoes a release, locks a released point, or takes two workers' locks
-  off a machine. One that hands a lock over does nothing else to that machine's points or locks.
-  None takes the last lock on a point from a worker who is inside, or lets two workers out of a
-  machine. The store isn't told who is asking, so that it's the right worker or station is proved
-  only of `UNLOCK`, `HANDOVER`, `RESTORED` and `LEAVE`. No code but a report or an `ENERGIZE` may
-  make a change.
+- No change reorders a machine's points, or drops one that isn't released.
+- None releases a point that has a lock, or that has a point after it in the order. None locks a
+  released point, or makes it isolated again without its leaving the order.
+- None takes two workers' locks off a machine, or lets two workers out of it. One that hands a lock
+  over does nothing else to that machine's points or locks.
+- None leaves a worker who is inside without a lock on a point where they had one.
+- Only a station's report or a panel's `ENERGIZE` makes a change.
+
+These don't check who asked for the change. That's proved only for today's messages, by the rules
+above.
 
 **Lines and replies** (src/talk.stet, src/protocol.stet, src/inbox.stet, src/desk.stet,
 src/replies.stet)
 - After sign-in, a line is accepted exactly when it fits the grammar in src/grammar.stet. Any other
   changes nothing, and gets an `ERR` line for its first fault. The words after `ERR` are only tested,
   and so are lines that are too long or never end.
-- Each reply belongs to its line. After sign-in, every line that's read takes one new place in the
-  desk's queue, the desk's answer to it goes in that place alone, and a connection's nth reply is
-  taken from its nth line's place and sent once. A line that a shutdown leaves unanswered gets
-  `try-later`, or `unconfirmed` if the desk had started on it. Each of those steps is proved by
-  itself, and their working together across tasks is tested.
+- After sign-in, a connection's nth reply is the answer to its nth line, and is never sent twice. If
+  a shutdown answers a line early, it says `try-later`, or `unconfirmed` if the desk had started on
+  it. The connection, the queue and the desk are each proved to do their part. That they work
+  together is only tested.
 - What's saved is just what the line says, for the station that signed in. The desk answers a station
-  with `OK`, and a panel with `GRANTED`, exactly when the store has confirmed that change. A bad disk
-  can still turn a valid request away, and a shutdown or a lost connection can cut off the answer.
-- When an isolated or released point is refused, the refusal holds its locks, all the later points
-  with theirs and everyone who is inside, and the `BLOCKED` reply has exactly a line for each, as
-  src/wording.stet spells out.
+  with `OK`, and a panel with `GRANTED`, exactly when the store has confirmed that change.
+- A `BLOCKED` reply has a line for each lock on the point, each later point, each lock on those and
+  each worker who is inside, and no others. src/wording.stet spells them out.
 - An `UNSAFE` reply has a line for each point that lacks the worker's lock, with its state, in order
   of name, and no others.
-- The lines of a `STATUS` or a `WORKER` are exact too, for the machines and the worker that it looked
-  up. That it looks up the right ones, and the order of the machines, are only tested.
-- A client is only signed in once the library has accepted its token. A wrong token, or a line that
-  isn't `HELLO`, gets only a fixed error.
-- The check at startup finds an isolated or released point that has no station exactly when there is
-  one. The same goes for a point in TOKENS that lacks the lock of a worker who is inside, and the
-  server only serves once that check has found none. That the checks read the saved data, that the
-  first stops the server, and the exit code and messages, are only tested.
+- The listings for `STATUS` and `WORKER` are exact too, given the machines and the worker. That a
+  panel is sent the one that it asked for, and the order of the machines, are only tested.
+- A client is only signed in once the server library has accepted its token. A wrong token, or a
+  line that isn't `HELLO`, gets only a fixed error.
+
+**At startup** (src/main.stet, src/state.stet)
+- One check finds any point in TOKENS that lacks the lock of a worker who is inside its machine. The
+  server doesn't serve unless that finds none.
+- Another finds any isolated or released point that has no station in TOKENS. That the server then
+  stops is only tested.
+- Neither raises a false alarm. That they're given the saved data, and the exit code and messages,
+  are only tested.
 
 ## What's only tested
 Besides the jobs named above:
 - Reading TOKENS, and so which station a token stands for and which points a machine has. That no
   token is logged or saved.
 - Which error a refused report gets, and the holder that it names.
-- The `MACHINES` listing, the reply to `HELLO`, and the limit of 100 locks.
-- That a request joins the desk's queue as soon as it arrives, and that its reply is sent promptly.
-  It's proved that the oldest request in the queue goes first.
+- The `MACHINES` listing, the reply to `HELLO`, and the limit of 100 locks. That `LOCK` and `UNLOCK`
+  keep a point's locks in the order that they were placed.
+- That a short burst of requests joins the queue as soon as it arrives, and that replies are sent
+  promptly. It's proved that the oldest request in the queue goes first.
 - That a line that's too long is skipped to its end and no further, and the error that a closing
   connection is sent.
 - That what was confirmed survives a crash, a power failure or a shutdown, and that older data opens.
