@@ -64,3 +64,75 @@ README.md or NOTES.md names the first five. I tried each.
   get an `unconfirmed` change to appear after a restart, which README.md says it may.
 - TOKENS with a machine renamed, a point gained and a token repeated. Bad tokens, HTTP, odd bytes
   and spacing, and lines that are too long, split or never end, with the 30 s and 60 s limits.
+
+## 2027-01-07, a second review, at a1a2148
+Two more bugs in the order that requests are decided. Neither needs a burst. None in the lockout
+rules or in saving. The code hasn't changed, so the first review's bug and gaps are still open.
+
+### Bug 1: a station's second line overtakes another station's, and a cleared worker is recorded as out
+**Input.** The press has the points power and air. Both are isolated and have Ann's lock red, and
+she's inside. Their stations are signed in. While the server is held up, as by SIGSTOP, these are
+sent 100 ms apart:
+
+    air    LOCK blue bob
+    power  LEAVE ann
+    air    ENTER ann
+
+**Right answer.** Three `OK`s, with Ann inside, so that `UNLOCK red ann` gets `ERR still-inside`.
+NOTES.md says that requests from all connections are decided in the order that they arrived, and its
+rule 11 keeps her inside until she's reported to have left. No line here was stale or sent twice.
+
+**What it did.** Three `OK`s, but `WORKER ann` had no `IN press`. So Ann was cleared to go in, and
+recorded as out. Air's two `UNLOCK`s then got `OK`, and the panel got `GRANTED press air`. README.md's
+warning, to wait for `OK`, doesn't help her. That happened in 10 of 10 runs.
+
+- **It also records the wrong order of isolation.** With power released and air energized, power
+  sent `RESTORED`, air sent `ISOLATE`, and power sent `ISOLATE`. All got `OK`, but `STATUS` put power
+  before air. `ENERGIZE press air` was granted, where SPEC.md has power come back first (10 of 10).
+- A stalled disk does it too. With another machine's write held for 2 s, and the lines 500 ms apart,
+  both cases went wrong in 5 of 5 runs. With its sync held instead, both were always right. I used
+  `strace -f -p PID -e inject=pwrite64:delay_enter=2s:when=1`.
+- With no pause or fault, the lines have to be closer than a person could send them. At 1 ms apart,
+  Ann was left out in 49 of 50 runs while 20 panels asked for the largest machine's `STATUS`, and in
+  6 of 50 while one change to it was saved. At 5 ms, or on an idle server, she never was.
+
+### Bug 2: when stations reconnect together, a panel overtakes a lock, and is granted
+**Input.** `press/air` is isolated, with no locks, and a panel is signed in. A station of the largest
+machine sends a `LOCK`. Straight away, 20 other stations connect and send `HELLO`, as they would when
+the network comes back. Then air connects, and sends `HELLO` and `LOCK red ann` in one write, as
+README.md's `say` does. Once that write has returned, the panel sends `ENERGIZE press air`.
+
+**Right answer.** `OK` to the `LOCK`, and `BLOCKED 1` / `LOCK air red ann`. The lock arrived first,
+and NOTES.md makes no exception for a new connection.
+
+**What it did.** The panel got `GRANTED press air`, and the `LOCK` got `ERR released`, in 100 of 100
+runs, with no pause or fault. So a point that Ann's lock hangs on has permission.
+
+- Without the large save, it was 2 of 100. Without the 20 other stations, it was none of 100.
+- With 100 stations reconnecting during a stalled write, a lock that had arrived a whole second
+  earlier was overtaken in 5 of 5 runs. With 20, it wasn't.
+
+### Gaps for the owner to decide
+1. **A point that's left out of TOKENS is left out of `ENTER`, with nothing logged.** I ran the press
+   with power and air, brought air back, and restarted without air's entry. `ENTER ann` got `OK` with
+   a lock on power alone. A space in place of a comma does the same, since in
+   `panel/bob:TOKEN station/press/air:TOKEN` the second entry becomes part of Bob's token. Once Ann
+   was inside, the server wouldn't start with the corrected TOKENS.
+2. **An `unconfirmed` change does appear after a restart,** as README.md warns. The first review
+   couldn't try this. With the disk failing partway through a save, `LEAVE ann` got `ERR unconfirmed`,
+   and `WORKER ann` still said `IN saw`. After a restart she was out, her lock came off, and the point
+   was granted. Her `ENTER` in between got `ERR try-later`, so only the listing misled.
+
+### What else I tried, on the built server
+- 20,000 handovers while writes, syncs, reads and opens failed at random, with 480 kills and
+  shutdowns. No confirmed one was lost, and none that got `try-later` took effect.
+- 150 kills while the largest machine's journal was being written and compacted. Nothing was lost.
+- Shutdowns and half-closed connections with up to 1,000 lines waiting, and split lines behind a 70 s
+  stall. Every reply that came was true. With 1,000 waiting on a slow disk, a shutdown reset the
+  connection without answering the rest, which README.md allows.
+- 200,000 requests and 8,000 reset connections, with no growth in memory, files or descriptors.
+  Memory limits down to 16 MB, with 100 panels that never read. Stations were still served.
+- Going back to the build from before `ENTER`, which refused data with a worker inside. A second
+  server taking over by `STET_TAKE_OVER`, which kept the first one's last changes.
+- Odd tokens and `HELLO`s, and TOKENS as JSON or with two tokens for one name. A token of over 250
+  bytes is accepted at startup, but can never sign in.
