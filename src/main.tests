@@ -1111,6 +1111,27 @@ test "when a lock is handed to two successors at once, just one gets it, and a p
   })
 }
 
+// ## The points that count
+
+fn tokens_without(points: [Text]) -> Text {
+  tokens.split(',').filter(entry => not points.any(point => entry.contains("/{point}:"))).join(",")
+}
+
+// Stops the server if it's running, and returns what a start with these settings logs as it exits.
+fn refused_start(entries: Str, retired: Str = "") -> Text {
+  if scenarios.program_is_running() { send_sigterm() }
+  since = checkpoint()
+  start(["TOKENS={entries}", "RETIRED={retired}"])
+  expect since.exit_codes() == [2]
+  since.log_lines().join("\n")
+}
+
+test "the server doesn't start without a point that it has started with, even an energized one" {
+  with_server(() => {
+    expect refused_start(tokens_without(["air"])).contains("press/air")
+  })
+}
+
 // ## A model
 // It's written from the spec, and keeps the time of each isolation where the server keeps a list.
 // Each machine has a model of its own. They use the same names for their points, locks and workers,
