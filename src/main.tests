@@ -1132,6 +1132,39 @@ test "the server doesn't start without a point that it has started with, even an
   })
 }
 
+// What one start's settings say about a point of the press.
+data Mention { is_in_tokens: Bool, is_retired: Bool }
+data Start { power: Mention, air: Mention, oil: Mention, loses_power: Bool }
+type Starts = List<Start> where it.size <= 8
+
+// The press also has a ram, which is always in TOKENS, so that there's a station to ask.
+test "whatever the settings, a point counts for ENTER until it's retired by name" (starts: Starts) {
+  with_server(() => {
+    var counted: List<Text> = ["air", "oil", "power"]
+    for it in starts {
+      mentions = [(Text("air"), it.air), (Text("oil"), it.oil), (Text("power"), it.power)]
+      left_out = mentions.filter(((_, said)) => not said.is_in_tokens).map(((point, _)) => point)
+      retired = mentions.filter(((_, said)) => said.is_retired).map(((point, _)) => point)
+      entries = "{tokens_without(left_out)},station/press/ram:ram-secret-token"
+      retired_list = retired.map(point => "press/{point}").join(",")
+
+      lost = counted.filter(point => left_out.has(point) and not retired.has(point))
+      if not lost.is_empty() or not retired.all(point => left_out.has(point)) {
+        _ = refused_start(entries, retired_list)
+        continue
+      }
+
+      start(["TOKENS={entries}", "RETIRED={retired_list}"])
+      counted = mentions.map(((point, _)) => point).filter(point => not left_out.has(point))
+      sign_in(["ram"])
+      live = (counted + ["ram"]).map(point => "ENERGIZED {point}")
+      expect send("ram", "ENTER ann") == "UNSAFE {live.size}\n{live.join("\n")}"
+      scenarios.close("ram")
+      if it.loses_power { power_loss() }
+    }
+  })
+}
+
 // ## A model
 // It's written from the spec, and keeps the time of each isolation where the server keeps a list.
 // Each machine has a model of its own. They use the same names for their points, locks and workers,
