@@ -1,10 +1,7 @@
 # Notes
 
 ## Open questions
-- May a worker who is inside hand over their last lock on a point? The ticket for `HANDOVER` lists no
-  such refusal, but allowing it would break rule 10: the successor could take the lock off, and a
-  panel could get permission with the worker still in the machine. So it gets `ERR still-inside`, as
-  `UNLOCK` does, and they have to come out first.
+None.
 
 ## Rules that must always hold
 1. A point gets permission only when no lock is on it, and the station of every point isolated after
@@ -29,6 +26,7 @@
 12. If I'm told that it's unsafe, I'm told exactly which points lack my lock.
 13. A lock that's being handed over is never off its point, even through a crash. It belongs to one
     of us or to the other.
+14. A point only stops counting for `ENTER` when the owner retires it by name.
 
 ## Other rules
 - A lock holds back its own point, and so those isolated before it, but not a later one. Nor does it
@@ -56,6 +54,10 @@
 - The server exits with 2 at startup if TOKENS has a name that it can't read, has too many points
   for a machine, has no station for a point that's isolated or released, or has gained a point for a
   machine that a worker is inside. Renaming a point of such a machine is reported as gaining one.
+- Data from before points were remembered takes them from TOKENS at its next start. A point that's in
+  both RETIRED and TOKENS is refused even if it's new.
+- The server exits with 1 if it can't listen, or if its points have changed and it can't save them.
+  A start that can't listen neither remembers a point nor retires one.
 - Any error before sign-in closes the connection. After it, a line that doesn't parse leaves it open.
 - A client may be silent for 60 seconds before it signs in, and for any time after that. A line that
   has begun has to end within 30 seconds, and one that never ends isn't run.

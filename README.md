@@ -18,6 +18,12 @@ For real use, make each token with `openssl rand -hex 16`. After the first start
 so that the server refuses to start if its data is missing, and doesn't start with no locks. There's
 no encryption, so keep it on a network that you trust.
 
+The server remembers every point that it has started with, and exits with 2 if TOKENS lacks one. To
+remove or rename points on purpose, take them out of TOKENS and list them, as in
+`RETIRED=press/air,saw/motor`. They're then forgotten. It exits with 2 if it can't read that list, or
+if a listed point is isolated, released or still in TOKENS. It ignores one that it doesn't know. A
+start that's refused changes nothing.
+
 Then try a whole job from another bash shell. The replies are on the right, with a slash between
 their lines:
 
@@ -164,7 +170,7 @@ join the queue in the order that they arrived, and they don't always:** a panel 
 - None takes two workers' locks off a machine, or lets two workers out of it. One that hands a lock
   over does nothing else to that machine's points or locks.
 - None leaves a worker who is inside without a lock on a point where they had one.
-- Only a station's report or a panel's `ENERGIZE` makes a change.
+- Only a station's report or a panel's `ENERGIZE` changes a machine.
 
 These don't check who asked for the change. That's proved only for today's messages, by the rules
 above.
@@ -194,12 +200,15 @@ src/replies.stet)
   server doesn't serve unless that finds none.
 - Another finds any isolated or released point that has no station in TOKENS. That the server then
   stops is only tested.
-- Neither raises a false alarm. That they're given the saved data, and the exit code and messages,
-  are only tested.
+- A third finds any remembered point that's in neither TOKENS nor RETIRED. The server doesn't serve
+  unless that finds none.
+- None of them raises a false alarm. That they're given the saved data, and the exit code and
+  messages, are only tested. So is remembering the points, though it's proved that no request changes
+  which are remembered.
 
 ## What's only tested
 Besides the jobs named above:
-- Reading TOKENS, and so which station a token stands for and which points a machine has. That no
+- Reading RETIRED and TOKENS, and so which station a token stands for and which points a machine has. That no
   token is logged or saved.
 - Which error a refused report gets, and the holder that it names.
 - The `MACHINES` listing, the reply to `HELLO`, and the limit of 100 locks. That `LOCK` and `UNLOCK`

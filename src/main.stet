@@ -4,15 +4,20 @@
 import cli
 import net
 import system
+import tasks
 import server/config
+import server/rules
 import server/saved_state
 import ./desk
-import ./roster { Roster }
+import ./roster { Roster, Station }
 import ./state { State, database }
 import ./talk
 
-// The saved state only changes by a station's report or a panel's request, whose rules are proved.
-claim never uses saved_state.Database.change except [desk.save_report, desk.save_grant]
+// The machines only change by a station's report or a panel's request, whose rules are proved. The
+// known points only change at startup.
+claim never uses saved_state.Database.change except [desk.save_report, desk.save_grant, save_points]
+claim never uses State.set_known_points except [save_points]
+claim never uses talk.serve except [serve]
 claim never uses desk.save_report except [desk.reply_to]
 claim never uses desk.save_grant except [desk.reply_to]
 
@@ -46,19 +51,69 @@ fn check_stations(clients: Roster) {
   }
 }
 
+// ENTER only looks at the points in TOKENS, so one that was left out by mistake could be live.
+fn check_points(clients: Roster, retired: [Station]) {
+  claim if succeeds {
+    any State.dropped_points(_, roster, listed) returned dropped {
+      identical(roster, clients) and listed == retired and dropped.is_empty()
+    }
+  }
+
+  if clients.stations().first_where(station => retired.has(station)) is some(station) {
+    fail config.exit_error(2, "RETIRED has {station.machine}/{station.point}, but so does TOKENS")
+  }
+
+  dropped = database.state().dropped_points(clients, retired)
+  if not dropped.is_empty() {
+    names = dropped.map(station => "{station.machine}/{station.point}").join(",")
+    fail config.exit_error(2, "TOKENS lacks {names}. Only a point in RETIRED can be left out")
+  }
+}
+
+// It writes nothing if they're saved already, so that the server can restart on a full disk.
+fn save_points(points: [Station]) {
+  claim never uses State.record
+  claim never uses State.release
+
+  if Set.of(points) == Set.of(database.state().known_points) { return }
+  database.change(rules.no_caller(), (state, _) => state.set_known_points(points))
+}
+
+// The points are saved before any client can connect, and put back if none ever could.
+fn serve(address: net.Address, clients: Roster) {
+  claim before talk.serve(_, served) {
+    identical(served, clients)
+      and last save_points(points) returned _
+      and every station: Station { points.has(station) == clients.has(station) }
+  }
+
+  known = database.state().known_points
+  save_points(clients.stations())
+  if not talk.serve(address, clients) {
+    save_points(known)
+    tasks.quit(1)
+  }
+}
+
 fn main() {
   // It only serves the stations that it has checked for.
-  claim before talk.serve(_, served) {
+  claim before serve(_, served) {
     any check_workers(checked) returned _ { identical(checked, served) }
+  }
+
+  claim before serve(_, served) {
+    any check_points(checked, _) returned _ { identical(checked, served) }
   }
 
   system.private_file_modes()  // so that this machine's other users can't read what it saves
   options = cli.read<Options>("lock-station")
   clients = roster.from_env()
+  retired = roster.retired_from_env()
   data: Path = options.data?.path() else "data"
   with saved_state.Store = database.open_in(data) {
     check_workers(clients)
     check_stations(clients)
-    database.upkeep().run(() => talk.serve(options.listen, clients))
+    check_points(clients, retired)
+    database.upkeep().run(() => serve(options.listen, clients))
   }
 }

@@ -659,7 +659,7 @@ test "a point can't be renamed until it has been re-energized" {
     reconnect(["air"])
     report([("air", "RESTORED")])
     send_sigterm()
-    start([renamed])
+    start([renamed, "RETIRED=press/air"])
     scenarios.close("air")
     expect send("air", "HELLO air-secret-token") == "OK station press valve"
   })
@@ -772,7 +772,7 @@ test "a machine that nobody is inside can gain a point, which a worker then has 
     report([("motor", "LEAVE ann")])
     send_sigterm()
 
-    start(["TOKENS={tokens},station/saw/blade:blade-secret-token"])
+    start(["TOKENS={tokens},station/saw/blade:blade-secret-token", "RETIRED=press/ram"])
     reconnect(["motor"])
     expect send("motor", "ENTER ann") == "UNSAFE 1\nENERGIZED blade"
   })
@@ -1129,6 +1129,90 @@ fn refused_start(entries: Str, retired: Str = "") -> Text {
 test "the server doesn't start without a point that it has started with, even an energized one" {
   with_server(() => {
     expect refused_start(tokens_without(["air"])).contains("press/air")
+  })
+}
+
+// Power has Cy's lock and Bob's, oil is released and air is energized. Motor has Ann's lock, and 99
+// of Dee's.
+fn leave_job_half_done() {
+  sign_in(["power", "oil", "motor", "sue"])
+  report([("power", "ISOLATE"), ("power", "LOCK red cy"), ("power", "LOCK blue bob")])
+  report([("oil", "ISOLATE"), ("motor", "ISOLATE"), ("motor", "LOCK gold ann")])
+  for n in 1..=99 { expect send("motor", "LOCK n{n} dee") == "OK" }
+  expect send("sue", "ENERGIZE press oil") == "GRANTED press oil"
+}
+
+test "a point is forgotten when it's retired, and is remembered as soon as it's back" {
+  with_server(() => {
+    leave_job_half_done()
+    without_air = tokens_without(["air"])
+    expect refused_start(without_air).contains("press/air")
+    expect refused_start(tokens, "press/air").contains("press/air, but so does TOKENS")
+    expect refused_start(tokens, "press").contains("isn't MACHINE/POINT")
+    expect refused_start(tokens_without(["air", "oil"]), "press/air,press/oil").contains("oil")
+    expect refused_start(without_air).contains("press/air")
+
+    for retired in ["press/air", "press/air", ""] {
+      start(["TOKENS={without_air}", "RETIRED={retired}"])
+      reconnect(["sue"])
+      expect send("sue", "STATUS press").lines()
+        == ["OK 4", "ISOLATED power", "LOCK power red cy", "LOCK power blue bob", "RELEASED oil"]
+    }
+
+    start(["TOKENS={tokens}"])
+    kill()
+    expect refused_start(without_air).contains("press/air")
+    start(["TOKENS={tokens}"])
+    reconnect(["sue"])
+  })
+}
+
+test "every point that's missing is named, even if its whole machine is" {
+  with_server(() => {
+    expect refused_start(tokens_without(["air", "oil", "motor"]), "press/oil")
+      .contains("TOKENS lacks \"press/air,saw/motor\"")
+  })
+}
+
+test "an isolated point can't be retired" {
+  with_server(() => {
+    sign_in(["motor"])
+    report([("motor", "ISOLATE")])
+    expect refused_start(tokens_without(["motor"]), "saw/motor").contains("has motor isolated")
+  })
+}
+
+test "the server doesn't start with a RETIRED that it can't read" {
+  retired = each("press/", "/air", "press/air/1", "Press/air", "press/air,", "press/air saw/motor")
+  with_server(() => {
+    expect refused_start(tokens_without(["air"]), retired).contains("RETIRED")
+  })
+}
+
+test "a start that can't listen neither forgets a point nor remembers one" {
+  with_server(() => {
+    send_sigterm()
+    scenarios.listen_at("squatter", 7000)
+    since = checkpoint()
+    entries = "{tokens_without(["air"])},station/press/ram:ram-secret-token"
+    start(["--listen", "127.0.0.1:7000", "TOKENS={entries}", "RETIRED=press/air"])
+    expect since.exit_codes() == [1]
+
+    expect refused_start(tokens_without(["air"])).contains("TOKENS lacks press/air.")
+  })
+}
+
+test "on a full disk, the server only starts with the points that it has already saved" {
+  with_server(() => {
+    send_sigterm()
+    set_disk_fault(:full)
+    since = checkpoint()
+    start(["TOKENS={tokens},station/press/ram:ram-secret-token"])
+    expect since.exit_codes() == [1]
+
+    start(["TOKENS={tokens}"])
+    sign_in(["sue"])
+    expect send("sue", "STATUS saw") == "OK 1\nENERGIZED motor"
   })
 }
 

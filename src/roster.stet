@@ -1,11 +1,14 @@
 // Who may sign in, and which points each machine has. A token's name says what its holder is, as in
 // `station/press-1/air` or `panel/sue`, so a station can only speak for its own point.
+import bytes { Bytes }
 import server/config
 import ./names { Name }
 
 const max_points_per_machine = 100
 
 pub data Station { machine: Name, point: Name }
+pub Station is Bytes
+
 pub type Client = station(Station) | panel(name: Name)
 
 pub type Roster {
@@ -37,11 +40,23 @@ pub fn from_env() -> Roster {
 
 fn parse_client(text: Str) -> Client? {
   match text.split('/').list() {
-    ["station", machine, point] =>
-      :station(Station { machine: try Name.of(machine), point: try Name.of(point) })
+    ["station", machine, point] => :station(try station_of(machine, point))
     ["panel", name] => :panel(try Name.of(name))
     else => none
   }
+}
+
+fn station_of(machine: Str, point: Str) -> Station? {
+  Station { machine: try Name.of(machine), point: try Name.of(point) }
+}
+
+// The points that the owner is removing on purpose, as in `RETIRED=press/air,saw/motor`.
+pub fn retired_from_env() -> List<Station> {
+  config.list("RETIRED").map(entry => {
+    (machine, point) = entry.cut('/')
+    station_of(machine, point else "")
+      else fail config.exit_error(2, "an entry in RETIRED isn't MACHINE/POINT")
+  })
 }
 
 // `name` has to be the name of one of the roster's tokens.
@@ -56,6 +71,21 @@ pub spec fn Roster.has(self, station: Station) -> Bool {
 pub spec fn Roster.has_machine(self, machine: Name) -> Bool { @points.has(machine) }
 
 pub fn Roster.machines(self) -> List<Name> { @points.keys().sorted() }
+
+pub fn Roster.stations(self) -> List<Station> {
+  claim every station: Station { result.has(station) == @has(station) }
+
+  var stations = List<Station>()
+  for machine, points in @points {
+    invariant every station: Station {
+      stations.has(station) == (@has(station) and not _rest.has(station.machine))
+    }
+
+    stations.append(points.map(point => Station { machine, point }))
+  }
+
+  stations
+}
 
 // Returns none if the machine has no stations.
 pub fn Roster.points_of(self, machine: Name) -> List<Name>? {

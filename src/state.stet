@@ -1,4 +1,5 @@
-// The saved data: a row for each machine that has ever had a point isolated.
+// The saved data: a row for each machine that has ever had a point isolated, and the points that
+// the server last started with.
 import server/saved_state
 import server/store
 import ./changes
@@ -7,7 +8,10 @@ import ./names { Name }
 import ./protocol { StationMessage }
 import ./roster { Roster, Station }
 
-pub type State { machines: store.Table<Name, Machine> = store.Table() }
+pub type State {
+  machines: store.Table<Name, Machine> = store.Table(),
+  pub readonly known_points: List<Station> = [],
+}
 
 pub State is store.Tables
 
@@ -85,6 +89,7 @@ pub fn State.record(edit self, station: Station, message: StationMessage, roster
   }
 
   claim if fails { identical(self, old self) }
+  claim @known_points == old @known_points
 
   // An isolation puts its point at the end of the order, and a point that's back leaves it.
   claim if succeeds {
@@ -194,6 +199,7 @@ pub fn State.release(edit self, name: Name, point: Name) {
   claim succeeds == (order.last() is some(last) and last.name == point and last.holders.is_empty())
   claim if succeeds { is_last_released(order, @machine(name).isolated) }
   claim if fails { identical(self, old self) }
+  claim @known_points == old @known_points
 
   // A refusal of an isolated point has its saved locks, all the points after it and everyone
   // inside.
@@ -282,4 +288,22 @@ pub fn State.unlocked_station(self, roster: Roster) -> (Station, Name)? {
   }
 
   none
+}
+
+// The points that would stop counting for ENTER under this roster, though they aren't retired.
+pub fn State.dropped_points(self, roster: Roster, retired: [Station]) -> List<Station> {
+  claim every station: Station {
+    result.has(station)
+      == (@known_points.has(station) and not roster.has(station) and not retired.has(station))
+  }
+
+  listed = roster.stations()
+  @known_points.filter(station => not listed.has(station) and not retired.has(station))
+}
+
+pub fn State.set_known_points(edit self, points: [Station]) {
+  claim identical(self, State { ..old self, known_points: @known_points })
+  claim @known_points == points
+
+  @known_points = copy points
 }

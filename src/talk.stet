@@ -21,8 +21,8 @@ const options: listener.Options = listener.Options {
   shutdown_timeout: 4s,
 }
 
-// Serves until the process is told to stop.
-pub fn serve(address: net.Address, roster: Roster) {
+// Serves until the process is told to stop. Returns false if it can't listen.
+pub fn serve(address: net.Address, roster: Roster) -> Bool {
   // Apart from these two changes, serving only reads the store.
   claim never uses saved_state.Store except [
     desk.save_report,
@@ -33,7 +33,7 @@ pub fn serve(address: net.Address, roster: Roster) {
   claim never uses Inbox.answer except [desk.serve]
 
   with Inbox = inbox.new() {
-    has_listened = listener.serve(
+    listener.serve(
       address.host,
       address.port,
       options,
@@ -42,7 +42,6 @@ pub fn serve(address: net.Address, roster: Roster) {
       send_goodbye,
       background: () => desk.serve(roster),
     )
-    if not has_listened { tasks.quit(1) }
   }
 }
 

@@ -14,6 +14,7 @@ from pathlib import Path
 PORT = int(os.environ["PORT"])
 CLIENTS = ["station/press/power", "station/press/air", "station/press/oil", "panel/sue"]
 TOKENS = [f"{client}:{client.split('/')[-1]}-secret-token" for client in CLIENTS]
+MOTOR = "station/saw/motor:motor-secret-token"
 
 
 def ask(client, line):
@@ -31,17 +32,20 @@ def server_on(archive_name):
         for file in archive:
             (folder / file.name).write_bytes(archive.extractfile(file).read())
 
-    server = subprocess.Popen(
-        [os.environ["PROGRAM"], "--listen", f"127.0.0.1:{PORT}", "--data", folder / "data"],
-        env={**os.environ, "TOKENS": ",".join(TOKENS), "DATA_THERE": "1"},
-        stdout=subprocess.PIPE,
-    )
+    command = [os.environ["PROGRAM"], "--listen", f"127.0.0.1:{PORT}", "--data", folder / "data"]
+    settings = {**os.environ, "TOKENS": ",".join(TOKENS + [MOTOR]), "DATA_THERE": "1"}
+    server = subprocess.Popen(command, env=settings, stdout=subprocess.PIPE)
     try:
         assert server.stdout.readline().startswith(b"listening"), "the server didn't start"
         yield
     finally:
         server.kill()
         server.wait()
+
+    # The data took its points from TOKENS, even one that it had never heard of.
+    settings["TOKENS"] = ",".join(TOKENS)
+    refused = subprocess.run(command, env=settings, capture_output=True, timeout=60)
+    assert refused.returncode == 2 and b"saw/motor" in refused.stderr
 
 
 with server_on("old-data.tar.xz"):
