@@ -1249,6 +1249,13 @@ test "whatever the settings, a point counts for ENTER until it's retired by name
   })
 }
 
+test "the server doesn't start with a space in place of a comma in TOKENS, and prints no token" {
+  with_server(() => {
+    log = refused_start("{tokens} station/saw/blade:demo-blade-token")
+    expect log.contains("comma") and not log.contains("-token")
+  })
+}
+
 // ## A model
 // It's written from the spec, and keeps the time of each isolation where the server keeps a list.
 // Each machine has a model of its own. They use the same names for their points, locks and workers,
