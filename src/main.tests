@@ -1256,6 +1256,22 @@ test "the server doesn't start with a space in place of a comma in TOKENS, and p
   })
 }
 
+test "whatever joins the entries of a new TOKENS, the server has them all or doesn't start" {
+  joints: List<Text> = [",", " ", "", ";", "\t", "\n", ":", "."]
+  (first, second) = (each(joints), each(joints))
+  entries = "panel/sue:sue-secret-token{first}station/saw/blade:blade-secret-token"
+    + "{second}station/saw/motor:motor-secret-token"
+  scenarios.run(main, autostart: false, settings: ["--listen", "127.0.0.1:8090"], () => {
+    if first == "," and second == "," {
+      start(["TOKENS={entries}"])
+      sign_in(["sue"])
+      expect send("sue", "STATUS saw") == "OK 2\nENERGIZED blade\nENERGIZED motor"
+    } else {
+      expect not refused_start(entries).contains("secret-token")
+    }
+  })
+}
+
 // ## A model
 // It's written from the spec, and keeps the time of each isolation where the server keeps a list.
 // Each machine has a model of its own. They use the same names for their points, locks and workers,
