@@ -14,9 +14,10 @@ Build it with `stet build`, and start it:
     tmp/main --listen 127.0.0.1:9000 --data data
 
 TOKENS has a `station/MACHINE/POINT:token` for each point, and a `panel/NAME:token` for each panel.
-For real use, make each token with `openssl rand -hex 16`. After the first start, set `DATA_THERE=1`,
-so that the server refuses to start if its data is missing, and doesn't start with no locks. There's
-no encryption, so keep it on a network that you trust.
+A token with a colon in it means that a comma is missing, so the server exits with 2. For real use,
+make each token with `openssl rand -hex 16`. After the first start, set `DATA_THERE=1`, so that the
+server refuses to start if its data is missing, and doesn't start with no locks. There's no
+encryption, so keep it on a network that you trust.
 
 The server remembers every point that it has started with, and exits with 2 if TOKENS lacks one. To
 remove or rename points on purpose, take them out of TOKENS and list them, as in

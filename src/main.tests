@@ -1256,6 +1256,15 @@ test "the server doesn't start with a space in place of a comma in TOKENS, and p
   })
 }
 
+test "a token in the JSON form of TOKENS may have a colon" {
+  with_server(() => {
+    send_sigterm()
+    entries = `TOKENS= {"a:very:secret:token": "panel/sue", "b:very:secret:token": "panel/tom"}`
+    start([entries, "RETIRED=press/power,press/air,press/oil,saw/motor"])
+    expect send("sue", "HELLO a:very:secret:token") == "OK panel sue"
+  })
+}
+
 test "whatever joins the entries of a new TOKENS, the server has them all or doesn't start" {
   joints: List<Text> = [",", " ", "", ";", "\t", "\n", ":", "."]
   (first, second) = (each(joints), each(joints))

@@ -1,6 +1,7 @@
 // Who may sign in, and which points each machine has. A token's name says what its holder is, as in
 // `station/press-1/air` or `panel/sue`, so a station can only speak for its own point.
 import bytes { Bytes }
+import settings
 import server/config
 import ./names { Name }
 
@@ -19,6 +20,10 @@ pub type Roster {
 
 pub fn from_env() -> Roster {
   tokens = config.tokens_from_env("TOKENS")
+  if settings.secret("TOKENS") is some(entries) and lacks_a_comma(entries.expose()) {
+    fail config.exit_error(2, "a token in TOKENS has a colon in it, so a comma is missing")
+  }
+
   var clients = Map<Text, Client>(), points = Map<Name, List<Name>>()
   for name in tokens.names() {
     client = parse_client(name)
@@ -36,6 +41,12 @@ pub fn from_env() -> Roster {
   }
 
   Roster { tokens, clients, points }
+}
+
+// The library would take two entries that have run together for one with a long token.
+fn lacks_a_comma(entries: Str) -> Bool {
+  is_json = entries.trim_start().starts_with("\{")
+  not is_json and entries.split(',').any(entry => entry.count(":") > 1)
 }
 
 fn parse_client(text: Str) -> Client? {
