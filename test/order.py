@@ -1,0 +1,138 @@
+#!/usr/bin/env python3
+"""Holds up the built server while lines arrive, and checks the order in which it decides them.
+
+It starts in an empty folder, with the program's path in PROGRAM and a free port in PORT.
+"""
+import os
+import signal
+import socket
+import subprocess
+import tempfile
+import time
+import unittest
+
+PORT = int(os.environ["PORT"])
+STATIONS = ["station/press/power", "station/press/oil", "station/press/air", "station/saw/motor"]
+TOKENS = [f"{name}:{name.split('/')[-1]}-secret-token" for name in STATIONS + ["panel/sue"]]
+LONG_LOCKS = [f"{n:032} {n:032}" for n in range(100)]
+ANNS_LOCK_BLOCKS = "BLOCKED 1 / LOCK air red ann"
+
+
+class Client:
+    def __init__(self):
+        self.socket = socket.create_connection(("127.0.0.1", PORT), timeout=60)
+        self.socket.setsockopt(socket.IPPROTO_TCP, socket.TCP_NODELAY, 1)
+        self.replies = self.socket.makefile()
+
+    def send(self, *lines):
+        self.socket.sendall("".join(f"{line}\n" for line in lines).encode())
+
+    def hear(self):
+        """Returns the next reply, with a slash between its lines."""
+        heading = self.replies.readline().rstrip("\n")
+        count = heading.partition(" ")[2]
+        rest = [self.replies.readline().rstrip("\n") for _ in range(int(count) if count.isdigit() else 0)]
+        return " / ".join([heading] + rest)
+
+    def ask(self, line):
+        self.send(line)
+        return self.hear()
+
+    def close(self):
+        self.replies.close()
+        self.socket.close()
+
+
+class OrderTest(unittest.TestCase):
+    """Each test starts with every point isolated, air last, and Cy's lock on power and oil."""
+
+    def setUp(self):
+        folder = tempfile.mkdtemp(dir=".")
+        self.server = subprocess.Popen(
+            [os.environ["PROGRAM"], "--listen", f"127.0.0.1:{PORT}", "--data", folder],
+            env={**os.environ, "TOKENS": ",".join(TOKENS)},
+            stdout=subprocess.PIPE,
+            stderr=subprocess.DEVNULL,
+        )
+        self.addCleanup(self.server.communicate)
+        self.addCleanup(self.server.kill)
+        self.assertTrue(self.server.stdout.readline().startswith(b"listening"))
+
+        clients = [self.sign_in(name) for name in ["power", "oil", "air", "motor", "sue"]]
+        self.power, self.oil, self.air, self.motor, self.panel = clients
+        self.report(self.power, "ISOLATE", "LOCK red cy")
+        self.report(self.oil, "ISOLATE", "LOCK red cy")
+        self.report(self.air, "ISOLATE")
+        self.report(self.motor, "ISOLATE", "LOCK gold ann")
+
+    def connect(self, name, *lines):
+        client = Client()
+        self.addCleanup(client.close)
+        client.send(f"HELLO {name}-secret-token", *lines)
+        return client
+
+    def sign_in(self, name):
+        client = self.connect(name)
+        self.assertRegex(client.hear(), "^OK ")
+        return client
+
+    def report(self, station, *lines):
+        station.send(*lines)
+        self.expect(station, ["OK"] * len(lines))
+
+    def expect(self, client, replies):
+        self.assertEqual([client.hear() for _ in replies], replies)
+
+    def paused(self, *steps):
+        """Takes the steps 100 ms apart while the server is stopped, and returns their results."""
+        self.server.send_signal(signal.SIGSTOP)
+        os.waitpid(self.server.pid, os.WUNTRACED)
+        results = []
+        for step in steps:
+            results.append(step())
+            time.sleep(0.1)
+        self.server.send_signal(signal.SIGCONT)
+        return results
+
+    def energize(self):
+        self.panel.send("ENERGIZE press air")
+
+    def test_an_entry_does_not_overtake_a_leave(self):
+        self.report(self.air, "LOCK red cy", "ENTER cy")
+        self.paused(
+            lambda: self.air.send("LOCK blue bob"),
+            lambda: self.power.send("LEAVE cy"),
+            lambda: self.air.send("ENTER cy"),
+        )
+        self.expect(self.air, ["OK", "OK"])
+        self.expect(self.power, ["OK"])
+        self.assertEqual(
+            self.panel.ask("WORKER cy"),
+            "OK 4 / IN press / HOLDS press power red / HOLDS press oil red / HOLDS press air red",
+        )
+        self.assertEqual(self.air.ask("UNLOCK red cy"), "ERR still-inside")
+
+    def test_a_panel_does_not_overtake_the_end_of_a_burst(self):
+        self.report(self.air, *[f"LOCK {lock}" for lock in LONG_LOCKS])
+        burst = [f"UNLOCK {lock}" for lock in LONG_LOCKS] + ["LOCK red ann"]
+        self.paused(lambda: self.air.send(*burst), self.energize)
+        self.expect(self.air, ["OK"] * 101)
+        self.expect(self.panel, [ANNS_LOCK_BLOCKS])
+
+    def test_a_panel_does_not_overtake_a_lock_behind_blank_lines(self):
+        self.paused(lambda: self.air.send(*[""] * 200, "LOCK red ann"), self.energize)
+        self.expect(self.air, ["ERR empty-line"] * 200 + ["OK"])
+        self.expect(self.panel, [ANNS_LOCK_BLOCKS])
+
+    def test_a_panel_does_not_overtake_a_station_that_has_just_connected(self):
+        self.air.close()
+        _, air, _ = self.paused(
+            lambda: [self.connect("motor") for _ in range(100)],
+            lambda: self.connect("air", "LOCK red ann"),
+            self.energize,
+        )
+        self.expect(air, ["OK station press air", "OK"])
+        self.expect(self.panel, [ANNS_LOCK_BLOCKS])
+
+
+unittest.main()
