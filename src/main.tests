@@ -1281,6 +1281,62 @@ test "whatever joins the entries of a new TOKENS, the server has them all or doe
   })
 }
 
+// ## Lines that arrive while the server is held up
+// test/order.py does the same to the built server.
+
+// What a station's report comes behind, in the same write.
+table Filler  | line: Str        | count: Size {
+  nothing     | ""               | 0
+  blank_lines | ""               | 200
+  reports     | "UNLOCK none cy" | 3
+  entry       | "ENTER dee"      | 1
+}
+
+data Burst { is_on_new_connection: Bool, filler: Filler }
+type Bursts = List<Burst> where 1 <= it.size <= 3
+
+// Pauses the server, and sends each burst on a connection of its own, with `last_line` at its end.
+// Then `client` sends its line. Returns the reply to that.
+fn ask_behind(bursts: [Burst], last_line: fn(Int) -> Text, client: Str, line: Str) -> Text {
+  hello = "HELLO motor-secret-token"
+  for n, burst in bursts {
+    if not burst.is_on_new_connection { expect send("motor-{n}", hello).starts_with("OK ") }
+  }
+
+  simulate(only: [], () => {
+    scenarios.main_host().pause(1s)
+    for n, burst in bursts {
+      lines = List.filled(burst.filler.count, Text(burst.filler.line)) + [last_line(n)]
+      send_ahead(
+        "motor-{n}",
+        if burst.is_on_new_connection { [Text(hello)] + lines } else { lines },
+      )
+    }
+
+    send(client, line)
+  })
+}
+
+test "a panel is told of every lock that came before its request" (bursts: Bursts) {
+  with_server(() => {
+    sign_in(["motor", "sue"])
+    report([("motor", "ISOLATE")])
+    reply = ask_behind(bursts, n => "LOCK {n} ann", "sue", "ENERGIZE saw motor")
+    expect reply.lines().map(it => Text(it)).sorted()
+      == ["BLOCKED {bursts.size}"] + List.filled_by(bursts.size, n => "LOCK motor {n} ann")
+  })
+}
+
+test "no LEAVE that came before a worker's ENTER takes them out" (bursts: Bursts) {
+  with_server(() => {
+    sign_in(["motor"])
+    report([("motor", "ISOLATE"), ("motor", "LOCK 1 ann"), ("motor", "ENTER ann")])
+    expect ask_behind(bursts, _ => "LEAVE ann", "motor", "ENTER ann") == "OK"
+    wait(5s)
+    expect send("motor", "UNLOCK 1 ann") == "ERR still-inside"
+  })
+}
+
 // ## A model
 // It's written from the spec, and keeps the time of each isolation where the server keeps a list.
 // Each machine has a model of its own. They use the same names for their points, locks and workers,

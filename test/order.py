@@ -4,6 +4,7 @@
 It starts in an empty folder, with the program's path in PROGRAM and a free port in PORT.
 """
 import os
+import random
 import signal
 import socket
 import subprocess
@@ -83,14 +84,14 @@ class OrderTest(unittest.TestCase):
     def expect(self, client, replies):
         self.assertEqual([client.hear() for _ in replies], replies)
 
-    def paused(self, *steps):
-        """Takes the steps 100 ms apart while the server is stopped, and returns their results."""
+    def paused(self, *steps, gap=0.1):
+        """Takes the steps `gap` seconds apart while the server is stopped, and returns their results."""
         self.server.send_signal(signal.SIGSTOP)
         os.waitpid(self.server.pid, os.WUNTRACED)
         results = []
         for step in steps:
             results.append(step())
-            time.sleep(0.1)
+            time.sleep(gap)
         self.server.send_signal(signal.SIGCONT)
         return results
 
@@ -133,6 +134,56 @@ class OrderTest(unittest.TestCase):
         )
         self.expect(air, ["OK station press air", "OK"])
         self.expect(self.panel, [ANNS_LOCK_BLOCKS])
+
+    def draw_writes(self, draw, report):
+        """Returns steps that send `report(n)` for a few n, each amid other lines on any connection.
+
+        The list that's returned with them gets each write's client, and how many replies it's owed.
+        """
+        owed = []
+
+        def write(n):
+            filler = draw.choice(["", "UNLOCK none cy", f"UNLOCK {LONG_LOCKS[0]}", "ENTER dee", "x" * 300])
+            lines = [filler] * draw.choice([0, 1, 60]) + [report(n)] + [filler] * draw.choice([0, 1])
+            strangers = [Client() for _ in range(draw.choice([0, 0, 0, 80]))]
+            for stranger in strangers:
+                stranger.socket.sendall(draw.choice([b"", b"HEL", b"HELLO motor-secret-token\n"]))
+            if draw.random() < 0.3:
+                owed.append((self.connect("air", *lines), len(lines) + 1, strangers))
+            else:
+                station = draw.choice([self.air, self.power])
+                station.send(*lines)
+                owed.append((station, len(lines), strangers))
+
+        return [lambda n=n: write(n) for n in range(draw.randint(1, 4))], owed
+
+    def collect(self, owed):
+        for client, count, strangers in owed:
+            for _ in range(count):
+                client.hear()
+            for stranger in strangers:
+                stranger.close()
+
+    def test_a_panel_is_told_of_every_lock_that_came_before_it(self):
+        for seed in range(40):
+            with self.subTest(seed=seed):
+                steps, owed = self.draw_writes(random.Random(seed), lambda n: f"LOCK {seed}-{n} ann")
+                self.paused(*steps, lambda: self.panel.send("ENERGIZE press power"), gap=0.002)
+                blockers = self.panel.hear()
+                self.collect(owed)
+                for n in range(len(steps)):
+                    self.assertIn(f" {seed}-{n} ann", blockers)
+
+    def test_no_leave_that_came_before_an_entry_takes_the_worker_out(self):
+        self.report(self.air, "LOCK red cy", "ENTER cy")
+        for seed in range(40):
+            with self.subTest(seed=seed):
+                steps, owed = self.draw_writes(random.Random(seed), lambda _: "LEAVE cy")
+                enter = lambda: self.oil.send("ENTER cy")
+                self.paused(lambda: self.oil.send("LOCK red cy"), *steps, enter, gap=0.002)
+                self.expect(self.oil, ["OK", "OK"])
+                self.collect(owed)
+                self.assertIn("IN press", self.panel.ask("WORKER cy"))
 
 
 unittest.main()
