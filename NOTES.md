@@ -27,6 +27,8 @@ None.
 13. A lock that's being handed over is never off its point, even through a crash. It belongs to one
     of us or to the other.
 14. A point only stops counting for `ENTER` when the owner retires it by name.
+15. A panel never gets permission ahead of a lock that reached the server first.
+16. Once my `ENTER` gets `OK`, no `LEAVE` that reached the server before it takes me out.
 
 ## Other rules
 - A lock holds back its own point, and so those isolated before it, but not a later one. Nor does it
@@ -35,9 +37,11 @@ None.
 - A lock on a point that isn't isolated is refused, and isn't recorded.
 - Data from before `ENTER` existed opens with nobody inside. In data from before `RESTORED`, a point
   that had been granted is energized.
-- Requests from all connections are decided in the order that they arrived, even if a station sends
-  several without waiting. A line counts as arriving later only while its connection has 256 reports
-  or one panel's request unanswered, or its client has stopped reading replies.
+- A line counts as arriving later only while its connection has 256 lines or one panel's request
+  unanswered, or its client has left so many replies unread that the server can't send more.
+- An `ENTER` is a report too, so an `ENERGIZE` waits for it. Two `ENTER`s go in either order if the
+  server can't tell which came first. If each would have to wait for a report that was sent behind
+  the other, one gets `ERR try-later`, even if they're for different machines.
 - Lines that are still waiting when their connection is reset may never be run.
 - A lock's id only has to be unique on its point, and a worker may hang several locks on one point.
 - `HANDOVER` only gets `ERR still-inside` if no other error applies. A worker who is inside can hand

@@ -1,5 +1,5 @@
 // The one task that reads and changes the saved state. The store may save overlapping changes in
-// either order, but the desk takes requests as they arrived. So a request to re-energize can't
+// either order, but the desk takes requests in their turn. So a request to re-energize can't
 // overtake the report of a lock that's still waiting for the disk.
 import error
 import server/rules
@@ -20,14 +20,15 @@ pub type Request = from_station(Station, StationMessage) | from_panel(PanelMessa
 pub fn serve(roster: Roster) {
   // Each request gets the reply that was worked out for it.
   claim before Inbox.answer(number, reply) {
-    last inbox.next_request returned some((asker, request))
-      and asker == number
-      and last reply_to(_, request) returned answer
-      and answer == reply
+    last inbox.next_request returned some((asker, turn)) and asker == number and match turn {
+      some(request) => last reply_to(_, request) returned answer and answer == reply
+      none => reply == "ERR try-later"
+    }
   }
 
-  while inbox.next_request() is some((number, request)) {
-    Inbox.answer(number, reply_to(roster, request))
+  while inbox.next_request() is some((number, turn)) {
+    reply = if turn is some(request) { reply_to(roster, request) } else { "ERR try-later" }
+    Inbox.answer(number, reply)
   }
 }
 

@@ -1,19 +1,17 @@
-// The requests that are waiting for the desk, in order of arrival, and its replies to them. Unlike
-// with server/mailbox, a connection can add a request while its last one is still waiting, so a
-// request that arrived later can't get ahead of it.
+// The requests that are waiting for the desk, in the order that they were read, and its replies to
+// them. Unlike with server/mailbox, a connection can add a request while its last one is still
+// waiting, so a request that arrived later can't get ahead of it.
 must only panic explicitly
 
-import tasks
+import ./arrival as arrivals { Arrival }
 import ./desk { Request }
+import ./roll { Call, Roll, Seat }
 
-const request_added = tasks.Notify.new()
-const reply_added = tasks.Notify.new()
+pub shared port Inbox = Requests { add, start_next, answer, is_answered, remove }
 
-pub shared port Inbox = Requests { add, start_oldest, answer, is_answered, remove }
+pub type Stage = waiting(Arrival) | started(sender: Size) | answered(Text)
 
-pub type Stage = waiting(Request) | started | answered(Text)
-
-// Lines are numbered as they arrive, and `count` is the next number.
+// Lines are numbered as they're read, and `count` is the next number.
 pub type Requests { stages: Map<Size, Stage> = Map(), oldest: Size = 0, count: Size = 0 }
   claim @oldest <= @count
   claim every n: Size {
@@ -41,32 +39,42 @@ pub fn Requests.add(edit self, take stage: Stage) -> Size {
   number = @count
   @stages[number] = stage
   @count += 1
-  request_added.wake_all()
+  roll.progress.wake_all()
   number
 }
 
-pub fn Requests.start_oldest(edit self) -> (Size, Request)? {
-  // It starts the oldest request that's waiting, as it was added, and won't start it again.
-  claim if result is some((first, request)) {
-    (old @stages).get(first) == some(:waiting(request)) and @stages.get(first) == some(:started)
-  }
+// Starts the request whose turn it is, and returns it with its number. An ENTER or an ENERGIZE has
+// its turn after the reports that it waits for, once its roll call has finished. It's returned
+// without its request if it has to be turned away.
+pub fn Requests.start_next(edit self, finished: Call) -> (Size, Request?)? {
+  while @oldest < @count and @stages.get(@oldest) is not some(:waiting(_)) { @oldest += 1 }
+  (number, arrival, may_run) = try @choose(finished)
+  @stages[number] = :started(arrival.sender)
+  (number, if may_run { arrival.request } else { none })
+}
 
-  claim every n: Size {
-    if (old @stages).get(n) is some(:waiting(_)) { result is some((first, _)) and first <= n }
-  }
+// It begins at the oldest request, and follows what each is waiting for.
+fn Requests.choose(self, finished: Call) -> (Size, Arrival, Bool)? {
+  var next = try @first_waiting(_ => true)
+  var held_senders = Set<Size>()
+  loop {
+    (number, arrival) = copy next
+    call = arrival.call else return (number, arrival, true)
+    if call > finished { return none }
+    (_, report) =
+      @first_waiting(other => arrival.waits_for(other)) else return (number, arrival, true)
 
-  claim every n: Size {
-    (result is some((first, _)) and n == first) or @stages.get(n) == (old @stages).get(n)
+    // Two ENTERs may each have to wait for a report that was sent behind the other.
+    if held_senders.has(report.sender) { return (number, arrival, false) }
+    held_senders.add(arrival.sender)
+    next =
+      @first_waiting(other => other.sender == report.sender) else panic("the report is waiting")
   }
+}
 
-  while @oldest < @count {
-    number = @oldest
-    @oldest += 1
-    if @stages.get(number) is some(:waiting(request)) {
-      started = (number, request)
-      @stages[number] = :started
-      return started
-    }
+fn Requests.first_waiting(self, fits: fn(Arrival) -> Bool) -> (Size, Arrival)? {
+  for number in @oldest..@count {
+    if @stages.get(number) is some(:waiting(arrival)) and fits(arrival) { return (number, arrival) }
   }
 
   none
@@ -82,8 +90,8 @@ pub fn Requests.answer(edit self, number: Size, reply: Str) {
     }
   }
 
+  if @stages.get(number) is some(:started(sender)) { roll.news_for(sender).wake_all() }
   if @stages.has(number) { @stages[number] = :answered(reply) }
-  reply_added.derive(number).wake_all()
 }
 
 pub fn Requests.is_answered(self, number: Size) -> Bool {
@@ -100,10 +108,13 @@ pub fn Requests.remove(edit self, number: Size) -> Stage? {
 // A line's place in the inbox. If it's dropped before the desk has started on it, it's never run.
 pub unique type Ticket { pub readonly number: Size } cleanup Inbox.remove(number)
 
-pub fn ask(request: Request) -> Ticket {
-  claim Inbox.add.calls.size == 1 and Inbox.add(:waiting(request)) returned result.number
+pub fn ask(request: Request, seat: Seat) -> Ticket {
+  claim Inbox.add.calls.size == 1
+  claim any Inbox.add(stage) returned number {
+    number == result.number and stage is :waiting(arrival) and arrival.request == request
+  }
 
-  Ticket { number: Inbox.add(:waiting(request)) }
+  Ticket { number: Inbox.add(:waiting(arrivals.of(request, seat))) }
 }
 
 // For a line that isn't to be run, whose reply still has to be sent in its turn.
@@ -119,30 +130,28 @@ pub fn refuse(reply: Str) -> Ticket {
 
 pub fn Ticket.is_answered(self) -> Bool { Inbox.is_answered(@number) }
 
-// It's woken when the desk answers.
-pub fn Ticket.notify(self) -> tasks.Notify { reply_added.derive(@number) }
-
 // Returns the reply. If there isn't one yet, it withdraws the request and says if it may be saved.
 pub fn Ticket.redeem(take self) -> Text {
   claim any Inbox.remove(number) returned some(stage) {
     number == @number and match stage {
       :waiting(_) => result == "ERR try-later"
-      :started => result == "ERR unconfirmed"
+      :started(_) => result == "ERR unconfirmed"
       :answered(reply) => result == reply
     }
   }
 
   match Inbox.remove(@number) else panic("only a ticket removes its line") {
     :waiting(_) => "ERR try-later"
-    :started => "ERR unconfirmed"
+    :started(_) => "ERR unconfirmed"
     :answered(reply) => reply
   }
 }
 
-// Returns the oldest request that's waiting, with its number, or none once this task is canceled.
-pub fn next_request() -> (Size, Request)? {
-  claim result is none or (last Inbox.start_oldest returned oldest and oldest == result)
+// Waits for what start_next returns, or returns none once this task is canceled.
+pub fn next_request() -> (Size, Request?)? {
+  claim result is none or (last Inbox.start_next returned started and started == result)
 
-  :ok(next) = request_added.wait_for_item(() => Inbox.start_oldest()) else return none
+  :ok(next) =
+    roll.progress.wait_for_item(() => Inbox.start_next(Roll.last_finished())) else return none
   next
 }

@@ -1337,6 +1337,85 @@ test "no LEAVE that came before a worker's ENTER takes them out" (bursts: Bursts
   })
 }
 
+// Each is read before the server can tell whether the other station's LEAVE came first.
+test "of two ENTERs that each have a LEAVE behind them, one is turned away and changes nothing" {
+  with_server(() => {
+    sign_in(["motor", "sue"])
+    expect send("spare", "HELLO motor-secret-token") == "OK station saw motor"
+    report([("motor", "ISOLATE"), ("motor", "LOCK 1 ann"), ("motor", "LOCK 2 bob")])
+    replies = simulate(only: [], () => {
+      scenarios.main_host().pause(1s)
+      send_ahead("motor", ["ENTER ann", "LEAVE bob"])
+      send_ahead("spare", ["ENTER bob", "LEAVE ann"])
+      (hear("motor", 2) + hear("spare", 2)).join(", ")
+    })
+
+    inside = send("sue", "STATUS saw").lines()[4..].join(", ")
+    expect (replies[..], inside[..]) is (
+      "OK, ERR not-inside, ERR try-later, ERR not-inside",
+      "INSIDE ann",
+    ) | ("ERR try-later, ERR not-inside, OK, ERR not-inside", "INSIDE bob")
+  })
+}
+
+test "a LEAVE that a station sent behind its own ENTER still comes after it" {
+  with_server(() => {
+    sign_in(["motor", "sue"])
+    report([("motor", "ISOLATE"), ("motor", "LOCK 1 ann")])
+    scenarios.main_host().pause(1s)
+    send_ahead("motor", ["ENTER ann", "LEAVE ann", "UNLOCK 1 ann"])
+    expect send("sue", "ENERGIZE saw motor") == "GRANTED saw motor"
+    expect hear("motor", 3) == ["OK", "OK", "OK"]
+  })
+}
+
+// The simulated network holds 64 KB of replies.
+test "a station that has stopped reading doesn't hold up a panel" {
+  with_server(() => {
+    sign_in(["air", "motor", "sue"])
+    report([("air", "ISOLATE")])
+    scenarios.main_host().pause(1s)
+    send_ahead("motor", List.filled(10_000, Text("")))
+    wait(5s)
+    expect send("sue", "ENERGIZE press air") == "GRANTED press air"
+    expect hear("motor", 10_000).size == 10_000
+  })
+}
+
+test "a line that has begun holds up no panel, and times out however often the panel asks" {
+  hello = "HELLO air-secret-token\n"
+  begun = each(Text("HEL"), "{hello}ISOL", "{hello}{"x".repeat(300)}")
+  with_server(() => {
+    sign_in(["sue"])
+    _ = write_bytes("air", begun, 10ms)
+    for second in 1..=32 {
+      wait(900ms)
+      expect send("sue", "ENERGIZE press air") == "ERR not-isolated"
+      if second == 25 { expect write_bytes("air", "x", 1ms).bytes().is_empty() }
+    }
+
+    reply = write_bytes("air", "", 1ms)
+    expect reply.bytes() == "ERR timed-out\n" and reply.is_closed()
+  })
+}
+
+test "a station that always has a line under way and a reply to come isn't timed out" {
+  with_server(() => {
+    sign_in(["air"])
+    report([("air", "ISOLATE")])
+    set_disk_fault(:slow(3s))
+    var heard = ""
+    for n in 0..20 {
+      heard.add(write_bytes("air", "LOCK {n} ann\n ", 1ms).bytes().utf8_lossy())
+      wait(2s)
+    }
+
+    heard.add(write_bytes("air", "ISOLATE\n", 1ms).bytes().utf8_lossy())
+    expect heard.lines().map(it => Text(it)) + hear("air", 21 - heard.count("\n"))
+      == List.filled(20, Text("OK")) + ["ERR already-isolated"]
+  })
+}
+
 // ## A model
 // It's written from the spec, and keeps the time of each isolation where the server keeps a list.
 // Each machine has a model of its own. They use the same names for their points, locks and workers,

@@ -9,15 +9,17 @@ import ./grammar
 import ./inbox { Inbox, Ticket }
 import ./protocol
 import ./replies
+import ./roll { Roll, Seat }
 import ./roster { Client, Roster }
 
 const max_line_size = 256
+const line_timeout = 30s
 
 // Enough to swap every lock on a full point without waiting for a reply.
 const max_unanswered_reports = 256
 
 const options: listener.Options = listener.Options {
-  request_read_timeout: 30s,
+  request_read_timeout: line_timeout,
   shutdown_timeout: 4s,
 }
 
@@ -32,7 +34,7 @@ pub fn serve(address: net.Address, roster: Roster) -> Bool {
 
   claim never uses Inbox.answer except [desk.serve]
 
-  with Inbox = inbox.new() {
+  with Inbox = inbox.new(), Roll = roll.new() {
     listener.serve(
       address.host,
       address.port,
@@ -57,26 +59,29 @@ fn converse(edit connection: listener.Connection, roster: Roster) {
   claim never uses Inbox.add except [read_next_line]
 
   // Lines are only run for the client who signed in.
-  claim before read_next_line(_, client, _) {
+  claim before read_next_line(_, _, client, _) {
     last sign_in returned signed_in and signed_in == some(client)
   }
 
   client = sign_in(edit connection, roster) else return
-  connection.send("{replies.for_sign_in(client)}\n")
+  seat = roll.take_seat()
+  if client is :panel(_) { seat.leave() }
+  send(edit connection, seat, "{replies.for_sign_in(client)}\n")
 
   // A client can be silent for days. TCP keepalive drops one that's dead.
   connection.idle_timeout = forever
-  answer_lines(edit connection, client)
+  answer_lines(edit connection, seat, client)
 }
 
-fn answer_lines(edit connection: listener.Connection, client: Client) {
+fn answer_lines(edit connection: listener.Connection, seat: Seat, client: Client) {
   // The nth reply is the one that the inbox holds for the nth line, and nothing else is sent.
   claim before Ticket.redeem(ticket) {
     numbers_given().get(Ticket.redeem.calls.size) == ticket.number
   }
 
   claim never uses Ticket.redeem except [send_ready_replies]
-  claim never uses listener.Connection.send except [send_ready_replies]
+  claim never uses send except [send_ready_replies]
+  claim never uses listener.Connection.send except [send]
 
   // A panel's replies can be large, and no lock is missed if its requests have to wait.
   max_unanswered = if client is :station(_) { max_unanswered_reports } else { 1 }
@@ -84,9 +89,15 @@ fn answer_lines(edit connection: listener.Connection, client: Client) {
   loop {
     invariant numbers_in(owed) == numbers_given()[Ticket.redeem.calls.size..]
 
-    send_replies(edit connection, edit owed, leave: max_unanswered - 1)
-    read_next_line(edit connection, client, edit owed) catch reason {
-      send_replies(edit connection, edit owed, leave: 0)
+    // Replies are held back during a roll call, so that it waits for this many lines at most.
+    if owed.size >= max_unanswered { seat.answer() }
+    if not seat.is_called() {
+      send_replies(edit connection, seat, edit owed, leave: max_unanswered - 1)
+    }
+
+    read_next_line(edit connection, seat, client, edit owed) catch reason {
+      seat.leave()
+      send_replies(edit connection, seat, edit owed, leave: 0)
       connection.mark_idle()  // Or the listener would reset the connection, and lose those replies.
       fail reason
     }
@@ -111,14 +122,19 @@ spec fn is_next(was: Deque<Ticket>, ticket: Ticket) -> Bool {
 }
 
 // It goes on reading while the desk works, so that each line joins the inbox as it arrives. It
-// returns without a line if there's a reply to send first.
-fn read_next_line(edit connection: listener.Connection, client: Client, edit owed: Deque<Ticket>) {
+// returns without a line if there's a reply to send first, or a roll call to see to.
+fn read_next_line(
+  edit connection: listener.Connection,
+  seat: Seat,
+  client: Client,
+  edit owed: Deque<Ticket>,
+) {
   claim never uses Inbox.add except [submit, inbox.refuse]
 
   // It reads at most one line. If that's whole, it's submitted once, as it was read.
   claim wait_for_line.calls.size == 1
   claim submit.calls.size == if wait_for_line returned some(_) { 1 } else { 0 }
-  claim before submit(sender, line) {
+  claim before submit(sender, _, line) {
     sender == client and last wait_for_line returned some(whole) and whole == line
   }
 
@@ -128,15 +144,19 @@ fn read_next_line(edit connection: listener.Connection, client: Client, edit owe
   claim is_still_owed(old owed, owed)
   claim before Ticket.redeem(ticket) { is_next(old owed, ticket) }
 
-  line = wait_for_line(edit connection, owed) catch :too_long {
+  line = wait_for_line(edit connection, seat, owed) catch :too_long {
     owed.push_back(inbox.refuse("ERR line-too-long"))
-    return skip_long_line(edit connection, edit owed)
+    return skip_long_line(edit connection, seat, edit owed)
   }
 
-  if line is some(whole) { owed.push_back(submit(client, whole)) }
+  if line is some(whole) { owed.push_back(submit(client, seat, whole)) }
 }
 
-fn wait_for_line(edit connection: listener.Connection, owed: Deque<Ticket>) -> List<u8>? {
+fn wait_for_line(
+  edit connection: listener.Connection,
+  seat: Seat,
+  owed: Deque<Ticket>,
+) -> List<u8>? {
   // Whatever line it reads, it returns, and it makes none up.
   claim every listener.Connection.read_line returned line { succeeds and result == some(line) }
   claim every listener.Connection.read_line_or returned line { succeeds and result == line }
@@ -147,13 +167,24 @@ fn wait_for_line(edit connection: listener.Connection, owed: Deque<Ticket>) -> L
       or take_buffered_line returned some(_)
   }
 
-  oldest = owed.first() else {
-    connection.mark_idle()  // A shutdown doesn't wait for a connection that is between requests.
-    return connection.read_line(max_line_size)
+  // A shutdown doesn't wait for a connection that is between requests.
+  if owed.is_empty() { connection.mark_idle() }
+
+  // A line with no ending yet may still have its CR.
+  if connection.buffered().has('\n') or connection.buffered_size() > max_line_size + 1 {
+    return take_buffered_line(edit connection) else connection.read_line(max_line_size)
   }
 
-  take_buffered_line(edit connection)
-    else connection.read_line_or(max_line_size, oldest.notify(), () => oldest.is_answered())
+  if seat.is_called() {
+    if seat.must_read(connection.socket) { connection.fill_buffer() }
+    return none
+  }
+
+  connection.read_line_or(max_line_size, seat.news(), () => has_news(seat, owed))
+}
+
+fn has_news(seat: Seat, owed: Deque<Ticket>) -> Bool {
+  seat.is_called() or (owed.first() is some(oldest) and oldest.is_answered())
 }
 
 // The listener's reads may let other connections run first, and a request of theirs would then get
@@ -178,43 +209,57 @@ fn take_buffered_line(edit connection: listener.Connection) -> List<u8>? {
   line
 }
 
-// The line may never end, so replies are sent in the meantime.
-fn skip_long_line(edit connection: listener.Connection, edit owed: Deque<Ticket>) {
+// The line may never end, so replies are sent and roll calls are answered in the meantime.
+fn skip_long_line(edit connection: listener.Connection, seat: Seat, edit owed: Deque<Ticket>) {
   claim is_still_owed(old owed, owed)
   claim before Ticket.redeem(ticket) { is_next(old owed, ticket) }
 
+  deadline = Clock.monotonic() + line_timeout
   while not connection.buffered().has('\n') {
     invariant is_still_owed(old owed, owed)
 
-    send_ready_replies(edit connection, edit owed)
-    oldest = owed.first() else break
     connection.skip(connection.buffered_size())
-    _ = connection.wait_for_input_or(oldest.notify(), forever, () => oldest.is_answered())
+    if seat.is_called() {
+      if seat.must_read(connection.socket) { connection.fill_buffer() }
+      continue
+    }
+
+    send_ready_replies(edit connection, seat, edit owed)
+    time_left = max(deadline - Clock.monotonic(), 1ms)
+    if connection.wait_for_input_or(seat.news(), time_left, () => has_news(seat, owed)) is :timed_out {
+      fail listener.EndReason.idle
+    }
   }
 
   connection.skip_line()
 }
 
 // Sends the replies that are ready, and waits for more until at most `leave` are owed.
-fn send_replies(edit connection: listener.Connection, edit owed: Deque<Ticket>, leave: Int) {
+fn send_replies(
+  edit connection: listener.Connection,
+  seat: Seat,
+  edit owed: Deque<Ticket>,
+  leave: Int,
+) {
   claim is_still_owed(old owed, owed)
   claim before Ticket.redeem(ticket) { is_next(old owed, ticket) }
 
   loop {
     invariant is_still_owed(old owed, owed)
 
-    send_ready_replies(edit connection, edit owed)
+    send_ready_replies(edit connection, seat, edit owed)
     if owed.size <= leave { return }
-    _ = owed[0].notify().wait_until(() => owed[0].is_answered())
+    _excuse = seat.excuse()
+    _ = seat.news().wait_until(() => owed[0].is_answered())
   }
 }
 
 // When a shutdown runs out of time, there's only one more write, so every line is answered in it.
-fn send_ready_replies(edit connection: listener.Connection, edit owed: Deque<Ticket>) {
+fn send_ready_replies(edit connection: listener.Connection, seat: Seat, edit owed: Deque<Ticket>) {
   // It sends every reply that it redeems, as it is, once and in order.
-  claim before listener.Connection.send(_, bytes) { bytes == lines_redeemed() }
-  claim before Ticket.redeem(_) { listener.Connection.send never called }
-  claim listener.Connection.send.calls.size == if Ticket.redeem called { 1 } else { 0 }
+  claim before send(_, _, bytes) { bytes == lines_redeemed() }
+  claim before Ticket.redeem(_) { send never called }
+  claim send.calls.size == if Ticket.redeem called { 1 } else { 0 }
 
   claim is_still_owed(old owed, owed)
   claim before Ticket.redeem(ticket) { is_next(old owed, ticket) }
@@ -227,8 +272,16 @@ fn send_ready_replies(edit connection: listener.Connection, edit owed: Deque<Tic
     text.add("{ticket.redeem()}\n")
   }
 
-  if not text.is_empty() { connection.send(text) }
-  connection.flush()  // Or a reply would wait while the next line is being saved.
+  if not text.is_empty() { send(edit connection, seat, text) }
+}
+
+// Roll calls wait for a connection that's writing, unless its client has left no room for more.
+fn send(edit connection: listener.Connection, seat: Seat, bytes: [u8]) {
+  sent = if Net.write_some(connection.socket, bytes) is :sent(size) { size } else { 0 }
+  if sent == bytes.size { return }
+  _excuse = seat.excuse()
+  connection.send(bytes[sent..])
+  connection.flush()
 }
 
 spec fn lines_redeemed() -> [u8] {
@@ -266,7 +319,7 @@ fn sign_in(edit connection: listener.Connection, roster: Roster) -> Client? {
   none
 }
 
-fn submit(client: Client, line: [u8]) -> Ticket {
+fn submit(client: Client, seat: Seat, line: [u8]) -> Ticket {
   claim never uses Inbox.add except [inbox.ask, inbox.refuse]
 
   // A line that doesn't parse never reaches the desk, and gets the error for its fault. Any other
@@ -283,7 +336,7 @@ fn submit(client: Client, line: [u8]) -> Ticket {
   claim numbers_given() == [result.number]
 
   // The desk is asked just what the line says, and a station only speaks for its own point.
-  claim before inbox.ask(request) {
+  claim before inbox.ask(request, _) {
     match request {
       :from_station(station, message) =>
         client == :station(station) and line.word_list() == grammar.station_words(message)
@@ -296,7 +349,7 @@ fn submit(client: Client, line: [u8]) -> Ticket {
     return inbox.refuse(replies.for_fault(fault))
   }
 
-  inbox.ask(request)
+  inbox.ask(request, seat)
 }
 
 spec fn fault_in(client: Client, line: [u8]) -> protocol.Fault? {

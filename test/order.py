@@ -11,6 +11,8 @@ import subprocess
 import tempfile
 import time
 import unittest
+from concurrent.futures import ThreadPoolExecutor
+from contextlib import suppress
 
 PORT = int(os.environ["PORT"])
 STATIONS = ["station/press/power", "station/press/oil", "station/press/air", "station/saw/motor"]
@@ -134,6 +136,53 @@ class OrderTest(unittest.TestCase):
         )
         self.expect(air, ["OK station press air", "OK"])
         self.expect(self.panel, [ANNS_LOCK_BLOCKS])
+
+    def in_background(self, work):
+        self.addCleanup(ThreadPoolExecutor(1).submit(work).result)
+
+    def check_amid(self, step, seconds):
+        """Repeats the step for that long, and checks that a panel and a worker get prompt answers."""
+        end = time.monotonic() + seconds
+
+        def repeat():
+            while time.monotonic() < end:
+                step()
+
+        self.in_background(repeat)
+        time.sleep(seconds / 5)
+        for client, line, reply in [
+            (self.panel, "ENERGIZE press air", "GRANTED press air"),
+            (self.oil, "ENTER cy", "UNSAFE 1 / RELEASED air"),
+        ]:
+            asked = time.monotonic()
+            self.assertEqual(client.ask(line), reply)
+            self.assertLess(time.monotonic() - asked, 1)
+
+    def test_steady_reports_do_not_put_off_an_answer(self):
+        def hand_over_and_back():
+            self.report(self.motor, "HANDOVER gold ann bob")
+            self.report(self.motor, "HANDOVER gold bob ann")
+
+        self.check_amid(hand_over_and_back, 5)
+
+    def check_amid_flood(self, block):
+        def discard_replies():
+            with suppress(ConnectionResetError):  # The shutdown below may cause one.
+                while self.motor.socket.recv(1 << 20):
+                    pass
+
+        self.in_background(discard_replies)
+        self.addCleanup(self.motor.socket.shutdown, socket.SHUT_RDWR)
+        self.check_amid(lambda: self.motor.socket.sendall(block), 2)
+
+    def test_a_flood_of_blank_lines_does_not_put_off_an_answer(self):
+        self.check_amid_flood(b"\n" * 1000)
+
+    def test_a_flood_of_entries_does_not_put_off_an_answer(self):
+        self.check_amid_flood(b"ENTER dee\nLEAVE dee\n" * 100)
+
+    def test_an_endless_line_does_not_put_off_an_answer(self):
+        self.check_amid_flood(b"x" * (1 << 20))
 
     def draw_writes(self, draw, report):
         """Returns steps that send `report(n)` for a few n, each amid other lines on any connection.

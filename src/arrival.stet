@@ -1,0 +1,29 @@
+// What the server can tell about when a request arrived, and so which requests have to go before
+// it.
+import ./desk { Request }
+import ./roll { Call, Roll, Seat }
+
+pub data Arrival {
+  request: Request,
+  sender: Size,  // Its connection's seat number.
+  after: Call,   // It arrived after this call was made, and perhaps before any later one.
+  call: Call?,   // An ENTER or an ENERGIZE arrived before this call was made.
+}
+
+// For a request that has just been read.
+pub fn of(request: Request, seat: Seat) -> Arrival {
+  after = Roll.last_answered(seat.number)
+  asks_permission = request is :from_panel(:energize(_, _)) | :from_station(_, :enter(_))
+  call: Call? = if asks_permission { Roll.call() } else { none }
+  Arrival { request, sender: seat.number, after, call }
+}
+
+// Whether it's an ENTER or an ENERGIZE that has to wait for this line of another connection. Any
+// report goes first unless it's known to be later, but of two ENTERs, one has to be known to be
+// earlier, or each would wait for the other.
+pub fn Arrival.waits_for(self, other: Arrival) -> Bool {
+  call = @call else return false
+  if other.sender == @sender or other.request is :from_panel(_) { return false }
+  if @request is :from_station(_, _) and other.call is some(its_call) { return its_call <= @after }
+  other.after < call
+}
