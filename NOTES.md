@@ -12,7 +12,7 @@ None.
    lock that's handed to me is mine, just as if I had placed it.
 4. A point can't be isolated again until its station has reported it back.
 5. The panel is told exactly what is blocking, and gets permission when nothing is. While the disk is
-   failing, it may get `ERR try-later` instead.
+   failing or the server is shutting down, it may get `ERR try-later` instead.
 6. A message that doesn't parse changes nothing, and gets an error line that names the fault.
 7. Once the server has confirmed my lock, a handover, a release or a `RESTORED`, a crash or a power
    failure doesn't make it forget.
@@ -39,6 +39,8 @@ None.
   that had been granted is energized.
 - A line counts as arriving later only while its connection has 256 lines or one panel's request
   unanswered, or its client has left so many replies unread that the server can't send more.
+- An `ENTER` or an `ENERGIZE` gets `ERR try-later` if a shutdown begins before the server has read
+  all that came before it.
 - An `ENTER` is a report too, so an `ENERGIZE` waits for it. Two `ENTER`s go in either order if the
   server can't tell which came first. If each would have to wait for a report that was sent behind
   the other, one gets `ERR try-later`, even if they're for different machines.

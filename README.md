@@ -112,6 +112,13 @@ its place in the listings, and works on a full point. The successor may be anyon
 their own `OK` to `ENTER`. Handing a lock to its own holder changes nothing. A repeat of a handover
 that took effect gets `ERR not-your-lock HOLDER`, which says who has the lock now.
 
+**An `ENERGIZE` or an `ENTER` is decided after every report that reached the server before it,** on
+any connection, even a new one. That leaves out a report that's behind 256 unanswered lines, or whose
+station has stopped reading replies. Where the server can't tell which came first, the report goes
+first, or the `ENTER` gets `ERR try-later` and can be sent again. Other lines keep their order of
+arrival wherever the server can tell it, but it can't while it's held up. So two stations' unanswered
+`ISOLATE`s may be recorded in either order. **Wait for `OK` before you isolate the next point.**
+
 Any message may get `ERR` and one of these instead. Only after `unconfirmed`, or no reply, may
 anything have changed.
 
@@ -119,7 +126,7 @@ anything have changed.
 |-|-|
 | It doesn't parse | `empty-line`, `bad-character`, `unknown-command`, `wrong-role`, `missing-field FIELD`, `bad-field FIELD`, `extra-field`, `line-too-long` |
 | It's refused | `already-isolated`, `not-isolated`, `released`, `no-permission`, `no-such-lock`, `not-your-lock HOLDER`, `too-many-locks`, `still-inside`, `not-inside`, `no-such-machine`, `no-such-point` |
-| The server is full, or can't save it | `try-later`, `unconfirmed` |
+| The server is full, or can't save it or give it a turn | `try-later`, `unconfirmed` |
 | The connection is closing | `hello-expected`, `bad-token`, `timed-out`, `unfinished-line` |
 
 If you don't know whether a message took effect, a panel can send it again, and so can a station,

@@ -3,8 +3,11 @@
 // waiting, so a request that arrived later can't get ahead of it.
 must only panic explicitly
 
+import tasks
+import server/listener
 import ./arrival as arrivals { Arrival }
 import ./desk { Request }
+import ./door
 import ./roll { Call, Roll, Seat }
 
 pub shared port Inbox = Requests { add, start_next, answer, is_answered, remove }
@@ -46,21 +49,26 @@ pub fn Requests.add(edit self, take stage: Stage) -> Size {
 // Starts the request whose turn it is, and returns it with its number. An ENTER or an ENERGIZE has
 // its turn after the reports that it waits for, once its roll call has finished. It's returned
 // without its request if it has to be turned away.
-pub fn Requests.start_next(edit self, finished: Call) -> (Size, Request?)? {
+pub fn Requests.start_next(edit self, finished: Call, is_closing: Bool) -> (Size, Request?)? {
   while @oldest < @count and @stages.get(@oldest) is not some(:waiting(_)) { @oldest += 1 }
-  (number, arrival, may_run) = try @choose(finished)
+  (number, arrival, may_run) = try @choose(finished, is_closing)
   @stages[number] = :started(arrival.sender)
   (number, if may_run { arrival.request } else { none })
 }
 
 // It begins at the oldest request, and follows what each is waiting for.
-fn Requests.choose(self, finished: Call) -> (Size, Arrival, Bool)? {
+fn Requests.choose(self, finished: Call, is_closing: Bool) -> (Size, Arrival, Bool)? {
   var next = try @first_waiting(_ => true)
   var held_senders = Set<Size>()
   loop {
     (number, arrival) = copy next
     call = arrival.call else return (number, arrival, true)
-    if call > finished { return none }
+
+    // A shutdown may drop a connection unread, so a call can't finish once one has begun.
+    if call > finished {
+      return if is_closing { (number, arrival, false) } else { none }
+    }
+
     (_, report) =
       @first_waiting(other => arrival.waits_for(other)) else return (number, arrival, true)
 
@@ -151,7 +159,17 @@ pub fn Ticket.redeem(take self) -> Text {
 pub fn next_request() -> (Size, Request?)? {
   claim result is none or (last Inbox.start_next returned started and started == result)
 
-  :ok(next) =
-    roll.progress.wait_for_item(() => Inbox.start_next(Roll.last_finished())) else return none
-  next
+  while tasks.may_wait() {
+    finished = Roll.last_finished()
+    if Inbox.start_next(finished, listener.is_draining()) is some(started) { return started }
+    if finished == Roll.latest_call() {
+      _ = roll.progress.wait()
+    } else {
+      // Nothing is woken when the listener closes a connection, or its own socket.
+      _ = roll.progress.wait(10ms)
+      door.strike_off_closed()
+    }
+  }
+
+  none
 }

@@ -1,4 +1,5 @@
 // These tests run the real main on a simulated network, disk and clock.
+import sim
 import tasks
 import server/scenarios {
   set_disk_fault, checkpoint, kill, power_loss, send_sigterm, start, wait, write_bytes,
@@ -1303,6 +1304,8 @@ fn ask_behind(bursts: [Burst], last_line: fn(Int) -> Text, client: Str, line: St
     if not burst.is_on_new_connection { expect send("motor-{n}", hello).starts_with("OK ") }
   }
 
+  // Or a simulated accept could start late, and time out without having looked. A real one looks.
+  sim.set_max_delay(0ms)
   simulate(only: [], () => {
     scenarios.main_host().pause(1s)
     for n, burst in bursts {
@@ -1396,6 +1399,20 @@ test "a line that has begun holds up no panel, and times out however often the p
 
     reply = write_bytes("air", "", 1ms)
     expect reply.bytes() == "ERR timed-out\n" and reply.is_closed()
+  })
+}
+
+test "a client that never signs in holds up no panel, and times out however often the panel asks" {
+  with_server(() => {
+    sign_in(["sue"])
+    _ = write_bytes("stranger", "", 10ms)
+    for _ in 0..13 {
+      expect not write_bytes("stranger", "", 1ms).is_closed()
+      expect send("sue", "ENERGIZE press air") == "ERR not-isolated"
+      wait(4600ms)
+    }
+
+    expect write_bytes("stranger", "", 1ms).bytes() == "ERR timed-out\n"
   })
 }
 

@@ -1,13 +1,19 @@
 // Lines aren't always read in the order that they arrived, so an ENTER or an ENERGIZE makes a roll
 // call as it's read. A connection answers once it has put all of its lines so far in the inbox.
 // When every one has, the call is finished, and no report that arrived before it is still unread.
+//
+// The listening socket, or door, is on the roll too. It answers once nobody is waiting to be
+// accepted.
 must only panic explicitly
 
 import net
 import tasks
 
-// Input that never pauses mustn't hold up a call. This many reads take more than a socket can hold.
+// Input that never pauses mustn't hold up a call. This many reads take more than a socket can hold,
+// and this many accepts more than the door can.
 const max_reads_per_call = 65_536
+
+pub const door_number = 0
 
 const news = tasks.Notify.new()
 
@@ -18,9 +24,12 @@ pub const progress = tasks.Notify.new()
 pub type Call = Size
 
 pub shared port Roll = Members {
-  join,
+  admit,
+  seat,
+  list_unseated,
   leave,
   call,
+  latest_call,
   last_answered,
   is_called,
   answer,
@@ -37,25 +46,45 @@ pub type Member {
 }
 
 pub type Members {
-  members: Map<Size, Member> = Map(),
+  members: Map<Size, Member>,
+  unseated: Map<Size, net.ConnId> = Map(),  // Those that are accepted, but have no task yet.
   count: Size = 0,
   latest: Call = 0,
   finished: Call = 0,
 }
 
-pub fn new() -> Members { Members {} }
+pub fn new() -> Members {
+  Members { members: Map.of_pairs([(door_number, Member { answered: 0 })]) }
+}
 
 // What the connection with this seat number waits on. It's woken by a call, or by a reply.
 pub fn news_for(number: Size) -> tasks.Notify { news.derive(number) }
 
-pub fn Members.join(edit self) -> Size {
+// A new connection may have been waiting during any call that the door hasn't answered.
+pub fn Members.admit(edit self, socket: net.ConnId) {
+  answered = @last_answered(door_number)
   @count += 1
-  @members[@count] = Member { answered: @latest }
-  @count
+  @members[@count] = Member { answered }
+  @unseated[@count] = socket
 }
+
+// Returns the connection's number, unless it has been given a seat already.
+pub fn Members.seat(edit self, socket: net.ConnId) -> Size? {
+  for number, waiting in copy @unseated {
+    if waiting == socket {
+      @unseated.swap_remove(number)
+      return number
+    }
+  }
+
+  none
+}
+
+pub fn Members.list_unseated(self) -> Map<Size, net.ConnId> { @unseated }
 
 pub fn Members.leave(edit self, number: Size) {
   @members.swap_remove(number)
+  @unseated.swap_remove(number)
   progress.wake_all()
 }
 
@@ -68,20 +97,23 @@ pub fn Members.call(edit self) -> Call {
   @latest
 }
 
+pub fn Members.latest_call(self) -> Call { @latest }
+
 pub fn Members.last_answered(self, number: Size) -> Call {
   @members.get(number)?.answered else @latest
 }
 
 pub fn Members.is_called(self, number: Size) -> Bool { @last_answered(number) < @latest }
 
-pub fn Members.answer(edit self, number: Size) {
+pub fn Members.answer(edit self, number: Size, call: Call) {
   edit member = @members.get(number) else return
-  member.answered = @latest
+  member.answered = call
   progress.wake_all()
 }
 
-pub fn Members.count_read(edit self, number: Size) {
-  edit member = @members.get(number) else return
+// Returns how many it has counted since the member began on this call.
+pub fn Members.count_read(edit self, number: Size) -> Size {
+  edit member = @members.get(number) else return 0
   if member.reading_for <= member.answered {
     member.reading_for = @latest
     member.reads = 0
@@ -93,10 +125,12 @@ pub fn Members.count_read(edit self, number: Size) {
     member.answered = member.reading_for
     progress.wake_all()
   }
+
+  member.reads
 }
 
 pub fn Members.set_excused(edit self, number: Size, is_excused: Bool) {
-  @answer(number)
+  @answer(number, @latest)
   if edit @members.get(number) is some(member) { member.is_excused = is_excused }
 }
 
@@ -114,7 +148,9 @@ pub fn Members.last_finished(edit self) -> Call {
 // A connection's place on the roll. Calls wait for it until it leaves or is dropped.
 pub unique type Seat { pub readonly number: Size } cleanup Roll.leave(number)
 
-pub fn take_seat() -> Seat { Seat { number: Roll.join() } }
+pub fn take_seat(socket: net.ConnId) -> Seat {
+  Seat { number: Roll.seat(socket) else panic("every connection comes in by the door") }
+}
 
 // For a connection that has no more reports to give.
 pub fn Seat.leave(self) { Roll.leave(@number) }
@@ -123,7 +159,7 @@ pub fn Seat.news(self) -> tasks.Notify { news_for(@number) }
 
 pub fn Seat.is_called(self) -> Bool { Roll.is_called(@number) }
 
-pub fn Seat.answer(self) { Roll.answer(@number) }
+pub fn Seat.answer(self) { Roll.answer(@number, Roll.latest_call()) }
 
 // Answers if the socket has nothing to read, and otherwise returns true, and the caller has to read
 // it. Every whole line that the caller has already read has to be in the inbox.
@@ -133,7 +169,7 @@ pub fn Seat.must_read(self, socket: net.Conn) -> Bool {
     return false
   }
 
-  Roll.count_read(@number)
+  _ = Roll.count_read(@number)
   true
 }
 

@@ -1,10 +1,12 @@
 // Listens for clients. On each connection, it signs the client in and then answers each line.
-import net
+import net { LocalPort }
+import serving
 import tasks
 import server/auth_throttle
 import server/listener
 import server/saved_state
 import ./desk
+import ./door
 import ./grammar
 import ./inbox { Inbox, Ticket }
 import ./protocol
@@ -34,17 +36,26 @@ pub fn serve(address: net.Address, roster: Roster) -> Bool {
 
   claim never uses Inbox.answer except [desk.serve]
 
+  _serving = serving.begin()
+  socket = net.listen(address.host, address.port) catch e {
+    Log.line("{e}")
+    return false
+  }
+
+  port = LocalPort.of_conn(socket) else panic("it's listening on a TCP port")
+  Console.line("listening on {address.line_with_port(port)}")
   with Inbox = inbox.new(), Roll = roll.new() {
-    listener.serve(
-      address.host,
-      address.port,
+    listener.serve_on(
+      socket,
       options,
-      port => Console.line("listening on {address.line_with_port(port)}"),
+      () => door.accept(socket),
       connection => handle_connection(edit connection, roster),
       send_goodbye,
       background: () => desk.serve(roster),
     )
   }
+
+  true
 }
 
 fn handle_connection(edit connection: listener.Connection, roster: Roster) {
@@ -63,8 +74,8 @@ fn converse(edit connection: listener.Connection, roster: Roster) {
     last sign_in returned signed_in and signed_in == some(client)
   }
 
-  client = sign_in(edit connection, roster) else return
-  seat = roll.take_seat()
+  seat = roll.take_seat(connection.socket)
+  client = sign_in(edit connection, seat, roster) else return
   if client is :panel(_) { seat.leave() }
   send(edit connection, seat, "{replies.for_sign_in(client)}\n")
 
@@ -226,7 +237,8 @@ fn skip_long_line(edit connection: listener.Connection, seat: Seat, edit owed: D
 
     send_ready_replies(edit connection, seat, edit owed)
     time_left = max(deadline - Clock.monotonic(), 1ms)
-    if connection.wait_for_input_or(seat.news(), time_left, () => has_news(seat, owed)) is :timed_out {
+    if connection.wait_for_input_or(seat.news(), time_left, () => has_news(seat, owed))
+        is :timed_out {
       fail listener.EndReason.idle
     }
   }
@@ -290,7 +302,7 @@ spec fn lines_redeemed() -> [u8] {
 
 // Returns none once it has told the client why not. The connection then has to close, since the
 // client may be guessing tokens or speaking some other protocol.
-fn sign_in(edit connection: listener.Connection, roster: Roster) -> Client? {
+fn sign_in(edit connection: listener.Connection, seat: Seat, roster: Roster) -> Client? {
   claim never uses saved_state.Store
 
   // Only a valid token signs a client in, and only as that token's holder.
@@ -303,8 +315,7 @@ fn sign_in(edit connection: listener.Connection, roster: Roster) -> Client? {
     bytes == "ERR hello-expected\n" or bytes == "ERR bad-token\n" or bytes == "ERR try-later\n"
   }
 
-  connection.mark_idle()
-  line = connection.read_line(max_line_size).utf8_lossy()
+  line = first_line(edit connection, seat).utf8_lossy()
   token = line.strip_prefix("HELLO ") else {
     connection.send("ERR hello-expected\n")
     return none
@@ -317,6 +328,12 @@ fn sign_in(edit connection: listener.Connection, roster: Roster) -> Client? {
   }
 
   none
+}
+
+fn first_line(edit connection: listener.Connection, seat: Seat) -> List<u8> {
+  loop {
+    if wait_for_line(edit connection, seat, Deque()) is some(line) { return line }
+  }
 }
 
 fn submit(client: Client, seat: Seat, line: [u8]) -> Ticket {
@@ -368,6 +385,7 @@ fn parse_request(client: Client, line: [u8]) -> desk.Request {
 
 // The listener calls this when a connection ends, unless handle_connection returned normally.
 fn send_goodbye(socket: net.Conn, reason: listener.EndReason) {
+  door.strike_off(socket.id())
   match reason {
     :full => _ = Net.write(socket, "ERR try-later\n")
     :idle => _ = Net.write(socket, "ERR timed-out\n")

@@ -5,6 +5,7 @@ It starts in an empty folder, with the program's path in PROGRAM and a free port
 """
 import os
 import random
+import resource
 import signal
 import socket
 import subprocess
@@ -19,6 +20,10 @@ STATIONS = ["station/press/power", "station/press/oil", "station/press/air", "st
 TOKENS = [f"{name}:{name.split('/')[-1]}-secret-token" for name in STATIONS + ["panel/sue"]]
 LONG_LOCKS = [f"{n:032} {n:032}" for n in range(100)]
 ANNS_LOCK_BLOCKS = "BLOCKED 1 / LOCK air red ann"
+
+
+def allow_few_files():
+    resource.setrlimit(resource.RLIMIT_NOFILE, (256, 256))
 
 
 class Client:
@@ -51,11 +56,13 @@ class OrderTest(unittest.TestCase):
 
     def setUp(self):
         folder = tempfile.mkdtemp(dir=".")
+        is_small = "full_server" in self.id()
         self.server = subprocess.Popen(
             [os.environ["PROGRAM"], "--listen", f"127.0.0.1:{PORT}", "--data", folder],
             env={**os.environ, "TOKENS": ",".join(TOKENS)},
             stdout=subprocess.PIPE,
             stderr=subprocess.DEVNULL,
+            preexec_fn=allow_few_files if is_small else None,
         )
         self.addCleanup(self.server.communicate)
         self.addCleanup(self.server.kill)
@@ -137,6 +144,35 @@ class OrderTest(unittest.TestCase):
         self.expect(air, ["OK station press air", "OK"])
         self.expect(self.panel, [ANNS_LOCK_BLOCKS])
 
+    def test_a_new_connection_is_noticed_behind_many_busy_ones(self):
+        for count in [70, 300]:
+            panels = [self.sign_in("sue") for _ in range(count)]
+            *_, air, _ = self.paused(
+                lambda: self.panel.socket.sendall(b"ENERGIZE"),
+                lambda: [panel.socket.sendall(b" ") for panel in panels],
+                lambda: self.connect("air", "LOCK red ann"),
+                lambda: self.panel.send(" press air"),
+            )
+            self.expect(self.panel, [ANNS_LOCK_BLOCKS])
+            self.expect(air, ["OK station press air", "OK"])
+            self.report(air, "UNLOCK red ann")
+
+    def test_a_shutdown_does_not_let_a_panel_past_a_new_connection(self):
+        self.paused(
+            lambda: [self.connect("motor") for _ in range(100)],
+            lambda: self.connect("air", "LOCK red ann"),
+            self.energize,
+            self.server.terminate,
+        )
+        self.assertIn(self.panel.hear(), [ANNS_LOCK_BLOCKS, "ERR try-later"])
+        self.assertEqual(self.server.wait(10), 0)
+
+    def test_a_full_server_does_not_wait_for_the_clients_that_it_turns_away(self):
+        clients, _ = self.paused(lambda: [self.connect("motor") for _ in range(600)], self.energize)
+        self.expect(self.panel, ["GRANTED press air"])
+        with suppress(ConnectionResetError):
+            self.assertIn(clients[-1].hear(), ["ERR try-later", ""])
+
     def in_background(self, work):
         self.addCleanup(ThreadPoolExecutor(1).submit(work).result)
 
@@ -164,6 +200,13 @@ class OrderTest(unittest.TestCase):
             self.report(self.motor, "HANDOVER gold bob ann")
 
         self.check_amid(hand_over_and_back, 5)
+
+    def test_steady_new_connections_do_not_put_off_an_answer(self):
+        def come_and_go():
+            Client().close()
+            time.sleep(0.0002)
+
+        self.check_amid(come_and_go, 2)
 
     def check_amid_flood(self, block):
         def discard_replies():
