@@ -173,6 +173,12 @@ class OrderTest(unittest.TestCase):
         with suppress(ConnectionResetError):
             self.assertIn(clients[-1].hear(), ["ERR try-later", ""])
 
+    def test_a_station_that_hangs_up_has_its_last_reports_run(self):
+        self.report(self.air, "LOCK red ann", "LOCK blue bob")
+        self.connect("air", "UNLOCK red ann", "UNLOCK blue bob", "LOCK green cy").close()
+        time.sleep(1)
+        self.assertEqual(self.panel.ask("ENERGIZE press air"), "BLOCKED 1 / LOCK air green cy")
+
     def in_background(self, work):
         self.addCleanup(ThreadPoolExecutor(1).submit(work).result)
 
