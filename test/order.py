@@ -8,6 +8,7 @@ import random
 import resource
 import signal
 import socket
+import struct
 import subprocess
 import tempfile
 import time
@@ -46,7 +47,9 @@ class Client:
         self.send(line)
         return self.hear()
 
-    def close(self):
+    def close(self, resets=False):
+        if resets:
+            self.socket.setsockopt(socket.SOL_SOCKET, socket.SO_LINGER, struct.pack("ii", 1, 0))
         self.replies.close()
         self.socket.close()
 
@@ -261,6 +264,34 @@ class OrderTest(unittest.TestCase):
                 client.hear()
             for stranger in strangers:
                 stranger.close()
+
+    def test_however_a_station_goes_its_whole_lines_are_run_in_their_turn(self):
+        # The end of a line that's too long mustn't be run as a line of its own.
+        fillers = ["", "", "", "\n", "LOCK tail ann\n".rjust(300)]
+        for seed in range(60):
+            draw = random.Random(seed)
+            locks = LONG_LOCKS[: draw.choice([1, 3, 100])]
+            text = draw.choice(["", "\n" + "LOCK tail ann\n".rjust(9000)])
+            text += "".join(f"{draw.choice(fillers)}LOCK {lock}\n" for lock in locks)
+            text += draw.choice(["", "LOCK cut an"])
+            signed_in = draw.choice([None, self.sign_in("air")])
+
+            def write_and_go():
+                station = signed_in or self.connect("air")
+                station.socket.sendall(text.encode())
+                station.close(resets=draw.random() < 0.5)
+
+            self.paused(write_and_go, self.energize, gap=0.002)
+            blockers = [f"BLOCKED {len(locks)}"] + [f"LOCK air {lock}" for lock in locks]
+            self.assertEqual(self.panel.hear(), " / ".join(blockers), f"with seed {seed}")
+            self.report(self.air, *[f"UNLOCK {lock}" for lock in locks])
+
+    def test_a_station_that_hangs_up_has_more_than_256_lines_run(self):
+        lines = ["LOCK a b", "UNLOCK a b"] * 500 + ["LOCK red ann"]
+        self.paused(lambda: self.connect("air", *lines).close())
+        deadline = time.monotonic() + 30
+        while self.panel.ask("WORKER ann") != "OK 2 / HOLDS press air red / HOLDS saw motor gold":
+            self.assertLess(time.monotonic(), deadline)
 
     def test_a_panel_is_told_of_every_lock_that_came_before_it(self):
         for seed in range(40):
