@@ -29,6 +29,8 @@ None.
 14. A point only stops counting for `ENTER` when the owner retires it by name.
 15. A panel never gets permission ahead of a lock that reached the server first.
 16. Once my `ENTER` gets `OK`, no `LEAVE` that reached the server before it takes me out.
+17. Once the server has read a whole line from a station with a good token, it runs it in its turn,
+    even if the station has gone. Only a crash or a shutdown stops that.
 
 ## Other rules
 - A lock holds back its own point, and so those isolated before it, but not a later one. Nor does it
@@ -44,7 +46,6 @@ None.
 - An `ENTER` is a report too, so an `ENERGIZE` waits for it. Two `ENTER`s go in either order if the
   server can't tell which came first. If each would have to wait for a report that was sent behind
   the other, one gets `ERR try-later`, even if they're for different machines.
-- Lines that are still waiting when their connection is reset may never be run.
 - A lock's id only has to be unique on its point, and a worker may hang several locks on one point.
 - `HANDOVER` only gets `ERR still-inside` if no other error applies. A worker who is inside can hand
   over a spare lock, and can hand any of theirs to themselves. Like a repeated `LOCK`, a handover to

@@ -119,6 +119,15 @@ first, or the `ENTER` gets `ERR try-later` and can be sent again. Other lines ke
 arrival wherever the server can tell it, but it can't while it's held up. So two stations' unanswered
 `ISOLATE`s may be recorded in either order. **Wait for `OK` before you isolate the next point.**
 
+Once the server has read a whole line from a station with a good token, it runs it in its turn, even
+if the station has gone. But **only `OK` says that a report was recorded.** These can still be lost:
+- A line that's cut off, or that hadn't reached the server when the station hung up. Closing with
+  replies unread resets a connection, and the station's own system then drops what it hasn't sent.
+- Lines that the server hadn't read because the station had stopped reading its replies.
+- The lines of a connection that's turned away, as by a full server.
+- Lines that are still waiting at a crash, or when a shutdown runs out of time.
+- A report that's refused or can't be saved, if nobody is there to be told.
+
 Any message may get `ERR` and one of these instead. Only after `unconfirmed`, or no reply, may
 anything have changed.
 

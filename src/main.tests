@@ -1385,6 +1385,39 @@ test "a station that has stopped reading doesn't hold up a panel" {
   })
 }
 
+test "a shutdown waits for the reports that came with a HELLO, even if their station has gone" {
+  hangs_up = each(true, false)
+  with_server(() => {
+    set_disk_fault(:slow(1s))
+    send_ahead("motor", ["HELLO motor-secret-token", "ISOLATE", "LOCK 1 ann"])
+    if hangs_up { scenarios.close("motor") }
+    send_sigterm()
+    if not hangs_up { expect hear("motor", 2) == ["OK", "OK"] }
+
+    set_disk_fault(:ok)
+    start([])
+    sign_in(["sue"])
+    expect send("sue", "ENERGIZE saw motor") == "BLOCKED 1\nLOCK motor 1 ann"
+  })
+}
+
+// The server runs out of room for its replies when it has read the LOCK, but hasn't got to it.
+test "a line that was read is run, though its station stops reading and then goes or times out" {
+  hangs_up = each(true, false)
+  with_server(() => {
+    sign_in(["air", "sue"])
+    report([("air", "ISOLATE")])
+    scenarios.main_host().pause(1s)
+    send_ahead("air", List.filled(5000, Text("")) + ["x".repeat(300), "LOCK red ann"])
+    wait(2s)
+    expect send("sue", "WORKER ann") == "OK 0"
+
+    if hangs_up { scenarios.close("air") }
+    wait(if hangs_up { 1s } else { 2m })
+    expect send("sue", "ENERGIZE press air") == "BLOCKED 1\nLOCK air red ann"
+  })
+}
+
 test "a line that has begun holds up no panel, and times out however often the panel asks" {
   hello = "HELLO air-secret-token\n"
   begun = each(Text("HEL"), "{hello}ISOL", "{hello}{"x".repeat(300)}")

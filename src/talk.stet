@@ -169,13 +169,10 @@ fn wait_for_line(
   owed: Deque<Ticket>,
 ) -> List<u8>? {
   // Whatever line it reads, it returns, and it makes none up.
-  claim every listener.Connection.read_line returned line { succeeds and result == some(line) }
   claim every listener.Connection.read_line_or returned line { succeeds and result == line }
   claim every take_buffered_line returned line { line is none or (succeeds and result == line) }
   claim if succeeds and result is not none {
-    listener.Connection.read_line returned _
-      or listener.Connection.read_line_or returned _
-      or take_buffered_line returned some(_)
+    listener.Connection.read_line_or returned _ or take_buffered_line returned some(_)
   }
 
   // A shutdown doesn't wait for a connection that is between requests.
@@ -183,7 +180,7 @@ fn wait_for_line(
 
   // A line with no ending yet may still have its CR.
   if connection.buffered().has('\n') or connection.buffered_size() > max_line_size + 1 {
-    return take_buffered_line(edit connection) else connection.read_line(max_line_size)
+    return take_buffered_line(edit connection) else fail listener.EndReason.too_long
   }
 
   if seat.is_called() {
@@ -198,8 +195,8 @@ fn has_news(seat: Seat, owed: Deque<Ticket>) -> Bool {
   seat.is_called() or (owed.first() is some(oldest) and oldest.is_answered())
 }
 
-// The listener's reads may let other connections run first, and a request of theirs would then get
-// between lines that arrived together.
+// The listener's reads fail once one of its writes has, even for a line that it has buffered. They
+// may also let another connection's request get between lines that arrived together.
 fn take_buffered_line(edit connection: listener.Connection) -> List<u8>? {
   // It takes one whole line, or nothing.
   claim if result is some(line) {
@@ -243,7 +240,7 @@ fn skip_long_line(edit connection: listener.Connection, seat: Seat, edit owed: D
     }
   }
 
-  connection.skip_line()
+  connection.skip(connection.buffered().find_or_end('\n') + 1)
 }
 
 // Sends the replies that are ready, and waits for more until at most `leave` are owed.
@@ -287,13 +284,19 @@ fn send_ready_replies(edit connection: listener.Connection, seat: Seat, edit owe
   if not text.is_empty() { send(edit connection, seat, text) }
 }
 
-// Roll calls wait for a connection that's writing, unless its client has left no room for more.
+// If the client has gone, the bytes are dropped. Its lines are still run, until a read fails.
 fn send(edit connection: listener.Connection, seat: Seat, bytes: [u8]) {
-  sent = if Net.write_some(connection.socket, bytes) is :sent(size) { size } else { 0 }
-  if sent == bytes.size { return }
+  :sent(size) = Net.write_some(connection.socket, bytes) else return
+  if size == bytes.size { return }
+
+  // The client has left no room for more, and only then do roll calls stop waiting for it.
   _excuse = seat.excuse()
-  connection.send(bytes[sent..])
-  connection.flush()
+  {
+    connection.send(bytes[size..])
+    connection.flush()
+  } catch _ {
+    Net.shutdown(connection.socket)  // Or a later reply could pass for the one that was lost.
+  }
 }
 
 spec fn lines_redeemed() -> [u8] {
