@@ -153,9 +153,7 @@ saves the data, works as its authors say.
 
 Requests wait in one queue, and one task, the *desk*, decides them in turn. The rules say what it
 decides, given what's saved by then. A bad disk can still turn a valid request away. A shutdown or a
-lost connection can cut off a reply, or drop a line before it's run. **It isn't proved that requests
-join the queue in the order that they arrived, and they don't always:** a panel can overtake a
-`LOCK` at the end of a long burst (REVIEWS.md). Don't count on a `LOCK` until it gets `OK`.
+lost connection can cut off a reply, and a shutdown can drop a line before it's run.
 
 **The rules** (src/machine.stet, src/state.stet)
 - A point gets permission exactly when it has no locks and is the last in its machine's order. That
@@ -212,6 +210,23 @@ src/replies.stet)
 - A client is only signed in once the server library has accepted its token. A wrong token, or a
   line that isn't `HELLO`, gets only a fixed error.
 
+**Whose turn it is** (src/inbox.stet, src/arrival.stet, src/roll.stet)
+
+As the server reads an `ENERGIZE` or an `ENTER`, it makes a *roll call*. Each connection answers once
+it has queued all that has reached it, and so does the listening socket, once nobody is waiting there.
+- Every `ENERGIZE` and `ENTER` makes a call. It isn't decided until all who are on the roll have
+  answered or been excused, and every report that another connection queued before it answered has
+  been decided. The exception is that one `ENTER` only waits for another that's known to be earlier.
+- A connection's requests are decided in the order that they were read. The oldest request in the
+  queue goes first, unless it's an `ENERGIZE` or an `ENTER`.
+- Only those two are ever turned away by the queue, and they're then told `try-later` and not run.
+  The queue only stands still while a call is unanswered.
+
+**That a connection only answers when it has really read everything is only tested,** and so is that
+every connection is on the roll, that the right ones are excused, that a call always finishes, and
+that a request is only turned away for good reason. So it's tested, and not proved, that nobody
+overtakes a report that's still unread. test/order.py pauses the built server to try that.
+
 **At startup** (src/main.stet, src/state.stet)
 - One check finds any point in TOKENS that lacks the lock of a worker who is inside its machine. The
   server doesn't serve unless that finds none.
@@ -230,8 +245,8 @@ Besides the jobs named above:
 - Which error a refused report gets, and the holder that it names.
 - The `MACHINES` listing, the reply to `HELLO`, and the limit of 100 locks. That `LOCK` and `UNLOCK`
   keep a point's locks in the order that they were placed.
-- That a short burst of requests joins the queue as soon as it arrives, and that replies are sent
-  promptly. It's proved that the oldest request in the queue goes first.
+- That requests join the queue as soon as they arrive, and that replies are sent promptly. That a
+  station's lines are still run once it has gone.
 - That a line that's too long is skipped to its end and no further, and the error that a closing
   connection is sent.
 - That what was confirmed survives a crash, a power failure or a shutdown, and that older data opens.

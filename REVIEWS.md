@@ -1,4 +1,6 @@
 # Reviews
+Each review describes the commit that it names. The three bugs below have since been fixed, and so
+have the gaps about a station that hangs up and a point that's left out of TOKENS.
 
 ## 2027-01-07, at cc0f5b1
 One bug, in the order that requests are decided. None in the lockout rules, or in `HANDOVER`.

@@ -12,6 +12,15 @@ pub data Arrival {
 
 // For a request that has just been read.
 pub fn of(request: Request, seat: Seat) -> Arrival {
+  claim result.request == request and result.sender == seat.number
+
+  // Every ENTER and ENERGIZE has a new call of its own, and nothing else has one.
+  claim match request {
+    :from_station(_, :enter(_)) | :from_panel(:energize(_, _)) =>
+      last Roll.call returned call and result.call == call
+    else => result.call is none
+  }
+
   after = Roll.last_answered(seat.number)
   asks_permission = request is :from_panel(:energize(_, _)) | :from_station(_, :enter(_))
   call: Call? = if asks_permission { Roll.call() } else { none }

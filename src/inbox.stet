@@ -50,39 +50,122 @@ pub fn Requests.add(edit self, take stage: Stage) -> Size {
 // its turn after the reports that it waits for, once its roll call has finished. It's returned
 // without its request if it has to be turned away.
 pub fn Requests.start_next(edit self, finished: Call, is_closing: Bool) -> (Size, Request?)? {
+  spec was = old self
+
+  // It starts one request that was waiting, as it was added, and won't start it again.
+  claim if result is some((number, request)) {
+    was.waiting(number) is some(arrival)
+      and @stages.get(number) == some(:started(arrival.sender))
+      and (request == arrival.request or (request is none and arrival.call is not none))
+  }
+
+  claim every n: Size {
+    (result is some((number, _)) and n == number) or @stages.get(n) == was.stages.get(n)
+  }
+
+  // A connection's requests keep their order.
+  claim if result is some((number, _)) { was.is_first_from_its_sender(number) }
+
+  // Nobody gets permission while a report that may have come first is unread, or is still waiting.
+  claim if result is some((number, some(_))) { was.is_behind_earlier_reports(number, finished) }
+
+  // Unless it asks for permission, the oldest request goes first.
+  claim every n: Size {
+    if was.is_oldest(n) and was.waiting(n) is some(arrival) and arrival.call is none {
+      result == some((n, some(arrival.request)))
+    }
+  }
+
+  // Requests are only left waiting for the sake of a roll call.
+  claim if result is none and (any n: Size { was.waiting(n) is not none }) {
+    any n: Size { was.waiting(n)?.call is some(call) and call > finished }
+  }
+
   while @oldest < @count and @stages.get(@oldest) is not some(:waiting(_)) { @oldest += 1 }
-  (number, arrival, may_run) = try @choose(finished, is_closing)
-  @stages[number] = :started(arrival.sender)
-  (number, if may_run { arrival.request } else { none })
+  turn = try @choose(finished, is_closing)
+  @stages[turn.number] = :started(turn.arrival.sender)
+  (turn.number, if turn.may_run { turn.arrival.request } else { none })
 }
 
-// It begins at the oldest request, and follows what each is waiting for.
-fn Requests.choose(self, finished: Call, is_closing: Bool) -> (Size, Arrival, Bool)? {
-  var next = try @first_waiting(_ => true)
-  var held_senders = Set<Size>()
-  loop {
-    (number, arrival) = copy next
-    call = arrival.call else return (number, arrival, true)
+spec fn Requests.waiting(self, number: Size) -> Arrival? {
+  if @stages.get(number) is some(:waiting(arrival)) { arrival } else { none }
+}
 
-    // A shutdown may drop a connection unread, so a call can't finish once one has begun.
-    if call > finished {
-      return if is_closing { (number, arrival, false) } else { none }
-    }
+spec fn Requests.is_oldest(self, number: Size) -> Bool {
+  every n: Size { n >= number or @waiting(n) is none }
+}
 
-    (_, report) =
-      @first_waiting(other => arrival.waits_for(other)) else return (number, arrival, true)
-
-    // Two ENTERs may each have to wait for a report that was sent behind the other.
-    if held_senders.has(report.sender) { return (number, arrival, false) }
-    held_senders.add(arrival.sender)
-    next =
-      @first_waiting(other => other.sender == report.sender) else panic("the report is waiting")
+spec fn Requests.is_first_from_its_sender(self, number: Size) -> Bool {
+  every n: Size {
+    n >= number or @waiting(n)?.sender != @waiting(number)?.sender
   }
 }
 
-fn Requests.first_waiting(self, fits: fn(Arrival) -> Bool) -> (Size, Arrival)? {
+spec fn Requests.is_behind_earlier_reports(self, number: Size, finished: Call) -> Bool {
+  arrival = @waiting(number) else return false
+  call = arrival.call else return true
+  call <= finished and every n: Size {
+    if @waiting(n) is some(other) and other.sender != arrival.sender {
+      match (arrival.request, other.request) {
+        (_, :from_panel(_)) => true
+        (:from_station(_, _), _) if other.call is some(its_call) => its_call > arrival.after
+        else => other.after >= call
+      }
+    }
+  }
+}
+
+data Turn { number: Size, arrival: Arrival, may_run: Bool = true }
+
+// It begins at the oldest request, and follows what each is waiting for.
+fn Requests.choose(self, finished: Call, is_closing: Bool) -> Turn? {
+  claim if result is some(turn) and turn.may_run {
+    @is_behind_earlier_reports(turn.number, finished)
+  }
+
+  var turn = try @first_waiting(_ => true)
+  var held_senders = Set<Size>()
+  loop {
+    invariant @waiting(turn.number) == turn.arrival and turn.may_run
+    invariant @is_first_from_its_sender(turn.number)
+    invariant every n: Size {
+      if @is_oldest(n) and @waiting(n) is some(oldest) and oldest.call is none { turn.number == n }
+    }
+
+    call = turn.arrival.call else return turn
+
+    // A shutdown may drop a connection unread, so a call can't finish once one has begun.
+    if call > finished {
+      return if is_closing { Turn { ..turn, may_run: false } } else { none }
+    }
+
+    report = @first_waiting(other => turn.arrival.waits_for(other)) else return turn
+    sender = report.arrival.sender
+
+    // Two ENTERs may each have to wait for a report that was sent behind the other.
+    if held_senders.has(sender) { return Turn { ..turn, may_run: false } }
+    held_senders.add(turn.arrival.sender)
+    turn = @first_waiting(other => other.sender == sender) else panic("the report is waiting")
+  }
+}
+
+fn Requests.first_waiting(self, fits: pure fn(Arrival) -> Bool) -> Turn? {
+  claim if result is some(turn) {
+    @waiting(turn.number) == turn.arrival and fits(turn.arrival) and turn.may_run
+  }
+
+  claim every n: Size {
+    if @waiting(n) is some(arrival) and fits(arrival) { result is some(turn) and turn.number <= n }
+  }
+
   for number in @oldest..@count {
-    if @stages.get(number) is some(:waiting(arrival)) and fits(arrival) { return (number, arrival) }
+    invariant every n: Size {
+      n >= number or not (@waiting(n) is some(arrival) and fits(arrival))
+    }
+
+    if @stages.get(number) is some(:waiting(arrival)) and fits(arrival) {
+      return Turn { number, arrival }
+    }
   }
 
   none
@@ -158,6 +241,9 @@ pub fn Ticket.redeem(take self) -> Text {
 // Waits for what start_next returns, or returns none once this task is canceled.
 pub fn next_request() -> (Size, Request?)? {
   claim result is none or (last Inbox.start_next returned started and started == result)
+  claim before Inbox.start_next(given, _) {
+    last Roll.last_finished returned call and call == given
+  }
 
   while tasks.may_wait() {
     finished = Roll.last_finished()

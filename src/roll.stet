@@ -52,6 +52,10 @@ pub type Members {
   latest: Call = 0,
   finished: Call = 0,
 }
+  claim @finished <= @latest
+  claim every n: Size {
+    if @members.get(n) is some(member) { @finished <= member.answered }
+  }
 
 pub fn new() -> Members {
   Members { members: Map.of_pairs([(door_number, Member { answered: 0 })]) }
@@ -70,14 +74,9 @@ pub fn Members.admit(edit self, socket: net.ConnId) {
 
 // Returns the connection's number, unless it has been given a seat already.
 pub fn Members.seat(edit self, socket: net.ConnId) -> Size? {
-  for number, waiting in copy @unseated {
-    if waiting == socket {
-      @unseated.swap_remove(number)
-      return number
-    }
-  }
-
-  none
+  number = try @unseated.keys().first_where(number => @unseated[number] == socket)
+  @unseated.swap_remove(number)
+  number
 }
 
 pub fn Members.list_unseated(self) -> Map<Size, net.ConnId> { @unseated }
@@ -89,11 +88,17 @@ pub fn Members.leave(edit self, number: Size) {
 }
 
 pub fn Members.call(edit self) -> Call {
-  for number, member in @members {
-    if member.answered == @latest { news_for(number).wake_all() }
-  }
+  claim result == old @latest + 1 and @latest == result
 
   @latest += 1
+  for number, edit member in @members {
+    if member.is_excused {
+      member.answered = @latest
+    } else if member.answered == @latest - 1 {
+      news_for(number).wake_all()
+    }
+  }
+
   @latest
 }
 
@@ -107,7 +112,7 @@ pub fn Members.is_called(self, number: Size) -> Bool { @last_answered(number) < 
 
 pub fn Members.answer(edit self, number: Size, call: Call) {
   edit member = @members.get(number) else return
-  member.answered = call
+  member.answered = max(member.answered, call)
   progress.wake_all()
 }
 
@@ -135,11 +140,16 @@ pub fn Members.set_excused(edit self, number: Size, is_excused: Bool) {
 }
 
 pub fn Members.last_finished(edit self) -> Call {
+  // Everyone on the roll has answered it, and someone hasn't answered the next, if there is one.
+  claim every n: Size {
+    if @members.get(n) is some(member) { result <= member.answered }
+  }
+
+  claim result == @latest or any n: Size { @members.get(n)?.answered == result }
+
   if @finished == @latest { return @finished }
   var finished = @latest
-  for _, member in @members {
-    if not member.is_excused { finished = min(finished, member.answered) }
-  }
+  for _, member in @members { finished = min(finished, member.answered) }
 
   @finished = finished
   finished

@@ -93,6 +93,7 @@ fn answer_lines(edit connection: listener.Connection, seat: Seat, client: Client
   claim never uses Ticket.redeem except [send_ready_replies]
   claim never uses send except [send_ready_replies]
   claim never uses listener.Connection.send except [send]
+  claim never uses Net.write_some except [send]
 
   // A panel's replies can be large, and no lock is missed if its requests have to wait.
   max_unanswered = if client is :station(_) { max_unanswered_reports } else { 1 }
@@ -286,6 +287,14 @@ fn send_ready_replies(edit connection: listener.Connection, seat: Seat, edit owe
 
 // If the client has gone, the bytes are dropped. Its lines are still run, until a read fails.
 fn send(edit connection: listener.Connection, seat: Seat, bytes: [u8]) {
+  // It sends the bytes as they are, and once.
+  claim before Net.write_some(_, written) { written == bytes }
+  claim before listener.Connection.send(_, rest) {
+    last Net.write_some returned :sent(size) and rest == bytes[size..]
+  }
+
+  claim listener.Connection.send.calls.size <= 1
+
   :sent(size) = Net.write_some(connection.socket, bytes) else return
   if size == bytes.size { return }
 
@@ -314,6 +323,7 @@ fn sign_in(edit connection: listener.Connection, seat: Seat, roster: Roster) -> 
   }
 
   // A stranger only hears fixed words, which can't give away a token or a lock.
+  claim never uses Net.write_some except [listener.Connection.send]
   claim before listener.Connection.send(_, bytes) {
     bytes == "ERR hello-expected\n" or bytes == "ERR bad-token\n" or bytes == "ERR try-later\n"
   }
