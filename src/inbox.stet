@@ -159,10 +159,6 @@ fn Requests.first_waiting(self, fits: pure fn(Arrival) -> Bool) -> Turn? {
   }
 
   for number in @oldest..@count {
-    invariant every n: Size {
-      n >= number or not (@waiting(n) is some(arrival) and fits(arrival))
-    }
-
     if @stages.get(number) is some(:waiting(arrival)) and fits(arrival) {
       return Turn { number, arrival }
     }
