@@ -220,7 +220,7 @@ it has queued all that has reached it, and so does the listening socket, once no
 - A connection's requests are decided in the order that they were read. The oldest request in the
   queue goes first, unless it's an `ENERGIZE` or an `ENTER`.
 - Only those two are ever turned away by the queue, and they're then told `try-later` and not run.
-  The queue only stands still while a call is unanswered.
+  The queue only holds requests back while a call is unanswered.
 
 **That a connection only answers when it has really read everything is only tested,** and so is that
 every connection is on the roll, that the right ones are excused, that a call always finishes, and

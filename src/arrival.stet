@@ -13,6 +13,9 @@ pub data Arrival {
 // For a request that has just been read.
 pub fn of(request: Request, seat: Seat) -> Arrival {
   claim result.request == request and result.sender == seat.number
+  claim any Roll.last_answered(number) returned call {
+    number == seat.number and result.after == call
+  }
 
   // Every ENTER and ENERGIZE has a new call of its own, and nothing else has one.
   claim match request {

@@ -201,6 +201,11 @@ pub fn ask(request: Request, seat: Seat) -> Ticket {
     number == result.number and stage is :waiting(arrival) and arrival.request == request
   }
 
+  // It's queued with what the roll says of it.
+  claim before Inbox.add(stage) {
+    last arrivals.of(_, seat) returned arrival and stage == :waiting(arrival)
+  }
+
   Ticket { number: Inbox.add(:waiting(arrivals.of(request, seat))) }
 }
 

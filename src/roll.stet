@@ -105,6 +105,8 @@ pub fn Members.call(edit self) -> Call {
 pub fn Members.latest_call(self) -> Call { @latest }
 
 pub fn Members.last_answered(self, number: Size) -> Call {
+  claim if @members.get(number) is some(member) { result == member.answered }
+
   @members.get(number)?.answered else @latest
 }
 

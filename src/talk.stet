@@ -288,6 +288,7 @@ fn send_ready_replies(edit connection: listener.Connection, seat: Seat, edit owe
 // If the client has gone, the bytes are dropped. Its lines are still run, until a read fails.
 fn send(edit connection: listener.Connection, seat: Seat, bytes: [u8]) {
   // It sends the bytes as they are, and once.
+  claim Net.write_some called
   claim before Net.write_some(_, written) { written == bytes }
   claim before listener.Connection.send(_, rest) {
     last Net.write_some returned :sent(size) and rest == bytes[size..]
