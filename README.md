@@ -72,6 +72,10 @@ Before you rely on it, know that:
 - **A journal that's cut short after a crash, as by a bad copy, can lose locks and who is
   inside.** The server starts without them, and may not even log it.
 - **One token can take every connection,** and so shut out the other stations and panels.
+- **A backlog on one machine holds up the others,** since requests are decided one at a time.
+- **Swapping the data folder under a running server goes unnoticed for a moment, and can lose
+  confirmed locks.** Stop the server first.
+- **A token of over 250 bytes is accepted, but can never sign in,** since its `HELLO` is too long.
 
 ## The protocol
 A message is one line of words, which ends in LF or CR LF and has at most 256 bytes. A name is 1 to
