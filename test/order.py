@@ -1,118 +1,69 @@
 #!/usr/bin/env python3
-"""Holds up the built server while lines arrive, and checks the order in which it decides them.
-
-It starts in an empty folder, with the program's path in PROGRAM and a free port in PORT.
-"""
-import os
+"""Holds up the built server while lines arrive, and checks the order in which it decides them."""
 import random
-import resource
-import signal
 import socket
-import struct
-import subprocess
 import tempfile
 import time
 import unittest
 from concurrent.futures import ThreadPoolExecutor
 from contextlib import suppress
 
-PORT = int(os.environ["PORT"])
+import harness
+from harness import Client, Server, entries_for
+
 STATIONS = ["station/press/power", "station/press/oil", "station/press/air", "station/saw/motor"]
-TOKENS = [f"{name}:{name.split('/')[-1]}-secret-token" for name in STATIONS + ["panel/sue"]]
+ENTRIES = entries_for(*STATIONS, "panel/sue")
 LONG_LOCKS = [f"{n:032} {n:032}" for n in range(100)]
 ANNS_LOCK_BLOCKS = "BLOCKED 1 / LOCK air red ann"
 
 
-def allow_few_files():
-    resource.setrlimit(resource.RLIMIT_NOFILE, (256, 256))
-
-
-class Client:
-    def __init__(self):
-        self.socket = socket.create_connection(("127.0.0.1", PORT), timeout=60)
-        self.socket.setsockopt(socket.IPPROTO_TCP, socket.TCP_NODELAY, 1)
-        self.replies = self.socket.makefile()
-
-    def send(self, *lines):
-        self.socket.sendall("".join(f"{line}\n" for line in lines).encode())
-
-    def hear(self):
-        """Returns the next reply, with a slash between its lines."""
-        heading = self.replies.readline().rstrip("\n")
-        count = heading.partition(" ")[2]
-        rest = [self.replies.readline().rstrip("\n") for _ in range(int(count) if count.isdigit() else 0)]
-        return " / ".join([heading] + rest)
-
-    def ask(self, line):
-        self.send(line)
-        return self.hear()
-
-    def close(self, resets=False):
-        if resets:
-            self.socket.setsockopt(socket.SOL_SOCKET, socket.SO_LINGER, struct.pack("ii", 1, 0))
-        self.replies.close()
-        self.socket.close()
-
-
-class OrderTest(unittest.TestCase):
+class ServerTest(unittest.TestCase):
     """Each test starts with every point isolated, air last, and Cy's lock on power and oil."""
 
+    max_files = None
+
     def setUp(self):
-        folder = tempfile.mkdtemp(dir=".")
-        is_small = "full_server" in self.id()
-        self.server = subprocess.Popen(
-            [os.environ["PROGRAM"], "--listen", f"127.0.0.1:{PORT}", "--data", folder],
-            env={**os.environ, "TOKENS": ",".join(TOKENS)},
-            stdout=subprocess.PIPE,
-            stderr=subprocess.DEVNULL,
-            preexec_fn=allow_few_files if is_small else None,
-        )
-        self.addCleanup(self.server.communicate)
+        self.server = Server(ENTRIES, tempfile.mkdtemp(dir="."), max_files=self.max_files, is_quiet=True)
         self.addCleanup(self.server.kill)
-        self.assertTrue(self.server.stdout.readline().startswith(b"listening"))
 
         clients = [self.sign_in(name) for name in ["power", "oil", "air", "motor", "sue"]]
         self.power, self.oil, self.air, self.motor, self.panel = clients
-        self.report(self.power, "ISOLATE", "LOCK red cy")
-        self.report(self.oil, "ISOLATE", "LOCK red cy")
-        self.report(self.air, "ISOLATE")
-        self.report(self.motor, "ISOLATE", "LOCK gold ann")
+        self.power.report("ISOLATE", "LOCK red cy")
+        self.oil.report("ISOLATE", "LOCK red cy")
+        self.air.report("ISOLATE")
+        self.motor.report("ISOLATE", "LOCK gold ann")
+
+    def close_later(self, client):
+        self.addCleanup(client.close)
+        return client
 
     def connect(self, name, *lines):
-        client = Client()
-        self.addCleanup(client.close)
-        client.send(f"HELLO {name}-secret-token", *lines)
-        return client
+        return self.close_later(harness.connect(name, *lines))
 
     def sign_in(self, name):
-        client = self.connect(name)
-        self.assertRegex(client.hear(), "^OK ")
-        return client
-
-    def report(self, station, *lines):
-        station.send(*lines)
-        self.expect(station, ["OK"] * len(lines))
+        return self.close_later(harness.sign_in(name))
 
     def expect(self, client, replies):
         self.assertEqual([client.hear() for _ in replies], replies)
 
-    def paused(self, *steps, gap=0.1):
-        """Takes the steps `gap` seconds apart while the server is stopped, and returns their results."""
-        self.server.send_signal(signal.SIGSTOP)
-        os.waitpid(self.server.pid, os.WUNTRACED)
-        results = []
-        for step in steps:
-            results.append(step())
-            time.sleep(gap)
-        self.server.send_signal(signal.SIGCONT)
-        return results
-
     def energize(self):
         self.panel.send("ENERGIZE press air")
 
+
+class FullServerTest(ServerTest):
+    max_files = 256
+
+    def test_a_full_server_does_not_wait_for_the_clients_that_it_turns_away(self):
+        clients, _ = self.server.paused(lambda: [self.connect("motor") for _ in range(600)], self.energize)
+        self.expect(self.panel, ["GRANTED press air"])
+        with suppress(ConnectionResetError):
+            self.assertIn(clients[-1].hear(), ["ERR try-later", ""])
+
+
+class OrderTest(ServerTest):
     def test_an_entry_does_not_overtake_a_leave(self):
-        self.report(self.air, "LOCK red cy", "ENTER cy")
-        self.paused(
+        self.air.report("LOCK red cy", "ENTER cy")
+        self.server.paused(
             lambda: self.air.send("LOCK blue bob"),
             lambda: self.power.send("LEAVE cy"),
             lambda: self.air.send("ENTER cy"),
@@ -126,20 +77,20 @@ class OrderTest(unittest.TestCase):
         self.assertEqual(self.air.ask("UNLOCK red cy"), "ERR still-inside")
 
     def test_a_panel_does_not_overtake_the_end_of_a_burst(self):
-        self.report(self.air, *[f"LOCK {lock}" for lock in LONG_LOCKS])
+        self.air.report(*[f"LOCK {lock}" for lock in LONG_LOCKS])
         burst = [f"UNLOCK {lock}" for lock in LONG_LOCKS] + ["LOCK red ann"]
-        self.paused(lambda: self.air.send(*burst), self.energize)
+        self.server.paused(lambda: self.air.send(*burst), self.energize)
         self.expect(self.air, ["OK"] * 101)
         self.expect(self.panel, [ANNS_LOCK_BLOCKS])
 
     def test_a_panel_does_not_overtake_a_lock_behind_blank_lines(self):
-        self.paused(lambda: self.air.send(*[""] * 200, "LOCK red ann"), self.energize)
+        self.server.paused(lambda: self.air.send(*[""] * 200, "LOCK red ann"), self.energize)
         self.expect(self.air, ["ERR empty-line"] * 200 + ["OK"])
         self.expect(self.panel, [ANNS_LOCK_BLOCKS])
 
     def test_a_panel_does_not_overtake_a_station_that_has_just_connected(self):
         self.air.close()
-        _, air, _ = self.paused(
+        _, air, _ = self.server.paused(
             lambda: [self.connect("motor") for _ in range(100)],
             lambda: self.connect("air", "LOCK red ann"),
             self.energize,
@@ -150,34 +101,28 @@ class OrderTest(unittest.TestCase):
     def test_a_new_connection_is_noticed_behind_many_busy_ones(self):
         for count in [70, 300]:
             panels = [self.sign_in("sue") for _ in range(count)]
-            *_, air, _ = self.paused(
-                lambda: self.panel.socket.sendall(b"ENERGIZE"),
-                lambda: [panel.socket.sendall(b" ") for panel in panels],
+            *_, air, _ = self.server.paused(
+                lambda: self.panel.write("ENERGIZE"),
+                lambda: [panel.write(" ") for panel in panels],
                 lambda: self.connect("air", "LOCK red ann"),
                 lambda: self.panel.send(" press air"),
             )
             self.expect(self.panel, [ANNS_LOCK_BLOCKS])
             self.expect(air, ["OK station press air", "OK"])
-            self.report(air, "UNLOCK red ann")
+            air.report("UNLOCK red ann")
 
     def test_a_shutdown_does_not_let_a_panel_past_a_new_connection(self):
-        self.paused(
+        self.server.paused(
             lambda: [self.connect("motor") for _ in range(100)],
             lambda: self.connect("air", "LOCK red ann"),
             self.energize,
-            self.server.terminate,
+            self.server.process.terminate,
         )
         self.assertIn(self.panel.hear(), [ANNS_LOCK_BLOCKS, "ERR try-later"])
-        self.assertEqual(self.server.wait(10), 0)
-
-    def test_a_full_server_does_not_wait_for_the_clients_that_it_turns_away(self):
-        clients, _ = self.paused(lambda: [self.connect("motor") for _ in range(600)], self.energize)
-        self.expect(self.panel, ["GRANTED press air"])
-        with suppress(ConnectionResetError):
-            self.assertIn(clients[-1].hear(), ["ERR try-later", ""])
+        self.assertEqual(self.server.process.wait(10), 0)
 
     def test_a_station_that_hangs_up_has_its_last_reports_run(self):
-        self.report(self.air, "LOCK red ann", "LOCK blue bob")
+        self.air.report("LOCK red ann", "LOCK blue bob")
         self.connect("air", "UNLOCK red ann", "UNLOCK blue bob", "LOCK green cy").close()
         time.sleep(1)
         self.assertEqual(self.panel.ask("ENERGIZE press air"), "BLOCKED 1 / LOCK air green cy")
@@ -205,8 +150,8 @@ class OrderTest(unittest.TestCase):
 
     def test_steady_reports_do_not_put_off_an_answer(self):
         def hand_over_and_back():
-            self.report(self.motor, "HANDOVER gold ann bob")
-            self.report(self.motor, "HANDOVER gold bob ann")
+            self.motor.report("HANDOVER gold ann bob")
+            self.motor.report("HANDOVER gold bob ann")
 
         self.check_amid(hand_over_and_back, 5)
 
@@ -248,7 +193,7 @@ class OrderTest(unittest.TestCase):
             lines = [filler] * draw.choice([0, 1, 60]) + [report(n)] + [filler] * draw.choice([0, 1])
             strangers = [Client() for _ in range(draw.choice([0, 0, 0, 80]))]
             for stranger in strangers:
-                stranger.socket.sendall(draw.choice([b"", b"HEL", b"HELLO motor-secret-token\n"]))
+                stranger.write(draw.choice(["", "HEL", "HELLO motor-secret-token\n"]))
             if draw.random() < 0.3:
                 owed.append((self.connect("air", *lines), len(lines) + 1, strangers))
             else:
@@ -278,17 +223,17 @@ class OrderTest(unittest.TestCase):
 
             def write_and_go():
                 station = signed_in or self.connect("air")
-                station.socket.sendall(text.encode())
+                station.write(text)
                 station.close(resets=draw.random() < 0.5)
 
-            self.paused(write_and_go, self.energize, gap=0.002)
+            self.server.paused(write_and_go, self.energize, gap=0.002)
             blockers = [f"BLOCKED {len(locks)}"] + [f"LOCK air {lock}" for lock in locks]
             self.assertEqual(self.panel.hear(), " / ".join(blockers), f"with seed {seed}")
-            self.report(self.air, *[f"UNLOCK {lock}" for lock in locks])
+            self.air.report(*[f"UNLOCK {lock}" for lock in locks])
 
     def test_a_station_that_hangs_up_has_more_than_256_lines_run(self):
         lines = ["LOCK a b", "UNLOCK a b"] * 500 + ["LOCK red ann"]
-        self.paused(lambda: self.connect("air", *lines).close())
+        self.server.paused(lambda: self.connect("air", *lines).close())
         deadline = time.monotonic() + 30
         while self.panel.ask("WORKER ann") != "OK 2 / HOLDS press air red / HOLDS saw motor gold":
             self.assertLess(time.monotonic(), deadline)
@@ -297,19 +242,19 @@ class OrderTest(unittest.TestCase):
         for seed in range(40):
             with self.subTest(seed=seed):
                 steps, owed = self.draw_writes(random.Random(seed), lambda n: f"LOCK {seed}-{n} ann")
-                self.paused(*steps, lambda: self.panel.send("ENERGIZE press power"), gap=0.002)
+                self.server.paused(*steps, lambda: self.panel.send("ENERGIZE press power"), gap=0.002)
                 blockers = self.panel.hear()
                 self.collect(owed)
                 for n in range(len(steps)):
                     self.assertIn(f" {seed}-{n} ann", blockers)
 
     def test_no_leave_that_came_before_an_entry_takes_the_worker_out(self):
-        self.report(self.air, "LOCK red cy", "ENTER cy")
+        self.air.report("LOCK red cy", "ENTER cy")
         for seed in range(40):
             with self.subTest(seed=seed):
                 steps, owed = self.draw_writes(random.Random(seed), lambda _: "LEAVE cy")
                 enter = lambda: self.oil.send("ENTER cy")
-                self.paused(lambda: self.oil.send("LOCK red cy"), *steps, enter, gap=0.002)
+                self.server.paused(lambda: self.oil.send("LOCK red cy"), *steps, enter, gap=0.002)
                 self.expect(self.oil, ["OK", "OK"])
                 self.collect(owed)
                 self.assertIn("IN press", self.panel.ask("WORKER cy"))
