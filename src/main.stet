@@ -95,7 +95,7 @@ fn serve(address: net.Address, clients: Roster) {
   }
 }
 
-fn main() {
+pub fn main() {
   // It only serves the stations that it has checked for.
   claim before serve(_, served) {
     any check_workers(checked) returned _ { identical(checked, served) }

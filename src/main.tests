@@ -5,38 +5,12 @@ import server/scenarios {
   set_disk_fault, checkpoint, kill, power_loss, send_sigterm, start, wait, write_bytes,
   write_bytes_until,
 }
+import ./scenes/helpers {
+  check_dialog, hear, reconnect, refused_start, report, send, send_ahead, send_together, sign_in,
+  tokens, with_server,
+}
 
 with scenarios
-
-// A test names each connection after its client, whose token is that name and then "-secret-token".
-const tokens = [
-  "station/press/power:power-secret-token",
-  "station/press/air:air-secret-token",
-  "station/press/oil:oil-secret-token",
-  "station/saw/motor:motor-secret-token",
-  "panel/sue:sue-secret-token",
-].join(",")
-
-fn with_server(scenario: fn()) {
-  scenarios.run(main, settings: ["--listen", "127.0.0.1:8090", "TOKENS={tokens}"], scenario)
-}
-
-// Sends a line on the named connection, which stays open. Returns the reply, which is empty if
-// there wasn't one.
-fn send(connection: Str, line: Str) -> Text {
-  write_bytes(connection, "{line}\n", 10s).bytes().utf8_lossy().trim_end()
-}
-
-fn sign_in(clients: [Text]) {
-  for client in clients {
-    expect send(client, "HELLO {client}-secret-token").starts_with("OK ")
-  }
-}
-
-fn reconnect(clients: [Text]) {
-  for client in clients { scenarios.close(client) }
-  sign_in(clients)
-}
 
 test "a station is told which point it speaks for" {
   with_server(() => {
@@ -110,14 +84,6 @@ test "a lock outlasts its station's connection, and only its worker can remove i
     expect send("air", "UNLOCK red-1 ann now") == "ERR extra-field"
     expect send("air", "UNLOCK red-1 ann") == "OK"
     expect send("air", "UNLOCK red-1 ann") == "ERR no-such-lock"
-  })
-}
-
-// Sends each client's line at about the same time, and returns the replies in the same order.
-fn send_together(lines: [(Str, Str)], gap: Duration = 0s) -> List<Text> {
-  tasks.map_index(lines.size, i => {
-    if gap > 0s { wait(gap * i) }
-    send(lines[i].0, lines[i].1)
   })
 }
 
@@ -207,10 +173,6 @@ test "a shutdown that can't wait for the disk confirms nothing, and says what ma
     reconnect(["oil"])
     expect send("oil", "ISOLATE") == "OK"
   })
-}
-
-fn report(lines: [(Str, Str)]) {
-  for (station, line) in lines { expect send(station, line) == "OK" }
 }
 
 test "a panel sees each machine's isolation order, and whose locks remain" {
@@ -314,11 +276,6 @@ test "a permission that was lost is given again, and the point before it goes on
     replies = [send("sue", "ENERGIZE press air"), send("sue", "ENERGIZE press power")]
     expect replies == ["GRANTED press air", "BLOCKED 1\nRELEASED air"]
   })
-}
-
-// Each row has a client, what it sends, and the reply with a slash between its lines.
-fn check_dialog(rows: [(Str, Str, Str)]) {
-  for (client, line, reply) in rows { expect send(client, line).replace("\n", " / ") == reply }
 }
 
 test "a point is back only when its station says so, even across a crash" {
@@ -445,17 +402,6 @@ test "a request for permission doesn't overtake a lock that's waiting for a slow
     replies = simulate(only: [], () => send_together(lines, gap: 500ms))
     expect replies == ["OK", "OK", "BLOCKED 1\nLOCK air 1 ann"]
   })
-}
-
-// Sends the lines in one write, and doesn't wait for their replies.
-fn send_ahead(connection: Str, lines: [Text]) {
-  _ = write_bytes(connection, "{lines.join("\n")}\n", 10ms)
-}
-
-// Returns the next `count` lines that the connection is sent.
-fn hear(connection: Str, count: Int) -> List<Text> {
-  reply = write_bytes_until(connection, "", 5m, it => it.bytes().count(c => c == '\n') >= count)
-  reply.bytes().utf8_lossy().lines().map(line => Text(line))
 }
 
 test "a request for permission doesn't overtake a lock that came behind another report" {
@@ -1116,15 +1062,6 @@ test "when a lock is handed to two successors at once, just one gets it, and a p
 
 fn tokens_without(points: [Text]) -> Text {
   tokens.split(',').filter(entry => not points.any(point => entry.contains("/{point}:"))).join(",")
-}
-
-// Stops the server if it's running, and returns what a start with these settings logs as it exits.
-fn refused_start(entries: Str, retired: Str = "") -> Text {
-  if scenarios.program_is_running() { send_sigterm() }
-  since = checkpoint()
-  start(["TOKENS={entries}", "RETIRED={retired}"])
-  expect since.exit_codes() == [2]
-  since.log_lines().join("\n")
 }
 
 test "the server doesn't start without a point that it has started with, even an energized one" {

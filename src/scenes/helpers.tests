@@ -1,0 +1,76 @@
+// The tests in this folder are scenes, which run the real main on a simulated network, disk and
+// clock. These are the steps that they share.
+import tasks
+import server/scenarios { checkpoint, send_sigterm, start, wait, write_bytes, write_bytes_until }
+import ../main
+
+// ## Starting the server
+
+// A test names each connection after its client, whose token is that name and then "-secret-token".
+pub const tokens = [
+  "station/press/power:power-secret-token",
+  "station/press/air:air-secret-token",
+  "station/press/oil:oil-secret-token",
+  "station/saw/motor:motor-secret-token",
+  "panel/sue:sue-secret-token",
+].join(",")
+
+pub fn with_server(scenario: fn()) {
+  scenarios.run(main.main, settings: ["--listen", "127.0.0.1:8090", "TOKENS={tokens}"], scenario)
+}
+
+// Stops the server if it's running, and returns what a start with these settings logs as it exits.
+pub fn refused_start(entries: Str, retired: Str = "") -> Text {
+  if scenarios.program_is_running() { send_sigterm() }
+  since = checkpoint()
+  start(["TOKENS={entries}", "RETIRED={retired}"])
+  expect since.exit_codes() == [2]
+  since.log_lines().join("\n")
+}
+
+// ## Talking to it
+
+pub fn sign_in(clients: [Text]) {
+  for client in clients {
+    expect send(client, "HELLO {client}-secret-token").starts_with("OK ")
+  }
+}
+
+pub fn reconnect(clients: [Text]) {
+  for client in clients { scenarios.close(client) }
+  sign_in(clients)
+}
+
+// Sends a line on the named connection, which stays open. Returns the reply, which is empty if
+// there wasn't one.
+pub fn send(connection: Str, line: Str) -> Text {
+  write_bytes(connection, "{line}\n", 10s).bytes().utf8_lossy().trim_end()
+}
+
+pub fn report(lines: [(Str, Str)]) {
+  for (station, line) in lines { expect send(station, line) == "OK" }
+}
+
+// Each row has a client, what it sends, and the reply with a slash between its lines.
+pub fn check_dialog(rows: [(Str, Str, Str)]) {
+  for (client, line, reply) in rows { expect send(client, line).replace("\n", " / ") == reply }
+}
+
+// Sends each client's line at about the same time, and returns the replies in the same order.
+pub fn send_together(lines: [(Str, Str)], gap: Duration = 0s) -> List<Text> {
+  tasks.map_index(lines.size, i => {
+    if gap > 0s { wait(gap * i) }
+    send(lines[i].0, lines[i].1)
+  })
+}
+
+// Sends the lines in one write, and doesn't wait for their replies.
+pub fn send_ahead(connection: Str, lines: [Text]) {
+  _ = write_bytes(connection, "{lines.join("\n")}\n", 10ms)
+}
+
+// Returns the next `count` lines that the connection is sent.
+pub fn hear(connection: Str, count: Int) -> List<Text> {
+  reply = write_bytes_until(connection, "", 5m, it => it.bytes().count(c => c == '\n') >= count)
+  reply.bytes().utf8_lossy().lines().map(line => Text(line))
+}
