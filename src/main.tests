@@ -6,8 +6,8 @@ import server/scenarios {
   write_bytes_until,
 }
 import ./scenes/helpers {
-  check_dialog, hear, reconnect, refused_start, report, send, send_ahead, send_together, sign_in,
-  tokens, with_server,
+  before_first_start, check_kept_once_confirmed, restart_after, restart_with, check_dialog, hear,
+  reconnect, refused_start, report, send, send_ahead, send_together, sign_in, tokens, with_server,
 }
 
 with scenarios
@@ -51,9 +51,7 @@ test "a point can't be isolated twice, even across a power failure" {
     expect send("air", "ISOLATE") == "OK"
     expect send("air", "ISOLATE") == "ERR already-isolated"
 
-    power_loss()
-    start([])
-    reconnect(["air", "oil"])
+    restart_after(power_loss, ["air", "oil"])
     expect send("air", "ISOLATE") == "ERR already-isolated"
     expect send("oil", "ISOLATE") == "OK"
   })
@@ -169,8 +167,7 @@ test "a shutdown that can't wait for the disk confirms nothing, and says what ma
     expect replies == ["ERR unconfirmed", "ERR try-later"]
 
     set_disk_fault(:ok)
-    start([])
-    reconnect(["oil"])
+    restart_with(tokens, ["oil"])
     expect send("oil", "ISOLATE") == "OK"
   })
 }
@@ -204,17 +201,15 @@ test "a panel sees each machine's isolation order, and whose locks remain" {
 
 test "the server doesn't start with a name in TOKENS that it can't read" {
   name = each("sue", "station/press", "station/Press/air", "panel/sue/2")
-  scenarios.run(main, autostart: false, settings: ["TOKENS={name}:a-very-secret-token"], () => {
-    result = scenarios.run_command("--listen 127.0.0.1:8090")
-    expect result.exit_code == 2 and result.stderr.contains("a name in TOKENS isn't")
+  before_first_start(() => {
+    expect refused_start("{name}:a-very-secret-token").contains("a name in TOKENS isn't")
   })
 }
 
 test "the server doesn't start with over 100 points on a machine" {
   stations = List.filled_by(101, i => "station/press/{i}:a-very-secret-token-{i}").join(",")
-  scenarios.run(main, autostart: false, settings: ["TOKENS={stations}"], () => {
-    result = scenarios.run_command("--listen 127.0.0.1:8090")
-    expect result.exit_code == 2 and result.stderr.contains("has over 100 points")
+  before_first_start(() => {
+    expect refused_start(stations).contains("has over 100 points")
   })
 }
 
@@ -293,9 +288,7 @@ test "a point is back only when its station says so, even across a crash" {
       ("sue", "ENERGIZE press air", "GRANTED press air"),
     ])
 
-    kill()
-    start([])
-    reconnect(clients)
+    restart_after(kill, clients)
     check_dialog([
       ("sue", "STATUS press", "OK 3 / ISOLATED power / RELEASED air / ENERGIZED oil"),
       ("power", "RESTORED", "ERR no-permission"),
@@ -315,9 +308,7 @@ test "a point is back only when its station says so, even across a crash" {
       ("air", "RESTORED", "ERR not-isolated"),
     ])
 
-    kill()
-    start([])
-    reconnect(clients)
+    restart_after(kill, clients)
     check_dialog([
       (
         "sue",
@@ -574,55 +565,39 @@ test "a machine can't be renamed while it has a point isolated" {
   with_server(() => {
     sign_in(["motor"])
     report([("motor", "ISOLATE"), ("motor", "LOCK 1 ann")])
-    send_sigterm()
-
-    since = checkpoint()
-    start(["TOKENS={tokens.replace("saw/", "drill/")}"])
-    expect since.exit_codes() == [2] and since.was_logged("TOKENS must keep its station")
+    expect refused_start(tokens.replace("saw/", "drill/")).contains("TOKENS must keep its station")
   })
 }
 
 test "a point can't be renamed until it has been re-energized" {
   with_server(() => {
-    renamed = "TOKENS={tokens.replace("press/air", "press/valve")}"
+    renamed = tokens.replace("press/air", "press/valve")
     sign_in(["air", "sue"])
     report([("air", "ISOLATE")])
-    send_sigterm()
+    expect refused_start(renamed).contains("TOKENS must keep its station")
 
-    since = checkpoint()
-    start([renamed])
-    expect since.exit_codes() == [2] and since.was_logged("TOKENS must keep its station")
-
-    start(["TOKENS={tokens}"])
-    reconnect(["sue"])
+    restart_with(tokens, ["sue"])
     expect send("sue", "ENERGIZE press air") == "GRANTED press air"
-    send_sigterm()
+    expect refused_start(renamed).contains("TOKENS must keep its station")
 
-    since_release = checkpoint()
-    start([renamed])
-    expect since_release.exit_codes() == [2]
-
-    start(["TOKENS={tokens}"])
-    reconnect(["air"])
+    restart_with(tokens, ["air"])
     report([("air", "RESTORED")])
-    send_sigterm()
-    start([renamed, "RETIRED=press/air"])
+    start(["TOKENS={renamed}", "RETIRED=press/air"])
     scenarios.close("air")
     expect send("air", "HELLO air-secret-token") == "OK station press valve"
   })
 }
 
-// This runs many times, with a crash, a power loss or a bad disk at each step in turn.
 test "whatever fails, a lock that was confirmed goes on blocking" {
   with_server(() => {
     sign_in(["air"])
     report([("air", "ISOLATE")])
-    reply = simulate(() => send("air", "LOCK 1 ann"))
-
-    sign_in(["sue"])
-    answer = send("sue", "ENERGIZE press air")
-    was_dropped = answer == "GRANTED press air" and reply != "OK"
-    expect answer == "BLOCKED 1\nLOCK air 1 ann" or was_dropped
+    check_kept_once_confirmed(
+      ("air", "LOCK 1 ann", "OK"),
+      "ENERGIZE press air",
+      before: "GRANTED press air",
+      after: "BLOCKED 1\nLOCK air 1 ann",
+    )
   })
 }
 
@@ -630,12 +605,12 @@ test "whatever fails, a point that was granted is shown as released" {
   with_server(() => {
     sign_in(["motor", "sue"])
     report([("motor", "ISOLATE")])
-    reply = simulate(() => send("sue", "ENERGIZE saw motor"))
-
-    expect send("later", "HELLO sue-secret-token") == "OK panel sue"
-    status = send("later", "STATUS saw")
-    was_dropped = status == "OK 1\nISOLATED motor" and reply != "GRANTED saw motor"
-    expect status == "OK 1\nRELEASED motor" or was_dropped
+    check_kept_once_confirmed(
+      ("sue", "ENERGIZE saw motor", "GRANTED saw motor"),
+      "STATUS saw",
+      before: "OK 1\nISOLATED motor",
+      after: "OK 1\nRELEASED motor",
+    )
   })
 }
 
@@ -644,12 +619,12 @@ test "whatever fails, a point whose return was confirmed is shown as energized" 
     sign_in(["motor", "sue"])
     report([("motor", "ISOLATE")])
     expect send("sue", "ENERGIZE saw motor") == "GRANTED saw motor"
-    reply = simulate(() => send("motor", "RESTORED"))
-
-    expect send("later", "HELLO sue-secret-token") == "OK panel sue"
-    status = send("later", "STATUS saw")
-    was_dropped = status == "OK 1\nRELEASED motor" and reply != "OK"
-    expect status == "OK 1\nENERGIZED motor" or was_dropped
+    check_kept_once_confirmed(
+      ("motor", "RESTORED", "OK"),
+      "STATUS saw",
+      before: "OK 1\nRELEASED motor",
+      after: "OK 1\nENERGIZED motor",
+    )
   })
 }
 
@@ -695,15 +670,10 @@ test "a machine can't gain a point while a worker is inside it, even by renaming
   with_server(() => {
     sign_in(["motor"])
     report([("motor", "ISOLATE"), ("motor", "LOCK 1 ann"), ("motor", "ENTER ann")])
-    send_sigterm()
+    expect refused_start(changed)
+      .contains(`"ann" is inside saw, so TOKENS can't add the point blade`)
 
-    since = checkpoint()
-    start(["TOKENS={changed}"])
-    expect since.exit_codes() == [2]
-    expect since.was_logged(`"ann" is inside saw, so TOKENS can't add the point blade`)
-
-    start(["TOKENS={tokens}"])
-    reconnect(["motor"])
+    restart_with(tokens, ["motor"])
     expect send("motor", "UNLOCK 1 ann") == "ERR still-inside"
   })
 }
@@ -712,15 +682,11 @@ test "a machine that nobody is inside can gain a point, which a worker then has 
   with_server(() => {
     sign_in(["motor"])
     report([("motor", "ISOLATE"), ("motor", "LOCK 1 ann"), ("motor", "ENTER ann")])
-    send_sigterm()
 
-    start(["TOKENS={tokens},station/press/ram:ram-secret-token"])
-    reconnect(["motor"])
+    restart_with("{tokens},station/press/ram:ram-secret-token", ["motor"])
     report([("motor", "LEAVE ann")])
-    send_sigterm()
 
-    start(["TOKENS={tokens},station/saw/blade:blade-secret-token", "RETIRED=press/ram"])
-    reconnect(["motor"])
+    restart_with("{tokens},station/saw/blade:blade-secret-token", ["motor"], retired: "press/ram")
     expect send("motor", "ENTER ann") == "UNSAFE 1\nENERGIZED blade"
   })
 }
@@ -738,9 +704,7 @@ test "after a LEAVE that may have been saved, a worker isn't cleared on the old 
 
     set_disk_fault(:ok)
     report([("motor", "ENTER ann")])
-    power_loss()
-    start([])
-    reconnect(["motor"])
+    restart_after(power_loss, ["motor"])
     expect send("motor", "UNLOCK 1 ann") == "ERR still-inside"
   })
 }
@@ -828,9 +792,7 @@ test "workers are cleared to go in, and stay covered through crashes until they'
       ("motor", "ENTER ann", "OK"),
     ])
 
-    kill()
-    start([])
-    reconnect(clients)
+    restart_after(kill, clients)
     in_both = [
       "OK 6",
       "IN press",
@@ -842,14 +804,10 @@ test "workers are cleared to go in, and stay covered through crashes until they'
     ].join(" / ")
     check_dialog([("sue", "WORKER ann", in_both), ("sue", "WORKER cy", "OK 0")])
 
-    send_sigterm()
-    since = checkpoint()
-    start(["TOKENS={tokens},station/press/ram:ram-secret-token"])
-    expect since.exit_codes() == [2]
-    expect since.was_logged(`"bob" is inside press, so TOKENS can't add the point ram`)
+    expect refused_start("{tokens},station/press/ram:ram-secret-token")
+      .contains(`"bob" is inside press, so TOKENS can't add the point ram`)
 
-    start(["TOKENS={tokens}"])
-    reconnect(clients)
+    restart_with(tokens, clients)
     check_dialog([
       ("sue", "WORKER ann", in_both),
       (
@@ -861,9 +819,7 @@ test "workers are cleared to go in, and stay covered through crashes until they'
       ("power", "LEAVE ann", "OK"),
     ])
 
-    kill()
-    start([])
-    reconnect(clients)
+    restart_after(kill, clients)
     check_dialog([
       ("air", "UNLOCK green ann", "OK"),
       ("air", "UNLOCK blue bob", "ERR still-inside"),
@@ -889,12 +845,7 @@ test "whatever fails, a worker who was cleared is inside, and one who was told O
     sign_in(["motor"])
     report([("motor", "ISOLATE"), ("motor", "LOCK 1 ann")])
     if before == inside { report([("motor", "ENTER ann")]) }
-    reply = simulate(() => send("motor", line))
-
-    sign_in(["sue"])
-    listing = send("sue", "WORKER ann")
-    was_dropped = listing == before and reply != "OK"
-    expect listing == after or was_dropped
+    check_kept_once_confirmed(("motor", line, "OK"), "WORKER ann", before, after)
   })
 }
 
@@ -953,9 +904,7 @@ test "a lock passes to the next shift without coming off, even across a crash" {
       ("oil", "HANDOVER red ann bob", "OK"),
     ])
 
-    kill()
-    start([])
-    reconnect(clients)
+    restart_after(kill, clients)
     check_dialog([
       ("sue", "ENERGIZE press oil", "BLOCKED 2 / LOCK oil blue bob / LOCK oil red bob"),
       ("sue", "WORKER ann", "OK 0"),
@@ -1009,12 +958,12 @@ test "whatever fails, a lock that's being handed over stays on, as one worker's 
   with_server(() => {
     sign_in(["motor"])
     report([("motor", "ISOLATE"), ("motor", "LOCK 1 ann")])
-    reply = simulate(() => send("motor", "HANDOVER 1 ann cy"))
-
-    sign_in(["sue"])
-    answer = send("sue", "ENERGIZE saw motor")
-    was_dropped = answer == "BLOCKED 1\nLOCK motor 1 ann" and reply != "OK"
-    expect answer == "BLOCKED 1\nLOCK motor 1 cy" or was_dropped
+    check_kept_once_confirmed(
+      ("motor", "HANDOVER 1 ann cy", "OK"),
+      "ENERGIZE saw motor",
+      before: "BLOCKED 1\nLOCK motor 1 ann",
+      after: "BLOCKED 1\nLOCK motor 1 cy",
+    )
   })
 }
 
@@ -1032,9 +981,7 @@ test "after a handover that may have been saved, the old holder isn't told OK on
 
     set_disk_fault(:ok)
     report([("motor", line)])
-    power_loss()
-    start([])
-    reconnect(["motor"])
+    restart_after(power_loss, ["motor"])
     expect send("motor", "UNLOCK 1 cy") == "ERR not-your-lock ann"
   })
 }
@@ -1091,8 +1038,7 @@ test "a point is forgotten when it's retired, and is remembered as soon as it's 
     expect refused_start(without_air).contains("press/air")
 
     for retired in ["press/air", "press/air", ""] {
-      start(["TOKENS={without_air}", "RETIRED={retired}"])
-      reconnect(["sue"])
+      restart_with(without_air, ["sue"], retired)
       expect send("sue", "STATUS press").lines()
         == ["OK 4", "ISOLATED power", "LOCK power red cy", "LOCK power blue bob", "RELEASED oil"]
     }
@@ -1100,8 +1046,7 @@ test "a point is forgotten when it's retired, and is remembered as soon as it's 
     start(["TOKENS={tokens}"])
     kill()
     expect refused_start(without_air).contains("press/air")
-    start(["TOKENS={tokens}"])
-    reconnect(["sue"])
+    restart_with(tokens, ["sue"])
   })
 }
 
@@ -1208,7 +1153,7 @@ test "whatever joins the entries of a new TOKENS, the server has them all or doe
   (first, second) = (each(joints), each(joints))
   entries = "panel/sue:sue-secret-token{first}station/saw/blade:blade-secret-token"
     + "{second}station/saw/motor:motor-secret-token"
-  scenarios.run(main, autostart: false, settings: ["--listen", "127.0.0.1:8090"], () => {
+  before_first_start(() => {
     if first == "," and second == "," {
       start(["TOKENS={entries}"])
       sign_in(["sue"])
@@ -1626,9 +1571,7 @@ fn check_against_models(actions: [(MachineName, Action)]) -> List<Model> {
       if models[Int(machine)].act(action) is some(exchange) {
         expect send(exchange.client, exchange.line) == exchange.reply
       } else {
-        power_loss()
-        start([])
-        reconnect(clients)
+        restart_after(power_loss, clients)
       }
 
       check_listings(models)

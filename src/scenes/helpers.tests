@@ -19,6 +19,25 @@ pub fn with_server(scenario: fn()) {
   scenarios.run(main.main, settings: ["--listen", "127.0.0.1:8090", "TOKENS={tokens}"], scenario)
 }
 
+// The disk is empty, and the scenario starts the server itself.
+pub fn before_first_start(scenario: fn()) {
+  scenarios.run(main.main, autostart: false, settings: ["--listen", "127.0.0.1:8090"], scenario)
+}
+
+// Ends the server by `crash`, which is `kill` or `power_loss`, starts it and reconnects the
+// clients.
+pub fn restart_after(crash: fn(), clients: [Text]) {
+  crash()
+  start([])
+  reconnect(clients)
+}
+
+// Stops the server if it's running, starts it with these settings and reconnects the clients.
+pub fn restart_with(entries: Str, clients: [Text], retired: Str = "") {
+  start(["TOKENS={entries}", "RETIRED={retired}"])
+  reconnect(clients)
+}
+
 // Stops the server if it's running, and returns what a start with these settings logs as it exits.
 pub fn refused_start(entries: Str, retired: Str = "") -> Text {
   if scenarios.program_is_running() { send_sigterm() }
@@ -73,4 +92,19 @@ pub fn send_ahead(connection: Str, lines: [Text]) {
 pub fn hear(connection: Str, count: Int) -> List<Text> {
   reply = write_bytes_until(connection, "", 5m, it => it.bytes().count(c => c == '\n') >= count)
   reply.bytes().utf8_lossy().lines().map(line => Text(line))
+}
+
+// ## Faults
+
+// This runs many times, with a crash, a power loss or a bad disk at each step of `change` in turn.
+// That's a row as in check_dialog. A panel then asks `question`, and has to be told `after`. It may
+// only be told `before` if the change didn't get its reply.
+pub fn check_kept_once_confirmed(change: (Str, Str, Str), question: Str, before: Str, after: Str) {
+  (client, line, confirmation) = change
+  reply = simulate(() => send(client, line))
+
+  expect send("later", "HELLO sue-secret-token") == "OK panel sue"
+  answer = send("later", question)
+  was_dropped = answer == before and reply != confirmation
+  expect answer == after or was_dropped
 }
