@@ -7,7 +7,8 @@ import server/scenarios {
 }
 import ./scenes/helpers {
   before_first_start, check_kept_once_confirmed, restart_after, restart_with, check_dialog, hear,
-  reconnect, refused_start, report, send, send_ahead, send_together, sign_in, tokens, with_server,
+  hear_bytes, with_slashes, reconnect, refused_start, report, send, send_ahead, send_together,
+  sign_in, tokens, with_server,
 }
 
 with scenarios
@@ -115,7 +116,7 @@ test "a refusal writes nothing, so a panel is told what's blocking even on a ful
     sign_in(["air", "sue"])
     report([("air", "ISOLATE"), ("air", "LOCK red-1 ann")])
     set_disk_fault(:full, optional: true)
-    expect send("sue", "ENERGIZE press air") == "BLOCKED 1\nLOCK air red-1 ann"
+    expect send("sue", "ENERGIZE press air") == "BLOCKED 1 / LOCK air red-1 ann"
   })
 }
 
@@ -134,7 +135,7 @@ test "while syncs fail, nothing is granted, and a panel can still see the locks"
     set_disk_fault(:error)
     expect send("motor", "UNLOCK 1 ann") == "ERR unconfirmed"
     expect send("sue", "ENERGIZE saw motor") == "ERR try-later"
-    expect send("sue", "STATUS saw") == "OK 2\nISOLATED motor\nLOCK motor 1 ann"
+    expect send("sue", "STATUS saw") == "OK 2 / ISOLATED motor / LOCK motor 1 ann"
   })
 }
 
@@ -185,16 +186,11 @@ test "a panel sees each machine's isolation order, and whose locks remain" {
       ("power", "UNLOCK red-1 ann"),
     ])
 
-    expect send("sue", "MACHINES") == "OK 2\nMACHINE press\nMACHINE saw"
-    expect send("sue", "STATUS press").lines() == [
-      "OK 5",
-      "ISOLATED power",
-      "LOCK power green-1 cy",
-      "LOCK power blue-1 bob",
-      "ISOLATED air",
-      "ENERGIZED oil",
-    ]
-    expect send("sue", "STATUS saw") == "OK 1\nENERGIZED motor"
+    expect send("sue", "MACHINES") == "OK 2 / MACHINE press / MACHINE saw"
+    expect send("sue", "STATUS press")
+      == "OK 5 / ISOLATED power / LOCK power green-1 cy / LOCK power blue-1 bob / ISOLATED air"
+        + " / ENERGIZED oil"
+    expect send("sue", "STATUS saw") == "OK 1 / ENERGIZED motor"
     expect send("sue", "STATUS drill") == "ERR no-such-machine"
   })
 }
@@ -227,28 +223,23 @@ test "points come back in reverse order, and the panel is told what's blocking e
       ("oil", "LOCK blue-1 bob"),
     ])
 
-    expect send("sue", "ENERGIZE press power").lines() == [
-      "BLOCKED 5",
-      "LOCK power red-1 ann",
-      "ISOLATED air",
-      "ISOLATED oil",
-      "LOCK oil red-2 ann",
-      "LOCK oil blue-1 bob",
-    ]
+    expect send("sue", "ENERGIZE press power")
+      == "BLOCKED 5 / LOCK power red-1 ann / ISOLATED air / ISOLATED oil / LOCK oil red-2 ann"
+        + " / LOCK oil blue-1 bob"
 
     report([("oil", "UNLOCK red-2 ann")])
-    expect send("sue", "ENERGIZE press oil") == "BLOCKED 1\nLOCK oil blue-1 bob"
+    expect send("sue", "ENERGIZE press oil") == "BLOCKED 1 / LOCK oil blue-1 bob"
     report([("oil", "UNLOCK blue-1 bob")])
-    expect send("sue", "ENERGIZE press air") == "BLOCKED 1\nISOLATED oil"
+    expect send("sue", "ENERGIZE press air") == "BLOCKED 1 / ISOLATED oil"
     expect send("sue", "ENERGIZE press oil") == "GRANTED press oil"
-    expect send("sue", "ENERGIZE press air") == "BLOCKED 1\nRELEASED oil"
+    expect send("sue", "ENERGIZE press air") == "BLOCKED 1 / RELEASED oil"
     report([("oil", "RESTORED")])
     expect send("sue", "ENERGIZE press air") == "GRANTED press air"
     report([("air", "RESTORED")])
-    expect send("sue", "ENERGIZE press power") == "BLOCKED 1\nLOCK power red-1 ann"
+    expect send("sue", "ENERGIZE press power") == "BLOCKED 1 / LOCK power red-1 ann"
     report([("power", "UNLOCK red-1 ann")])
     expect send("sue", "ENERGIZE press power") == "GRANTED press power"
-    expect send("sue", "STATUS saw") == "OK 2\nISOLATED motor\nLOCK motor red-3 ann"
+    expect send("sue", "STATUS saw") == "OK 2 / ISOLATED motor / LOCK motor red-3 ann"
   })
 }
 
@@ -257,7 +248,7 @@ test "an isolation that's sent again after permission doesn't let a lock onto a 
     sign_in(["power", "air", "sue"])
     report([("power", "ISOLATE"), ("air", "ISOLATE")])
     expect send("sue", "ENERGIZE press air") == "GRANTED press air"
-    expect send("air", "ISOLATE\nLOCK red ann").lines() == ["ERR already-isolated", "ERR released"]
+    expect send("air", "ISOLATE\nLOCK red ann") == "ERR already-isolated / ERR released"
   })
 }
 
@@ -269,7 +260,7 @@ test "a permission that was lost is given again, and the point before it goes on
 
     reconnect(["sue"])
     replies = [send("sue", "ENERGIZE press air"), send("sue", "ENERGIZE press power")]
-    expect replies == ["GRANTED press air", "BLOCKED 1\nRELEASED air"]
+    expect replies == ["GRANTED press air", "BLOCKED 1 / RELEASED air"]
   })
 }
 
@@ -358,7 +349,7 @@ test "a point that's isolated again goes to the end of the order" {
     report([("power", "ISOLATE"), ("air", "ISOLATE")])
     expect send("sue", "ENERGIZE press air") == "GRANTED press air"
     report([("air", "RESTORED"), ("oil", "ISOLATE"), ("air", "ISOLATE")])
-    expect send("sue", "ENERGIZE press power") == "BLOCKED 2\nISOLATED oil\nISOLATED air"
+    expect send("sue", "ENERGIZE press power") == "BLOCKED 2 / ISOLATED oil / ISOLATED air"
   })
 }
 
@@ -379,7 +370,7 @@ test "when a lock and a request for permission race, only one of them succeeds" 
       ("air", "LOCK 1 ann"),
       ("sue", "ENERGIZE press air"),
     ]))
-    expect replies == ["OK", "BLOCKED 1\nLOCK air 1 ann"]
+    expect replies == ["OK", "BLOCKED 1 / LOCK air 1 ann"]
       or replies == ["ERR released", "GRANTED press air"]
   })
 }
@@ -391,7 +382,7 @@ test "a request for permission doesn't overtake a lock that's waiting for a slow
     set_disk_fault(:slow(2s))
     lines = [("motor", "ISOLATE"), ("air", "LOCK 1 ann"), ("sue", "ENERGIZE press air")]
     replies = simulate(only: [], () => send_together(lines, gap: 500ms))
-    expect replies == ["OK", "OK", "BLOCKED 1\nLOCK air 1 ann"]
+    expect replies == ["OK", "OK", "BLOCKED 1 / LOCK air 1 ann"]
   })
 }
 
@@ -401,8 +392,8 @@ test "a request for permission doesn't overtake a lock that came behind another 
     report([("air", "ISOLATE"), ("air", "LOCK red ann")])
     set_disk_fault(:slow(1s))
     send_ahead("air", ["UNLOCK red ann", "LOCK blue bob"])
-    expect send("sue", "ENERGIZE press air") == "BLOCKED 1\nLOCK air blue bob"
-    expect hear("air", 2) == ["OK", "OK"]
+    expect send("sue", "ENERGIZE press air") == "BLOCKED 1 / LOCK air blue bob"
+    expect hear("air", 2) == "OK / OK"
   })
 }
 
@@ -414,8 +405,8 @@ test "an old connection's removal doesn't take off a lock that was reported afte
     set_disk_fault(:slow(1s))
     send_ahead("air", ["UNLOCK blue bob", "UNLOCK red ann"])
     expect send("spare", "LOCK red ann") == "OK"
-    expect hear("air", 2) == ["OK", "OK"]
-    expect send("sue", "ENERGIZE press air") == "BLOCKED 1\nLOCK air red ann"
+    expect hear("air", 2) == "OK / OK"
+    expect send("sue", "ENERGIZE press air") == "BLOCKED 1 / LOCK air red ann"
   })
 }
 
@@ -426,7 +417,7 @@ test "a request for permission doesn't get between reports that arrived together
     swap = "UNLOCK red ann\n{"UNLOCK red bob\n".repeat(20)}LOCK blue bob"
     lines = [("air", swap[..]), ("sue", "ENERGIZE press air")]
     reply = simulate(only: [], () => send_together(lines))[1]
-    expect reply == "BLOCKED 1\nLOCK air red ann" or reply == "BLOCKED 1\nLOCK air blue bob"
+    expect reply == "BLOCKED 1 / LOCK air red ann" or reply == "BLOCKED 1 / LOCK air blue bob"
   })
 }
 
@@ -442,14 +433,8 @@ test "however its tasks are scheduled, a connection's lines are run and answered
       "x".repeat(300),
       "UNLOCK 1 ann",
     ]
-    expect simulate(only: [], () => send("air", lines.join("\n"))).lines() == [
-      "OK",
-      "OK",
-      "ERR missing-field worker",
-      "ERR not-your-lock ann",
-      "ERR line-too-long",
-      "OK",
-    ]
+    expect simulate(only: [], () => send("air", lines.join("\n")))
+      == "OK / OK / ERR missing-field worker / ERR not-your-lock ann / ERR line-too-long / OK"
   })
 }
 
@@ -459,8 +444,8 @@ test "256 unanswered reports keep their place, and any more are run once there's
     set_disk_fault(:slow(1s))
     ahead = ["ISOLATE"] + List.filled(254, Text("UNLOCK 1 ann")) + ["LOCK 1 ann"]
     send_ahead("air", ahead + ["LOCK 2 bob"])
-    expect send("sue", "ENERGIZE press air") == "BLOCKED 1\nLOCK air 1 ann"
-    expect hear("air", 257) == ["OK"] + List.filled(254, Text("ERR no-such-lock")) + ["OK", "OK"]
+    expect send("sue", "ENERGIZE press air") == "BLOCKED 1 / LOCK air 1 ann"
+    expect hear("air", 257) == "OK / {"ERR no-such-lock / ".repeat(254)}OK / OK"
   })
 }
 
@@ -469,21 +454,23 @@ test "a station that's waiting for a very slow disk isn't timed out" {
     sign_in(["air"])
     set_disk_fault(:slow(40s))
     send_ahead("air", ["ISOLATE", "LOCK 1 ann"])
-    expect hear("air", 2) == ["OK", "OK"]
+    expect hear("air", 2) == "OK / OK"
     set_disk_fault(:ok)
     expect send("air", "UNLOCK 1 ann") == "OK"
   })
 }
 
 test "a shutdown gives each waiting line its own reply" {
-  (delay, expected) =
-    each((300ms, "OK, OK, ERR no-such-lock"), (8s, "ERR unconfirmed, ERR try-later, ERR try-later"))
+  (delay, expected) = each(
+    (300ms, "OK / OK / ERR no-such-lock"),
+    (8s, "ERR unconfirmed / ERR try-later / ERR try-later"),
+  )
   with_server(() => {
     sign_in(["air"])
     set_disk_fault(:slow(delay))
     send_ahead("air", ["ISOLATE", "LOCK 1 ann", "UNLOCK 2 ann"])
     send_sigterm()
-    expect hear("air", 3).join(", ") == expected
+    expect hear("air", 3) == expected
   })
 }
 
@@ -509,7 +496,7 @@ test "a line that comes behind another has the same limit and endings" {
   )
   with_server(() => {
     sign_in(["air"])
-    expect send("air", "ISOLATE\n{line}\nISOLATE").lines() == ["OK", reply, "ERR already-isolated"]
+    expect send("air", "ISOLATE\n{line}\nISOLATE") == "OK / {reply} / ERR already-isolated"
   })
 }
 
@@ -522,8 +509,8 @@ test "a line that's too long holds up neither the reply before it nor the report
     set_disk_fault(:slow(1s))
     _ = write_bytes("air", "x\nLOCK 1 ann\n{too_long}", 10ms)
     send_ahead("air", ["x", "LOCK 2 bob"])
-    expect send("sue", "ENERGIZE press air") == "BLOCKED 2\nLOCK air 1 ann\nLOCK air 2 bob"
-    expect hear("air", 3) == ["OK", "ERR line-too-long", "OK"]
+    expect send("sue", "ENERGIZE press air") == "BLOCKED 2 / LOCK air 1 ann / LOCK air 2 bob"
+    expect hear("air", 3) == "OK / ERR line-too-long / OK"
   })
 }
 
@@ -539,16 +526,16 @@ test "a line that never ends doesn't run" {
     scenarios.close("oil")
 
     expect send("sue", "ENERGIZE press air")
-      == "BLOCKED 3\nLOCK air 1 ann\nISOLATED oil\nLOCK oil 2 ann"
+      == "BLOCKED 3 / LOCK air 1 ann / ISOLATED oil / LOCK oil 2 ann"
   })
 }
 
 test "lines that arrive together are answered in order, and a bad one changes nothing" {
   with_server(() => {
     sign_in(["air", "sue"])
-    expect send("air", "ISOLATE\r\nLOCK 1 ann\nUNLOCK 1\n\nLOCK 2 Bob\nLOCK 3 cy").lines()
-      == ["OK", "OK", "ERR missing-field worker", "ERR empty-line", "ERR bad-field worker", "OK"]
-    expect send("sue", "ENERGIZE press air") == "BLOCKED 2\nLOCK air 1 ann\nLOCK air 3 cy"
+    expect send("air", "ISOLATE\r\nLOCK 1 ann\nUNLOCK 1\n\nLOCK 2 Bob\nLOCK 3 cy")
+      == "OK / OK / ERR missing-field worker / ERR empty-line / ERR bad-field worker / OK"
+    expect send("sue", "ENERGIZE press air") == "BLOCKED 2 / LOCK air 1 ann / LOCK air 3 cy"
   })
 }
 
@@ -596,7 +583,7 @@ test "whatever fails, a lock that was confirmed goes on blocking" {
       ("air", "LOCK 1 ann", "OK"),
       "ENERGIZE press air",
       before: "GRANTED press air",
-      after: "BLOCKED 1\nLOCK air 1 ann",
+      after: "BLOCKED 1 / LOCK air 1 ann",
     )
   })
 }
@@ -608,8 +595,8 @@ test "whatever fails, a point that was granted is shown as released" {
     check_kept_once_confirmed(
       ("sue", "ENERGIZE saw motor", "GRANTED saw motor"),
       "STATUS saw",
-      before: "OK 1\nISOLATED motor",
-      after: "OK 1\nRELEASED motor",
+      before: "OK 1 / ISOLATED motor",
+      after: "OK 1 / RELEASED motor",
     )
   })
 }
@@ -622,8 +609,8 @@ test "whatever fails, a point whose return was confirmed is shown as energized" 
     check_kept_once_confirmed(
       ("motor", "RESTORED", "OK"),
       "STATUS saw",
-      before: "OK 1\nRELEASED motor",
-      after: "OK 1\nENERGIZED motor",
+      before: "OK 1 / RELEASED motor",
+      after: "OK 1 / ENERGIZED motor",
     )
   })
 }
@@ -687,7 +674,7 @@ test "a machine that nobody is inside can gain a point, which a worker then has 
     report([("motor", "LEAVE ann")])
 
     restart_with("{tokens},station/saw/blade:blade-secret-token", ["motor"], retired: "press/ram")
-    expect send("motor", "ENTER ann") == "UNSAFE 1\nENERGIZED blade"
+    expect send("motor", "ENTER ann") == "UNSAFE 1 / ENERGIZED blade"
   })
 }
 
@@ -731,14 +718,9 @@ test "a worker's locks are listed by machine, and then as STATUS gives them" {
     report([("power", "ISOLATE"), ("air", "ISOLATE"), ("air", "LOCK 2 ann")])
     report([("power", "LOCK 5 ann"), ("power", "LOCK 4 anna"), ("power", "LOCK 3 ann")])
 
-    expect send("sue", "WORKER ann").lines() == [
-      "OK 5",
-      "HOLDS press power 5",
-      "HOLDS press power 3",
-      "HOLDS press air 2",
-      "IN saw",
-      "HOLDS saw motor 1",
-    ]
+    expect send("sue", "WORKER ann")
+      == "OK 5 / HOLDS press power 5 / HOLDS press power 3 / HOLDS press air 2 / IN saw"
+        + " / HOLDS saw motor 1"
     expect send("sue", "WORKER an") == "OK 0"
   })
 }
@@ -760,20 +742,10 @@ test "workers are cleared to go in, and stay covered through crashes until they'
     report([("air", "ISOLATE"), ("air", "LOCK red ann"), ("air", "LOCK blue bob")])
     report([("oil", "LOCK red ann"), ("power", "LOCK blue bob")])
     report([("oil", "ENTER bob"), ("air", "ENTER ann"), ("power", "ENTER bob")])
-    expect send("sue", "STATUS press").lines() == [
-      "OK 11",
-      "ISOLATED power",
-      "LOCK power red ann",
-      "LOCK power blue bob",
-      "ISOLATED oil",
-      "LOCK oil blue bob",
-      "LOCK oil red ann",
-      "ISOLATED air",
-      "LOCK air red ann",
-      "LOCK air blue bob",
-      "INSIDE bob",
-      "INSIDE ann",
-    ]
+    expect send("sue", "STATUS press")
+      == "OK 11 / ISOLATED power / LOCK power red ann / LOCK power blue bob / ISOLATED oil"
+        + " / LOCK oil blue bob / LOCK oil red ann / ISOLATED air / LOCK air red ann"
+        + " / LOCK air blue bob / INSIDE bob / INSIDE ann"
 
     check_dialog([
       ("air", "UNLOCK red ann", "ERR still-inside"),
@@ -793,15 +765,8 @@ test "workers are cleared to go in, and stay covered through crashes until they'
     ])
 
     restart_after(kill, clients)
-    in_both = [
-      "OK 6",
-      "IN press",
-      "HOLDS press power red",
-      "HOLDS press oil red",
-      "HOLDS press air green",
-      "IN saw",
-      "HOLDS saw motor gold",
-    ].join(" / ")
+    in_both = "OK 6 / IN press / HOLDS press power red / HOLDS press oil red"
+      + " / HOLDS press air green / IN saw / HOLDS saw motor gold"
     check_dialog([("sue", "WORKER ann", in_both), ("sue", "WORKER cy", "OK 0")])
 
     expect refused_start("{tokens},station/press/ram:ram-secret-token")
@@ -839,7 +804,7 @@ test "workers are cleared to go in, and stay covered through crashes until they'
 }
 
 test "whatever fails, a worker who was cleared is inside, and one who was told OK to LEAVE is out" {
-  (inside, outside) = ("OK 2\nIN saw\nHOLDS saw motor 1", "OK 1\nHOLDS saw motor 1")
+  (inside, outside) = ("OK 2 / IN saw / HOLDS saw motor 1", "OK 1 / HOLDS saw motor 1")
   (line, before, after) = each(("ENTER ann", outside, inside), ("LEAVE ann", inside, outside))
   with_server(() => {
     sign_in(["motor"])
@@ -856,12 +821,14 @@ test "when a worker's entry, their lock's removal and a panel race, it's never c
     report([("motor", "ISOLATE"), ("motor", "LOCK 1 ann")])
     lines = [("motor", "ENTER ann"), ("spare", "UNLOCK 1 ann"), ("sue", "ENERGIZE saw motor")]
     replies = simulate(only: [], () => send_together(lines))
-    expect replies.join(", ")
-      .replace("\n", " / ")[..] is "OK, ERR still-inside, BLOCKED 2 / LOCK motor 1 ann / INSIDE ann"
-        | "OK, ERR still-inside, BLOCKED 1 / LOCK motor 1 ann"
-        | "UNSAFE 1 / NEEDS-LOCK motor, OK, BLOCKED 1 / LOCK motor 1 ann"
-        | "UNSAFE 1 / NEEDS-LOCK motor, OK, GRANTED saw motor"
-        | "UNSAFE 1 / RELEASED motor, OK, GRANTED saw motor"
+    outcomes: List<Text> = [
+      "OK, ERR still-inside, BLOCKED 2 / LOCK motor 1 ann / INSIDE ann",
+      "OK, ERR still-inside, BLOCKED 1 / LOCK motor 1 ann",
+      "UNSAFE 1 / NEEDS-LOCK motor, OK, BLOCKED 1 / LOCK motor 1 ann",
+      "UNSAFE 1 / NEEDS-LOCK motor, OK, GRANTED saw motor",
+      "UNSAFE 1 / RELEASED motor, OK, GRANTED saw motor",
+    ]
+    expect outcomes.has(replies.join(", "))
   })
 }
 
@@ -874,16 +841,8 @@ test "a lock passes to the next shift without coming off, even across a crash" {
     report([("power", "ISOLATE"), ("power", "LOCK red ann"), ("power", "LOCK blue bob")])
     report([("oil", "ISOLATE"), ("oil", "LOCK blue bob"), ("oil", "LOCK red ann")])
     report([("air", "ISOLATE"), ("motor", "ISOLATE")])
-    status = [
-      "OK 7",
-      "ISOLATED power",
-      "LOCK power red cy",
-      "LOCK power blue bob",
-      "ISOLATED oil",
-      "LOCK oil blue bob",
-      "LOCK oil red ann",
-      "RELEASED air",
-    ].join(" / ")
+    status = "OK 7 / ISOLATED power / LOCK power red cy / LOCK power blue bob / ISOLATED oil"
+      + " / LOCK oil blue bob / LOCK oil red ann / RELEASED air"
     check_dialog([
       ("sue", "ENERGIZE press air", "GRANTED press air"),
       ("sue", "ENERGIZE saw motor", "GRANTED saw motor"),
@@ -961,8 +920,8 @@ test "whatever fails, a lock that's being handed over stays on, as one worker's 
     check_kept_once_confirmed(
       ("motor", "HANDOVER 1 ann cy", "OK"),
       "ENERGIZE saw motor",
-      before: "BLOCKED 1\nLOCK motor 1 ann",
-      after: "BLOCKED 1\nLOCK motor 1 cy",
+      before: "BLOCKED 1 / LOCK motor 1 ann",
+      after: "BLOCKED 1 / LOCK motor 1 cy",
     )
   })
 }
@@ -999,9 +958,9 @@ test "when a lock is handed to two successors at once, just one gets it, and a p
 
     winner = if replies[0] == "OK" { "bob" } else { "cy" }
     expect replies[..2].sorted() == ["ERR not-your-lock {winner}", "OK"]
-    expect replies[2] == "BLOCKED 1\nLOCK motor 1 ann"
-      or replies[2] == "BLOCKED 1\nLOCK motor 1 {winner}"
-    expect send("sue", "WORKER {winner}") == "OK 1\nHOLDS saw motor 1"
+    expect replies[2] == "BLOCKED 1 / LOCK motor 1 ann"
+      or replies[2] == "BLOCKED 1 / LOCK motor 1 {winner}"
+    expect send("sue", "WORKER {winner}") == "OK 1 / HOLDS saw motor 1"
   })
 }
 
@@ -1039,8 +998,8 @@ test "a point is forgotten when it's retired, and is remembered as soon as it's 
 
     for retired in ["press/air", "press/air", ""] {
       restart_with(without_air, ["sue"], retired)
-      expect send("sue", "STATUS press").lines()
-        == ["OK 4", "ISOLATED power", "LOCK power red cy", "LOCK power blue bob", "RELEASED oil"]
+      expect send("sue", "STATUS press")
+        == "OK 4 / ISOLATED power / LOCK power red cy / LOCK power blue bob / RELEASED oil"
     }
 
     start(["TOKENS={tokens}"])
@@ -1095,7 +1054,7 @@ test "on a full disk, the server only starts with the points that it has already
 
     start(["TOKENS={tokens}"])
     sign_in(["sue"])
-    expect send("sue", "STATUS saw") == "OK 1\nENERGIZED motor"
+    expect send("sue", "STATUS saw") == "OK 1 / ENERGIZED motor"
   })
 }
 
@@ -1125,7 +1084,7 @@ test "whatever the settings, a point counts for ENTER until it's retired by name
       counted = mentions.map(((point, _)) => point).filter(point => not left_out.has(point))
       sign_in(["ram"])
       live = (counted + ["ram"]).map(point => "ENERGIZED {point}")
-      expect send("ram", "ENTER ann") == "UNSAFE {live.size}\n{live.join("\n")}"
+      expect send("ram", "ENTER ann") == "UNSAFE {live.size} / {live.join(" / ")}"
       scenarios.close("ram")
       if it.loses_power { power_loss() }
     }
@@ -1157,7 +1116,7 @@ test "whatever joins the entries of a new TOKENS, the server has them all or doe
     if first == "," and second == "," {
       start(["TOKENS={entries}"])
       sign_in(["sue"])
-      expect send("sue", "STATUS saw") == "OK 2\nENERGIZED blade\nENERGIZED motor"
+      expect send("sue", "STATUS saw") == "OK 2 / ENERGIZED blade / ENERGIZED motor"
     } else {
       expect not refused_start(entries).contains("secret-token")
     }
@@ -1207,7 +1166,7 @@ test "a panel is told of every lock that came before its request" (bursts: Burst
     sign_in(["motor", "sue"])
     report([("motor", "ISOLATE")])
     reply = ask_behind(bursts, n => "LOCK {n} ann", "sue", "ENERGIZE saw motor")
-    expect reply.lines().map(it => Text(it)).sorted()
+    expect reply.split_text(" / ").map(it => Text(it)).sorted()
       == ["BLOCKED {bursts.size}"] + List.filled_by(bursts.size, n => "LOCK motor {n} ann")
   })
 }
@@ -1232,14 +1191,14 @@ test "of two ENTERs that each have a LEAVE behind them, one is turned away and c
       scenarios.main_host().pause(1s)
       send_ahead("motor", ["ENTER ann", "LEAVE bob"])
       send_ahead("spare", ["ENTER bob", "LEAVE ann"])
-      (hear("motor", 2) + hear("spare", 2)).join(", ")
+      [hear("motor", 2), hear("spare", 2)]
     })
 
-    inside = send("sue", "STATUS saw").lines()[4..].join(", ")
-    expect (replies[..], inside[..]) is (
-      "OK, ERR not-inside, ERR try-later, ERR not-inside",
-      "INSIDE ann",
-    ) | ("ERR try-later, ERR not-inside, OK, ERR not-inside", "INSIDE bob")
+    (cleared, turned_away) = ("OK / ERR not-inside", "ERR try-later / ERR not-inside")
+    expect replies == [cleared, turned_away] or replies == [turned_away, cleared]
+    inside = if replies[0] == cleared { "ann" } else { "bob" }
+    expect send("sue", "STATUS saw")
+      == "OK 4 / ISOLATED motor / LOCK motor 1 ann / LOCK motor 2 bob / INSIDE {inside}"
   })
 }
 
@@ -1250,7 +1209,7 @@ test "a LEAVE that a station sent behind its own ENTER still comes after it" {
     scenarios.main_host().pause(1s)
     send_ahead("motor", ["ENTER ann", "LEAVE ann", "UNLOCK 1 ann"])
     expect send("sue", "ENERGIZE saw motor") == "GRANTED saw motor"
-    expect hear("motor", 3) == ["OK", "OK", "OK"]
+    expect hear("motor", 3) == "OK / OK / OK"
   })
 }
 
@@ -1263,7 +1222,7 @@ test "a station that has stopped reading doesn't hold up a panel" {
     send_ahead("motor", List.filled(10_000, Text("")))
     wait(5s)
     expect send("sue", "ENERGIZE press air") == "GRANTED press air"
-    expect hear("motor", 10_000).size == 10_000
+    expect hear("motor", 10_000) == List.filled(10_000, Text("ERR empty-line")).join(" / ")
   })
 }
 
@@ -1274,12 +1233,12 @@ test "a shutdown waits for the reports that came with a HELLO, even if their sta
     send_ahead("motor", ["HELLO motor-secret-token", "ISOLATE", "LOCK 1 ann"])
     if hangs_up { scenarios.close("motor") }
     send_sigterm()
-    if not hangs_up { expect hear("motor", 2) == ["OK", "OK"] }
+    if not hangs_up { expect hear("motor", 2) == "OK / OK" }
 
     set_disk_fault(:ok)
     start([])
     sign_in(["sue"])
-    expect send("sue", "ENERGIZE saw motor") == "BLOCKED 1\nLOCK motor 1 ann"
+    expect send("sue", "ENERGIZE saw motor") == "BLOCKED 1 / LOCK motor 1 ann"
   })
 }
 
@@ -1296,7 +1255,7 @@ test "a line that was read is run, though its station stops reading and then goe
 
     if hangs_up { scenarios.close("air") }
     wait(if hangs_up { 1s } else { 2m })
-    expect send("sue", "ENERGIZE press air") == "BLOCKED 1\nLOCK air red ann"
+    expect send("sue", "ENERGIZE press air") == "BLOCKED 1 / LOCK air red ann"
   })
 }
 
@@ -1336,15 +1295,15 @@ test "a station that always has a line under way and a reply to come isn't timed
     sign_in(["air"])
     report([("air", "ISOLATE")])
     set_disk_fault(:slow(3s))
-    var heard = ""
+    var heard = List<u8>()
     for n in 0..20 {
-      heard.add(write_bytes("air", "LOCK {n} ann\n ", 1ms).bytes().utf8_lossy())
+      heard.extend(write_bytes("air", "LOCK {n} ann\n ", 1ms).bytes())
       wait(2s)
     }
 
-    heard.add(write_bytes("air", "ISOLATE\n", 1ms).bytes().utf8_lossy())
-    expect heard.lines().map(it => Text(it)) + hear("air", 21 - heard.count("\n"))
-      == List.filled(20, Text("OK")) + ["ERR already-isolated"]
+    heard.extend(write_bytes("air", "ISOLATE\n", 1ms).bytes())
+    heard.extend(hear_bytes("air", 21 - heard.count(c => c == '\n')))
+    expect with_slashes(heard) == "{"OK / ".repeat(20)}ERR already-isolated"
   })
 }
 
@@ -1452,7 +1411,7 @@ fn Model.inside_lines(self) -> List<Text> {
 fn Model.energize(edit self, point: PointName) -> Text {
   time = @isolated_at.get(point) else return "ERR not-isolated"
   blockers = @locks_on(point) + @isolated_after(time) + @inside_lines()
-  if not blockers.is_empty() { return "BLOCKED {blockers.size}\n{blockers.join("\n")}" }
+  if not blockers.is_empty() { return "BLOCKED {blockers.size} / {blockers.join(" / ")}" }
   @released.add(point)
   "GRANTED {@machine.name} {point.name}"
 }
@@ -1480,7 +1439,7 @@ fn Model.enter(edit self, worker: Worker) -> Text {
     lines.push("{word} {point.name}")
   }
 
-  if not lines.is_empty() { return "UNSAFE {lines.size}\n{lines.join("\n")}" }
+  if not lines.is_empty() { return "UNSAFE {lines.size} / {lines.join(" / ")}" }
   @now += 1
   if not @entered_at.has(worker) { @entered_at[worker] = @now }
   "OK"
@@ -1494,7 +1453,7 @@ fn Model.status(self) -> Text {
   live = PointName.all.filter(point => not @isolated_at.has(point))
   lines =
     @isolated_after(0) + live.map(point => "ENERGIZED {point.name}").sorted() + @inside_lines()
-  "OK {lines.size}\n{lines.join("\n")}"
+  "OK {lines.size} / {lines.join(" / ")}"
 }
 
 fn Model.worker_lines(self, worker: Worker) -> List<Text> {
@@ -1559,7 +1518,7 @@ fn check_listings(models: [Model]) {
 
   for worker in Worker.all {
     lines = models.flat_map(model => model.worker_lines(worker))
-    expect send("sue", "WORKER {worker.name}") == (["OK {lines.size}"] + lines).join("\n")
+    expect send("sue", "WORKER {worker.name}") == (["OK {lines.size}"] + lines).join(" / ")
   }
 }
 
@@ -1589,10 +1548,10 @@ test "the server agrees with a plain model of two machines" (actions: Actions) {
 // each of its requests has a connection of its own.
 fn check_piled_up(actions: [(MachineName, Action)]) {
   var models = MachineName.all.map(machine => Model { machine })
-  var owed = Map<Text, List<Text>>()  // The lines that each connection should be sent.
+  var owed = Map<Text, List<Text>>()  // The replies that each connection should be sent.
   with_two_machines(_ => {
     set_disk_fault(:slow(1s), optional: true)
-    var heard = Map<Text, Text>()
+    var heard = Map<Text, List<u8>>()
     for i, (machine, action) in actions {
       exchange = models[Int(machine)].act(action) else continue
       connection = if exchange.client == "sue" { "sue-{i}" } else { exchange.client }
@@ -1600,15 +1559,17 @@ fn check_piled_up(actions: [(MachineName, Action)]) {
         expect send(connection, "HELLO sue-secret-token") == "OK panel sue"
       }
 
-      owed.get_or_insert(connection, []).append(exchange.reply.lines().map(line => Text(line)))
+      owed.get_or_insert(connection, []).push(exchange.reply)
       early = write_bytes(connection, "{exchange.line}\n", 10ms)
-      heard.get_or_insert(connection, "").add(early.bytes().utf8_lossy())
+      heard.get_or_insert(connection, []).extend(early.bytes())
     }
 
-    for connection, lines in owed {
-      early = heard[connection].lines().map(line => Text(line))
-      late = if early.size < lines.size { hear(connection, lines.size - early.size) } else { [] }
-      expect early + late == lines
+    for connection, replies in owed {
+      expected = replies.join(" / ")
+      early = heard[connection]
+      still_owed = expected.count(" / ") + 1 - early.count(c => c == '\n')
+      late = if still_owed > 0 { hear_bytes(connection, still_owed) } else { [] }
+      expect with_slashes(early + late) == expected
     }
 
     check_listings(models)

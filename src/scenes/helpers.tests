@@ -48,6 +48,7 @@ pub fn refused_start(entries: Str, retired: Str = "") -> Text {
 }
 
 // ## Talking to it
+// What a client hears is written on one line, with a slash between its lines, as in README.md.
 
 pub fn sign_in(clients: [Text]) {
   for client in clients {
@@ -63,16 +64,16 @@ pub fn reconnect(clients: [Text]) {
 // Sends a line on the named connection, which stays open. Returns the reply, which is empty if
 // there wasn't one.
 pub fn send(connection: Str, line: Str) -> Text {
-  write_bytes(connection, "{line}\n", 10s).bytes().utf8_lossy().trim_end()
+  with_slashes(write_bytes(connection, "{line}\n", 10s).bytes())
 }
 
 pub fn report(lines: [(Str, Str)]) {
   for (station, line) in lines { expect send(station, line) == "OK" }
 }
 
-// Each row has a client, what it sends, and the reply with a slash between its lines.
+// Each row has a client, what it sends, and the reply.
 pub fn check_dialog(rows: [(Str, Str, Str)]) {
-  for (client, line, reply) in rows { expect send(client, line).replace("\n", " / ") == reply }
+  for (client, line, reply) in rows { expect send(client, line) == reply }
 }
 
 // Sends each client's line at about the same time, and returns the replies in the same order.
@@ -89,9 +90,16 @@ pub fn send_ahead(connection: Str, lines: [Text]) {
 }
 
 // Returns the next `count` lines that the connection is sent.
-pub fn hear(connection: Str, count: Int) -> List<Text> {
+pub fn hear(connection: Str, count: Int) -> Text { with_slashes(hear_bytes(connection, count)) }
+
+pub fn hear_bytes(connection: Str, count: Int) -> List<u8> {
   reply = write_bytes_until(connection, "", 5m, it => it.bytes().count(c => c == '\n') >= count)
-  reply.bytes().utf8_lossy().lines().map(line => Text(line))
+  copy reply.bytes()
+}
+
+pub fn with_slashes(heard: [u8]) -> Text {
+  expect not heard.has('/')  // Or it could pass for the end of a line.
+  heard.utf8_lossy().trim_suffix("\n").replace("\n", " / ")
 }
 
 // ## Faults
