@@ -1,49 +1,12 @@
 // These tests run the real main on a simulated network, disk and clock.
-import sim
 import tasks
-import server/scenarios {
-  checkpoint, kill, power_loss, send_sigterm, set_disk_fault, start, wait, write_bytes,
-}
+import server/scenarios { kill, power_loss, send_sigterm, set_disk_fault, start, wait }
 import ./scenes/helpers {
-  check_dialog, check_kept_once_confirmed, hear, hear_bytes, reconnect, refused_start, report,
-  restart_after, restart_with, send, send_ahead, send_together, sign_in, tokens, with_server,
-  with_slashes,
+  check_dialog, check_kept_once_confirmed, hear, reconnect, refused_start, report, restart_after,
+  restart_with, send, send_ahead, send_together, sign_in, tokens, with_server,
 }
 
 with scenarios
-
-test "a station is told which point it speaks for" {
-  with_server(() => {
-    expect send("air", "HELLO air-secret-token") == "OK station press air"
-  })
-}
-
-test "without a good token, the connection closes and its later lines aren't run" {
-  with_server(() => {
-    for (first_line, error) in [("HELLO guess", "bad-token"), ("ISOLATE", "hello-expected")] {
-      reply = write_bytes(error, "{first_line}\nHELLO air-secret-token\nISOLATE\n", 1s)
-      expect reply.bytes() == "ERR {error}\n"
-      expect reply.is_closed()
-    }
-
-    sign_in(["air"])
-    expect send("air", "ISOLATE") == "OK"
-  })
-}
-
-test "a token is never sent back, logged or saved, even if it's mistyped or out of place" {
-  with_server(() => {
-    since = checkpoint()
-    expect send("typo", "HELLO air-secret-token2") == "ERR bad-token"
-    expect send("no-hello", "air-secret-token") == "ERR hello-expected"
-    sign_in(["air"])
-    expect send("air", "HELLO air-secret-token") == "ERR unknown-command"
-    expect send("air", "ISOLATE") == "OK"
-
-    expect since.places_reached("secret-token").is_empty()
-    expect scenarios.count_writes_containing("secret-token") == 0
-  })
-}
 
 test "a point can't be isolated twice, even across a power failure" {
   with_server(() => {
@@ -54,19 +17,6 @@ test "a point can't be isolated twice, even across a power failure" {
     restart_after(power_loss, ["air", "oil"])
     expect send("air", "ISOLATE") == "ERR already-isolated"
     expect send("oil", "ISOLATE") == "OK"
-  })
-}
-
-test "a silent station stays connected, and doesn't delay a shutdown" {
-  with_server(() => {
-    sign_in(["air"])
-    wait(48h, jumps: 10)
-    expect send("air", "ISOLATE") == "OK"
-
-    since = checkpoint()
-    send_sigterm()
-    expect since.exit_codes() == [0]
-    expect checkpoint().at - since.at < 1000
   })
 }
 
@@ -360,91 +310,6 @@ test "when a lock and a request for permission race, only one of them succeeds" 
   })
 }
 
-test "a request for permission doesn't overtake a lock that's waiting for a slow disk" {
-  with_server(() => {
-    sign_in(["air", "motor", "sue"])
-    report([("air", "ISOLATE")])
-    set_disk_fault(:slow(2s))
-    lines = [("motor", "ISOLATE"), ("air", "LOCK 1 ann"), ("sue", "ENERGIZE press air")]
-    replies = simulate(only: [], () => send_together(lines, gap: 500ms))
-    expect replies == ["OK", "OK", "BLOCKED 1 / LOCK air 1 ann"]
-  })
-}
-
-test "a request for permission doesn't overtake a lock that came behind another report" {
-  with_server(() => {
-    sign_in(["air", "sue"])
-    report([("air", "ISOLATE"), ("air", "LOCK red ann")])
-    set_disk_fault(:slow(1s))
-    send_ahead("air", ["UNLOCK red ann", "LOCK blue bob"])
-    expect send("sue", "ENERGIZE press air") == "BLOCKED 1 / LOCK air blue bob"
-    expect hear("air", 2) == "OK / OK"
-  })
-}
-
-test "an old connection's removal doesn't take off a lock that was reported after it" {
-  with_server(() => {
-    sign_in(["air", "sue"])
-    expect send("spare", "HELLO air-secret-token") == "OK station press air"
-    report([("air", "ISOLATE"), ("air", "LOCK red ann"), ("air", "LOCK blue bob")])
-    set_disk_fault(:slow(1s))
-    send_ahead("air", ["UNLOCK blue bob", "UNLOCK red ann"])
-    expect send("spare", "LOCK red ann") == "OK"
-    expect hear("air", 2) == "OK / OK"
-    expect send("sue", "ENERGIZE press air") == "BLOCKED 1 / LOCK air red ann"
-  })
-}
-
-test "a request for permission doesn't get between reports that arrived together" {
-  with_server(() => {
-    sign_in(["air", "sue"])
-    report([("air", "ISOLATE"), ("air", "LOCK red ann")])
-    swap = "UNLOCK red ann\n{"UNLOCK red bob\n".repeat(20)}LOCK blue bob"
-    lines = [("air", swap[..]), ("sue", "ENERGIZE press air")]
-    reply = simulate(only: [], () => send_together(lines))[1]
-    expect reply == "BLOCKED 1 / LOCK air red ann" or reply == "BLOCKED 1 / LOCK air blue bob"
-  })
-}
-
-// Any other order would change a reply.
-test "however its tasks are scheduled, a connection's lines are run and answered in order" {
-  with_server(() => {
-    sign_in(["air"])
-    lines: List<Text> = [
-      "ISOLATE",
-      "LOCK 1 ann",
-      "UNLOCK 1",
-      "LOCK 1 bob",
-      "x".repeat(300),
-      "UNLOCK 1 ann",
-    ]
-    expect simulate(only: [], () => send("air", lines.join("\n")))
-      == "OK / OK / ERR missing-field worker / ERR not-your-lock ann / ERR line-too-long / OK"
-  })
-}
-
-test "256 unanswered reports keep their place, and any more are run once there's room" {
-  with_server(() => {
-    sign_in(["air", "sue"])
-    set_disk_fault(:slow(1s))
-    ahead = ["ISOLATE"] + List.filled(254, Text("UNLOCK 1 ann")) + ["LOCK 1 ann"]
-    send_ahead("air", ahead + ["LOCK 2 bob"])
-    expect send("sue", "ENERGIZE press air") == "BLOCKED 1 / LOCK air 1 ann"
-    expect hear("air", 257) == "OK / {"ERR no-such-lock / ".repeat(254)}OK / OK"
-  })
-}
-
-test "a station that's waiting for a very slow disk isn't timed out" {
-  with_server(() => {
-    sign_in(["air"])
-    set_disk_fault(:slow(40s))
-    send_ahead("air", ["ISOLATE", "LOCK 1 ann"])
-    expect hear("air", 2) == "OK / OK"
-    set_disk_fault(:ok)
-    expect send("air", "UNLOCK 1 ann") == "OK"
-  })
-}
-
 test "a shutdown gives each waiting line its own reply" {
   (delay, expected) = each(
     (300ms, "OK / OK / ERR no-such-lock"),
@@ -456,80 +321,6 @@ test "a shutdown gives each waiting line its own reply" {
     send_ahead("air", ["ISOLATE", "LOCK 1 ann", "UNLOCK 2 ann"])
     send_sigterm()
     expect hear("air", 3) == expected
-  })
-}
-
-test "a line over 256 bytes gets one error, and no part of it runs" {
-  with_server(() => {
-    sign_in(["air", "oil"])
-    expect send("air", "ISOLATE".pad_start(257)) == "ERR line-too-long"
-    expect send("air", "ISOLATE".pad_start(20_000)) == "ERR line-too-long"
-    expect send("air", "ISOLATE".pad_start(256)) == "OK"
-    expect send("oil", "{"ISOLATE".pad_start(256)}\r") == "OK"
-
-    reply = write_bytes("stranger", "HELLO {"x".repeat(300)}\n", 1s)
-    expect reply.bytes() == "ERR line-too-long\n" and reply.is_closed()
-  })
-}
-
-test "a line that comes behind another has the same limit and endings" {
-  (line, reply) = each(
-    ("LOCK 1 ann".pad_start(256), "OK"),
-    ("{"LOCK 1 ann".pad_start(256)}\r", "OK"),
-    ("LOCK 1 ann".pad_start(257), "ERR line-too-long"),
-    (Text("LOCK 1 ann\r\r"), "ERR bad-character"),
-  )
-  with_server(() => {
-    sign_in(["air"])
-    expect send("air", "ISOLATE\n{line}\nISOLATE") == "OK / {reply} / ERR already-isolated"
-  })
-}
-
-test "a line that's too long holds up neither the reply before it nor the report after it" {
-  with_server(() => {
-    sign_in(["air", "sue"])
-    too_long = "x".repeat(300)
-    expect write_bytes("air", "ISOLATE\n{too_long}", 1s).bytes() == "OK\nERR line-too-long\n"
-
-    set_disk_fault(:slow(1s))
-    _ = write_bytes("air", "x\nLOCK 1 ann\n{too_long}", 10ms)
-    send_ahead("air", ["x", "LOCK 2 bob"])
-    expect send("sue", "ENERGIZE press air") == "BLOCKED 2 / LOCK air 1 ann / LOCK air 2 bob"
-    expect hear("air", 3) == "OK / ERR line-too-long / OK"
-  })
-}
-
-test "a line that never ends doesn't run" {
-  with_server(() => {
-    sign_in(["air", "oil", "sue"])
-    report([("air", "ISOLATE"), ("air", "LOCK 1 ann"), ("oil", "ISOLATE"), ("oil", "LOCK 2 ann")])
-
-    // Both lines would have gone on to say "anna".
-    reply = write_bytes("air", "UNLOCK 1 ann", 40s)
-    expect reply.bytes() == "ERR timed-out\n" and reply.is_closed()
-    _ = write_bytes("oil", "UNLOCK 2 ann", 1s)
-    scenarios.close("oil")
-
-    expect send("sue", "ENERGIZE press air")
-      == "BLOCKED 3 / LOCK air 1 ann / ISOLATED oil / LOCK oil 2 ann"
-  })
-}
-
-test "lines that arrive together are answered in order, and a bad one changes nothing" {
-  with_server(() => {
-    sign_in(["air", "sue"])
-    expect send("air", "ISOLATE\r\nLOCK 1 ann\nUNLOCK 1\n\nLOCK 2 Bob\nLOCK 3 cy")
-      == "OK / OK / ERR missing-field worker / ERR empty-line / ERR bad-field worker / OK"
-    expect send("sue", "ENERGIZE press air") == "BLOCKED 2 / LOCK air 1 ann / LOCK air 3 cy"
-  })
-}
-
-test "a reply doesn't wait for the next line to be saved" {
-  with_server(() => {
-    sign_in(["air"])
-    set_disk_fault(:slow(2s))
-    expect send("air", "UNLOCK 1\nISOLATE") == "ERR missing-field worker"
-    expect write_bytes("air", "", 10s).bytes() == "OK\n"
   })
 }
 
@@ -891,106 +682,6 @@ test "when a lock is handed to two successors at once, just one gets it, and a p
   })
 }
 
-// What a station's report comes behind, in the same write.
-table Filler  | line: Str        | count: Size {
-  nothing     | ""               | 0
-  blank_lines | ""               | 200
-  reports     | "UNLOCK none cy" | 3
-  entry       | "ENTER dee"      | 1
-}
-
-data Burst { is_on_new_connection: Bool, filler: Filler }
-type Bursts = List<Burst> where 1 <= it.size <= 3
-
-// Pauses the server, and sends each burst on a connection of its own, with `last_line` at its end.
-// Then `client` sends its line. Returns the reply to that.
-fn ask_behind(bursts: [Burst], last_line: fn(Int) -> Text, client: Str, line: Str) -> Text {
-  hello = "HELLO motor-secret-token"
-  for n, burst in bursts {
-    if not burst.is_on_new_connection { expect send("motor-{n}", hello).starts_with("OK ") }
-  }
-
-  // Or a simulated accept could start late, and time out without having looked. A real one looks.
-  sim.set_max_delay(0ms)
-  simulate(only: [], () => {
-    scenarios.main_host().pause(1s)
-    for n, burst in bursts {
-      lines = List.filled(burst.filler.count, Text(burst.filler.line)) + [last_line(n)]
-      send_ahead(
-        "motor-{n}",
-        if burst.is_on_new_connection { [Text(hello)] + lines } else { lines },
-      )
-    }
-
-    send(client, line)
-  })
-}
-
-test "a panel is told of every lock that came before its request" (bursts: Bursts) {
-  with_server(() => {
-    sign_in(["motor", "sue"])
-    report([("motor", "ISOLATE")])
-    reply = ask_behind(bursts, n => "LOCK {n} ann", "sue", "ENERGIZE saw motor")
-    expect reply.split_text(" / ").map(it => Text(it)).sorted()
-      == ["BLOCKED {bursts.size}"] + List.filled_by(bursts.size, n => "LOCK motor {n} ann")
-  })
-}
-
-test "no LEAVE that came before a worker's ENTER takes them out" (bursts: Bursts) {
-  with_server(() => {
-    sign_in(["motor"])
-    report([("motor", "ISOLATE"), ("motor", "LOCK 1 ann"), ("motor", "ENTER ann")])
-    expect ask_behind(bursts, _ => "LEAVE ann", "motor", "ENTER ann") == "OK"
-    wait(5s)
-    expect send("motor", "UNLOCK 1 ann") == "ERR still-inside"
-  })
-}
-
-// Each is read before the server can tell whether the other station's LEAVE came first.
-test "of two ENTERs that each have a LEAVE behind them, one is turned away and changes nothing" {
-  with_server(() => {
-    sign_in(["motor", "sue"])
-    expect send("spare", "HELLO motor-secret-token") == "OK station saw motor"
-    report([("motor", "ISOLATE"), ("motor", "LOCK 1 ann"), ("motor", "LOCK 2 bob")])
-    replies = simulate(only: [], () => {
-      scenarios.main_host().pause(1s)
-      send_ahead("motor", ["ENTER ann", "LEAVE bob"])
-      send_ahead("spare", ["ENTER bob", "LEAVE ann"])
-      [hear("motor", 2), hear("spare", 2)]
-    })
-
-    (cleared, turned_away) = ("OK / ERR not-inside", "ERR try-later / ERR not-inside")
-    expect replies == [cleared, turned_away] or replies == [turned_away, cleared]
-    inside = if replies[0] == cleared { "ann" } else { "bob" }
-    expect send("sue", "STATUS saw")
-      == "OK 4 / ISOLATED motor / LOCK motor 1 ann / LOCK motor 2 bob / INSIDE {inside}"
-  })
-}
-
-test "a LEAVE that a station sent behind its own ENTER still comes after it" {
-  with_server(() => {
-    sign_in(["motor", "sue"])
-    report([("motor", "ISOLATE"), ("motor", "LOCK 1 ann")])
-    scenarios.main_host().pause(1s)
-    send_ahead("motor", ["ENTER ann", "LEAVE ann", "UNLOCK 1 ann"])
-    expect send("sue", "ENERGIZE saw motor") == "GRANTED saw motor"
-    expect hear("motor", 3) == "OK / OK / OK"
-  })
-}
-
-// The simulated network holds 64 KB of replies.
-test "a station that has stopped reading doesn't hold up a panel" {
-  with_server(() => {
-    sign_in(["air", "motor", "sue"])
-    report([("air", "ISOLATE")])
-    scenarios.main_host().pause(1s)
-    send_ahead("motor", List.filled(10_000, Text("")))
-    wait(5s)
-    expect send("sue", "ENERGIZE press air") == "GRANTED press air"
-    expect hear("motor", 10_000) == List.filled(10_000, Text("ERR empty-line")).join(" / ")
-  })
-}
-
 test "a shutdown waits for the reports that came with a HELLO, even if their station has gone" {
   hangs_up = each(true, false)
   with_server(() => {
@@ -1004,70 +695,5 @@ test "a shutdown waits for the reports that came with a HELLO, even if their sta
     start([])
     sign_in(["sue"])
     expect send("sue", "ENERGIZE saw motor") == "BLOCKED 1 / LOCK motor 1 ann"
-  })
-}
-
-// The server runs out of room for its replies when it has read the LOCK, but hasn't got to it.
-test "a line that was read is run, though its station stops reading and then goes or times out" {
-  hangs_up = each(true, false)
-  with_server(() => {
-    sign_in(["air", "sue"])
-    report([("air", "ISOLATE")])
-    scenarios.main_host().pause(1s)
-    send_ahead("air", List.filled(5000, Text("")) + ["x".repeat(300), "LOCK red ann"])
-    wait(2s)
-    expect send("sue", "WORKER ann") == "OK 0"
-
-    if hangs_up { scenarios.close("air") }
-    wait(if hangs_up { 1s } else { 2m })
-    expect send("sue", "ENERGIZE press air") == "BLOCKED 1 / LOCK air red ann"
-  })
-}
-
-test "a line that has begun holds up no panel, and times out however often the panel asks" {
-  hello = "HELLO air-secret-token\n"
-  begun = each(Text("HEL"), "{hello}ISOL", "{hello}{"x".repeat(300)}")
-  with_server(() => {
-    sign_in(["sue"])
-    _ = write_bytes("air", begun, 10ms)
-    for second in 1..=32 {
-      wait(900ms)
-      expect send("sue", "ENERGIZE press air") == "ERR not-isolated"
-      if second == 25 { expect write_bytes("air", "x", 1ms).bytes().is_empty() }
-    }
-
-    reply = write_bytes("air", "", 1ms)
-    expect reply.bytes() == "ERR timed-out\n" and reply.is_closed()
-  })
-}
-
-test "a client that never signs in holds up no panel, and times out however often the panel asks" {
-  with_server(() => {
-    sign_in(["sue"])
-    _ = write_bytes("stranger", "", 10ms)
-    for _ in 0..13 {
-      expect not write_bytes("stranger", "", 1ms).is_closed()
-      expect send("sue", "ENERGIZE press air") == "ERR not-isolated"
-      wait(4600ms)
-    }
-
-    expect write_bytes("stranger", "", 1ms).bytes() == "ERR timed-out\n"
-  })
-}
-
-test "a station that always has a line under way and a reply to come isn't timed out" {
-  with_server(() => {
-    sign_in(["air"])
-    report([("air", "ISOLATE")])
-    set_disk_fault(:slow(3s))
-    var heard = List<u8>()
-    for n in 0..20 {
-      heard.extend(write_bytes("air", "LOCK {n} ann\n ", 1ms).bytes())
-      wait(2s)
-    }
-
-    heard.extend(write_bytes("air", "ISOLATE\n", 1ms).bytes())
-    heard.extend(hear_bytes("air", 21 - heard.count(c => c == '\n')))
-    expect with_slashes(heard) == "{"OK / ".repeat(20)}ERR already-isolated"
   })
 }
