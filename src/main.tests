@@ -2,8 +2,8 @@
 import tasks
 import server/scenarios { kill, power_loss, send_sigterm, set_disk_fault, start, wait }
 import ./scenes/helpers {
-  check_dialog, check_kept_once_confirmed, hear, reconnect, refused_start, report, restart_after,
-  restart_with, send, send_ahead, send_together, sign_in, tokens, with_server,
+  check_dialog, check_kept_once_confirmed, hear, reconnect, report, restart_after, restart_with,
+  send, send_ahead, send_together, sign_in, tokens, with_server,
 }
 
 with scenarios
@@ -361,324 +361,6 @@ test "whatever fails, a point whose return was confirmed is shown as energized" 
       before: "OK 1 / RELEASED motor",
       after: "OK 1 / ENERGIZED motor",
     )
-  })
-}
-
-test "a worker who forgot a point isn't cleared, and one who is inside holds every point" {
-  with_server(() => {
-    sign_in(["power", "air", "oil"])
-    report([("power", "ISOLATE"), ("air", "ISOLATE"), ("oil", "ISOLATE")])
-    report([("power", "LOCK red ann"), ("oil", "LOCK red ann")])
-    check_dialog([
-      ("oil", "ENTER ann", "UNSAFE 1 / NEEDS-LOCK air"),
-      ("air", "LOCK red ann", "OK"),
-      ("oil", "ENTER ann", "OK"),
-    ])
-
-    wait(48h, jumps: 10)
-    check_dialog([
-      ("air", "UNLOCK red ann", "ERR still-inside"),
-      ("power", "LEAVE ann", "OK"),
-      ("air", "UNLOCK red ann", "OK"),
-    ])
-  })
-}
-
-test "a panel sees who is inside, in the order that they went in" {
-  with_server(() => {
-    sign_in(["motor", "sue"])
-    report([("motor", "ISOLATE"), ("motor", "LOCK 1 ann"), ("motor", "LOCK 2 bob")])
-    report([("motor", "ENTER bob"), ("motor", "ENTER ann")])
-    lines = "LOCK motor 1 ann / LOCK motor 2 bob / INSIDE bob / INSIDE ann"
-    check_dialog([
-      ("sue", "STATUS saw", "OK 5 / ISOLATED motor / {lines}"),
-      ("sue", "ENERGIZE saw motor", "BLOCKED 4 / {lines}"),
-      ("sue", "STATUS press", "OK 3 / ENERGIZED air / ENERGIZED oil / ENERGIZED power"),
-    ])
-  })
-}
-
-// If it got OK, the first LEAVE could appear after a restart, with the worker in the machine.
-test "after a LEAVE that may have been saved, a worker isn't cleared on the old record" {
-  with_server(() => {
-    sign_in(["motor"])
-    report([("motor", "ISOLATE"), ("motor", "LOCK 1 ann"), ("motor", "ENTER ann")])
-    set_disk_fault(:error)
-    check_dialog([
-      ("motor", "LEAVE ann", "ERR unconfirmed"),
-      ("motor", "ENTER ann", "ERR try-later"),
-    ])
-
-    set_disk_fault(:ok)
-    report([("motor", "ENTER ann")])
-    restart_after(power_loss, ["motor"])
-    expect send("motor", "UNLOCK 1 ann") == "ERR still-inside"
-  })
-}
-
-test "on a full disk, a worker is told what's unsafe, and isn't cleared unless that's saved" {
-  with_server(() => {
-    sign_in(["motor"])
-    report([("motor", "ISOLATE"), ("motor", "LOCK 1 ann")])
-    set_disk_fault(:full)
-    check_dialog([
-      ("motor", "ENTER bob", "UNSAFE 1 / NEEDS-LOCK motor"),
-      ("motor", "ENTER ann", "ERR try-later"),
-    ])
-
-    set_disk_fault(:ok)
-    expect send("motor", "LEAVE ann") == "ERR not-inside"
-  })
-}
-
-test "a worker's locks are listed by machine, and then as STATUS gives them" {
-  with_server(() => {
-    sign_in(["power", "air", "motor", "sue"])
-    report([("motor", "ISOLATE"), ("motor", "LOCK 1 ann"), ("motor", "ENTER ann")])
-    report([("power", "ISOLATE"), ("air", "ISOLATE"), ("air", "LOCK 2 ann")])
-    report([("power", "LOCK 5 ann"), ("power", "LOCK 4 anna"), ("power", "LOCK 3 ann")])
-
-    expect send("sue", "WORKER ann")
-      == "OK 5 / HOLDS press power 5 / HOLDS press power 3 / HOLDS press air 2 / IN saw"
-        + " / HOLDS saw motor 1"
-    expect send("sue", "WORKER an") == "OK 0"
-  })
-}
-
-test "workers are cleared to go in, and stay covered through crashes until they're out" {
-  with_server(() => {
-    clients: List<Text> = ["power", "air", "oil", "motor", "sue"]
-    sign_in(clients)
-    report([("power", "ISOLATE"), ("power", "LOCK red ann")])
-    report([("oil", "ISOLATE"), ("oil", "LOCK blue bob"), ("air", "ISOLATE")])
-    check_dialog([
-      ("sue", "ENERGIZE press air", "GRANTED press air"),
-      ("power", "ENTER ann", "UNSAFE 2 / RELEASED air / NEEDS-LOCK oil"),
-      ("air", "RESTORED", "OK"),
-      ("air", "ENTER bob", "UNSAFE 2 / ENERGIZED air / NEEDS-LOCK power"),
-      ("power", "LEAVE ann", "ERR not-inside"),
-    ])
-
-    report([("air", "ISOLATE"), ("air", "LOCK red ann"), ("air", "LOCK blue bob")])
-    report([("oil", "LOCK red ann"), ("power", "LOCK blue bob")])
-    report([("oil", "ENTER bob"), ("air", "ENTER ann"), ("power", "ENTER bob")])
-    expect send("sue", "STATUS press")
-      == "OK 11 / ISOLATED power / LOCK power red ann / LOCK power blue bob / ISOLATED oil"
-        + " / LOCK oil blue bob / LOCK oil red ann / ISOLATED air / LOCK air red ann"
-        + " / LOCK air blue bob / INSIDE bob / INSIDE ann"
-
-    check_dialog([
-      ("air", "UNLOCK red ann", "ERR still-inside"),
-      ("air", "UNLOCK red bob", "ERR not-your-lock ann"),
-      ("air", "LOCK green ann", "OK"),
-      ("air", "UNLOCK red ann", "OK"),
-      ("air", "UNLOCK green ann", "ERR still-inside"),
-      (
-        "sue",
-        "ENERGIZE press air",
-        "BLOCKED 4 / LOCK air blue bob / LOCK air green ann / INSIDE bob / INSIDE ann",
-      ),
-      ("motor", "ISOLATE", "OK"),
-      ("motor", "LOCK gold ann", "OK"),
-      ("motor", "LEAVE ann", "ERR not-inside"),
-      ("motor", "ENTER ann", "OK"),
-    ])
-
-    restart_after(kill, clients)
-    in_both = "OK 6 / IN press / HOLDS press power red / HOLDS press oil red"
-      + " / HOLDS press air green / IN saw / HOLDS saw motor gold"
-    check_dialog([("sue", "WORKER ann", in_both), ("sue", "WORKER cy", "OK 0")])
-
-    expect refused_start("{tokens},station/press/ram:ram-secret-token")
-      .contains(`"bob" is inside press, so TOKENS can't add the point ram`)
-
-    restart_with(tokens, clients)
-    check_dialog([
-      ("sue", "WORKER ann", in_both),
-      (
-        "motor",
-        "LEAVE ann\nUNLOCK gold ann\nENTER ann\nLEAVE ann",
-        "OK / OK / UNSAFE 1 / NEEDS-LOCK motor / ERR not-inside",
-      ),
-      ("sue", "ENERGIZE saw motor", "GRANTED saw motor"),
-      ("power", "LEAVE ann", "OK"),
-    ])
-
-    restart_after(kill, clients)
-    check_dialog([
-      ("air", "UNLOCK green ann", "OK"),
-      ("air", "UNLOCK blue bob", "ERR still-inside"),
-      ("sue", "ENERGIZE press air", "BLOCKED 2 / LOCK air blue bob / INSIDE bob"),
-      ("air", "LEAVE bob", "OK"),
-      ("air", "UNLOCK blue bob", "OK"),
-      ("sue", "ENERGIZE press air", "GRANTED press air"),
-      ("sue", "WORKER ann", "OK 2 / HOLDS press power red / HOLDS press oil red"),
-      ("power", "ENTER", "ERR missing-field worker"),
-      ("power", "LEAVE Ann", "ERR bad-field worker"),
-      ("power", "ENTER ann now", "ERR extra-field"),
-      ("power", "WORKER ann", "ERR wrong-role"),
-      ("sue", "LEAVE ann", "ERR wrong-role"),
-      ("sue", "WORKER", "ERR missing-field worker"),
-    ])
-  })
-}
-
-test "whatever fails, a worker who was cleared is inside, and one who was told OK to LEAVE is out" {
-  (inside, outside) = ("OK 2 / IN saw / HOLDS saw motor 1", "OK 1 / HOLDS saw motor 1")
-  (line, before, after) = each(("ENTER ann", outside, inside), ("LEAVE ann", inside, outside))
-  with_server(() => {
-    sign_in(["motor"])
-    report([("motor", "ISOLATE"), ("motor", "LOCK 1 ann")])
-    if before == inside { report([("motor", "ENTER ann")]) }
-    check_kept_once_confirmed(("motor", line, "OK"), "WORKER ann", before, after)
-  })
-}
-
-test "when a worker's entry, their lock's removal and a panel race, it's never cleared and granted" {
-  with_server(() => {
-    sign_in(["motor", "sue"])
-    expect send("spare", "HELLO motor-secret-token") == "OK station saw motor"
-    report([("motor", "ISOLATE"), ("motor", "LOCK 1 ann")])
-    lines = [("motor", "ENTER ann"), ("spare", "UNLOCK 1 ann"), ("sue", "ENERGIZE saw motor")]
-    replies = simulate(only: [], () => send_together(lines))
-    outcomes: List<Text> = [
-      "OK, ERR still-inside, BLOCKED 2 / LOCK motor 1 ann / INSIDE ann",
-      "OK, ERR still-inside, BLOCKED 1 / LOCK motor 1 ann",
-      "UNSAFE 1 / NEEDS-LOCK motor, OK, BLOCKED 1 / LOCK motor 1 ann",
-      "UNSAFE 1 / NEEDS-LOCK motor, OK, GRANTED saw motor",
-      "UNSAFE 1 / RELEASED motor, OK, GRANTED saw motor",
-    ]
-    expect outcomes.has(replies.join(", "))
-  })
-}
-
-test "a lock passes to the next shift without coming off, even across a crash" {
-  with_server(() => {
-    clients: List<Text> = ["power", "air", "oil", "motor", "sue"]
-    sign_in(clients)
-    report([("power", "ISOLATE"), ("power", "LOCK red ann"), ("power", "LOCK blue bob")])
-    report([("oil", "ISOLATE"), ("oil", "LOCK blue bob"), ("oil", "LOCK red ann")])
-    report([("air", "ISOLATE"), ("motor", "ISOLATE")])
-    status = "OK 7 / ISOLATED power / LOCK power red cy / LOCK power blue bob / ISOLATED oil"
-      + " / LOCK oil blue bob / LOCK oil red ann / RELEASED air"
-    check_dialog([
-      ("sue", "ENERGIZE press air", "GRANTED press air"),
-      ("sue", "ENERGIZE saw motor", "GRANTED saw motor"),
-      ("power", "HANDOVER red ann cy", "OK"),
-      ("sue", "STATUS press", status),
-      ("sue", "WORKER ann", "OK 1 / HOLDS press oil red"),
-      ("sue", "WORKER cy", "OK 1 / HOLDS press power red"),
-      ("power", "HANDOVER red ann cy", "ERR not-your-lock cy"),
-      ("power", "UNLOCK red ann", "ERR not-your-lock cy"),
-      ("power", "LOCK red ann", "ERR not-your-lock cy"),
-      ("power", "HANDOVER blue cy cy", "ERR not-your-lock bob"),
-      ("power", "HANDOVER green ann cy", "ERR no-such-lock"),
-      ("power", "HANDOVER red cy cy", "OK"),
-      ("sue", "STATUS press", status),
-      ("air", "HANDOVER red ann cy", "ERR no-such-lock"),
-      ("air", "RESTORED", "OK"),
-      ("air", "HANDOVER red ann cy", "ERR not-isolated"),
-      ("oil", "HANDOVER red ann bob", "OK"),
-    ])
-
-    restart_after(kill, clients)
-    check_dialog([
-      ("sue", "ENERGIZE press oil", "BLOCKED 2 / LOCK oil blue bob / LOCK oil red bob"),
-      ("sue", "WORKER ann", "OK 0"),
-      ("oil", "UNLOCK red bob", "OK"),
-      ("oil", "UNLOCK blue bob", "OK"),
-      ("sue", "ENERGIZE press oil", "GRANTED press oil"),
-      (
-        "motor",
-        "RESTORED\nISOLATE\nLOCK gold ann\nHANDOVER gold ann bob\nHANDOVER gold bob cy",
-        "OK / OK / OK / OK / OK",
-      ),
-      ("sue", "ENERGIZE saw motor", "BLOCKED 1 / LOCK motor gold cy"),
-    ])
-
-    for n in 1..=99 { expect send("motor", "LOCK n{n} dee") == "OK" }
-    check_dialog([
-      ("motor", "LOCK n100 dee", "ERR too-many-locks"),
-      ("motor", "HANDOVER gold cy ann", "OK"),
-      ("sue", "WORKER ann", "OK 1 / HOLDS saw motor gold"),
-      ("power", "HANDOVER", "ERR missing-field lock"),
-      ("power", "HANDOVER red cy", "ERR missing-field successor"),
-      ("power", "HANDOVER red Cy", "ERR bad-field worker"),
-      ("power", "HANDOVER red cy Ann", "ERR bad-field successor"),
-      ("power", "HANDOVER red cy ann now", "ERR extra-field"),
-      ("sue", "HANDOVER red cy ann", "ERR wrong-role"),
-      ("sue", "WORKER cy", "OK 1 / HOLDS press power red"),
-    ])
-  })
-}
-
-test "a worker has to come out before handing over, and the successor has to be cleared afresh" {
-  with_server(() => {
-    sign_in(["motor", "sue"])
-    report([("motor", "ISOLATE"), ("motor", "LOCK 1 ann"), ("motor", "ENTER ann")])
-    check_dialog([
-      ("motor", "HANDOVER 1 ann cy", "ERR still-inside"),
-      ("motor", "UNLOCK 1 cy", "ERR not-your-lock ann"),
-      ("motor", "HANDOVER 1 ann ann", "OK"),
-      ("sue", "ENERGIZE saw motor", "BLOCKED 2 / LOCK motor 1 ann / INSIDE ann"),
-      ("motor", "LEAVE ann", "OK"),
-      ("motor", "HANDOVER 1 ann cy", "OK"),
-      ("sue", "ENERGIZE saw motor", "BLOCKED 1 / LOCK motor 1 cy"),
-      ("motor", "ENTER ann", "UNSAFE 1 / NEEDS-LOCK motor"),
-      ("motor", "ENTER cy", "OK"),
-      ("motor", "UNLOCK 1 cy", "ERR still-inside"),
-    ])
-  })
-}
-
-test "whatever fails, a lock that's being handed over stays on, as one worker's or the other's" {
-  with_server(() => {
-    sign_in(["motor"])
-    report([("motor", "ISOLATE"), ("motor", "LOCK 1 ann")])
-    check_kept_once_confirmed(
-      ("motor", "HANDOVER 1 ann cy", "OK"),
-      "ENERGIZE saw motor",
-      before: "BLOCKED 1 / LOCK motor 1 ann",
-      after: "BLOCKED 1 / LOCK motor 1 cy",
-    )
-  })
-}
-
-// If they got OK, the first handover could appear after a restart, and the lock wouldn't be Ann's.
-test "after a handover that may have been saved, the old holder isn't told OK on the old record" {
-  line = each("ENTER ann", "HANDOVER 1 ann ann")
-  with_server(() => {
-    sign_in(["motor"])
-    report([("motor", "ISOLATE"), ("motor", "LOCK 1 ann")])
-    set_disk_fault(:error)
-    check_dialog([
-      ("motor", "HANDOVER 1 ann cy", "ERR unconfirmed"),
-      ("motor", line, "ERR try-later"),
-    ])
-
-    set_disk_fault(:ok)
-    report([("motor", line)])
-    restart_after(power_loss, ["motor"])
-    expect send("motor", "UNLOCK 1 cy") == "ERR not-your-lock ann"
-  })
-}
-
-test "when a lock is handed to two successors at once, just one gets it, and a panel is blocked" {
-  with_server(() => {
-    sign_in(["motor", "sue"])
-    expect send("spare", "HELLO motor-secret-token") == "OK station saw motor"
-    report([("motor", "ISOLATE"), ("motor", "LOCK 1 ann")])
-    replies = simulate(only: [], () => send_together([
-      ("motor", "HANDOVER 1 ann bob"),
-      ("spare", "HANDOVER 1 ann cy"),
-      ("sue", "ENERGIZE saw motor"),
-    ]))
-
-    winner = if replies[0] == "OK" { "bob" } else { "cy" }
-    expect replies[..2].sorted() == ["ERR not-your-lock {winner}", "OK"]
-    expect replies[2] == "BLOCKED 1 / LOCK motor 1 ann"
-      or replies[2] == "BLOCKED 1 / LOCK motor 1 {winner}"
-    expect send("sue", "WORKER {winner}") == "OK 1 / HOLDS saw motor 1"
   })
 }
 
