@@ -27,7 +27,7 @@ pub fn serve(roster: Roster) {
   }
 
   while inbox.next_request() is some((number, turn)) {
-    reply = if turn is some(request) { reply_to(roster, request) } else { "ERR try-later" }
+    reply = if turn is some(request) { reply_to(roster, request) } else { replies.try_later }
     Inbox.answer(number, reply)
   }
 }
@@ -89,7 +89,7 @@ fn answer(roster: Roster, request: Request) -> Text {
   match request {
     :from_station(station, message) => {
       save_report(station, message, roster)
-      "OK"
+      replies.ok
     }
     :from_panel(:machines) => replies.for_machines(roster.machines())
     :from_panel(:status(name)) =>
@@ -98,7 +98,7 @@ fn answer(roster: Roster, request: Request) -> Text {
     :from_panel(:energize(name, point)) => {
       if not points_of(roster, name).has(point) { fail Refusal.no_such_point }
       save_grant(name, point)
-      "GRANTED {name} {point}"
+      replies.for_grant(name, point)
     }
   }
 }

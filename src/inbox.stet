@@ -8,6 +8,7 @@ import server/listener
 import ./arrival as arrivals { Arrival }
 import ./desk { Request }
 import ./door
+import ./replies
 import ./roll { Call, Roll, Seat }
 
 pub shared port Inbox = Requests { add, start_next, answer, is_answered, remove }
@@ -233,8 +234,8 @@ pub fn Ticket.redeem(take self) -> Text {
   }
 
   match Inbox.remove(@number) else panic("only a ticket removes its line") {
-    :waiting(_) => "ERR try-later"
-    :started(_) => "ERR unconfirmed"
+    :waiting(_) => replies.try_later
+    :started(_) => replies.unconfirmed
     :answered(reply) => reply
   }
 }

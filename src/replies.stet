@@ -7,6 +7,22 @@ import ./roster { Client }
 import ./state { State }
 import ./wording
 
+pub const ok = "OK"
+
+// The line had no effect, and can be sent again.
+pub const try_later = "ERR try-later"
+
+// The line may or may not have been saved.
+pub const unconfirmed = "ERR unconfirmed"
+
+pub const hello_expected = "ERR hello-expected"
+pub const bad_token = "ERR bad-token"
+pub const line_too_long = "ERR line-too-long"
+pub const unfinished_line = "ERR unfinished-line"
+pub const timed_out = "ERR timed-out"
+
+pub fn for_grant(machine: Name, point: Name) -> Text { "GRANTED {machine} {point}" }
+
 pub fn for_sign_in(client: Client) -> Text {
   match client {
     :station(station) => "OK station {station.machine} {station.point}"
@@ -57,7 +73,7 @@ pub fn for_refusal(refusal: Refusal) -> Text {
 pub fn for_failure(failure: error.Error) -> Text {
   claim result.starts_with("ERR ")
 
-  if failure.had_no_effect() { "ERR try-later" } else { "ERR unconfirmed" }
+  if failure.had_no_effect() { try_later } else { unconfirmed }
 }
 
 // ## Listings

@@ -62,7 +62,7 @@ fn handle_connection(edit connection: listener.Connection, roster: Roster) {
   converse(edit connection, roster) catch reason {
     // A line that was cut off mustn't run, since the start of one name can be another name.
     if reason is not :closed or connection.buffered_size() == 0 { fail reason }
-    connection.send("ERR unfinished-line\n")
+    connection.send("{replies.unfinished_line}\n")
   }
 }
 
@@ -157,7 +157,7 @@ fn read_next_line(
   claim before Ticket.redeem(ticket) { is_next(old owed, ticket) }
 
   line = wait_for_line(edit connection, seat, owed) catch :too_long {
-    owed.push_back(inbox.refuse("ERR line-too-long"))
+    owed.push_back(inbox.refuse(replies.line_too_long))
     return skip_long_line(edit connection, seat, edit owed)
   }
 
@@ -331,14 +331,14 @@ fn sign_in(edit connection: listener.Connection, seat: Seat, roster: Roster) -> 
 
   line = first_line(edit connection, seat).utf8_lossy()
   token = line.strip_prefix("HELLO ") else {
-    connection.send("ERR hello-expected\n")
+    connection.send("{replies.hello_expected}\n")
     return none
   }
 
   match auth_throttle.verify_token_text(connection.socket, token, roster.tokens) {
     :valid(name) => return roster.client(name)
-    :invalid => connection.send("ERR bad-token\n")
-    :try_later => connection.send("ERR try-later\n")
+    :invalid => connection.send("{replies.bad_token}\n")
+    :try_later => connection.send("{replies.try_later}\n")
   }
 
   none
@@ -401,9 +401,9 @@ fn parse_request(client: Client, line: [u8]) -> desk.Request {
 fn send_goodbye(socket: net.Conn, reason: listener.EndReason) {
   door.strike_off(socket.id())
   match reason {
-    :full => _ = Net.write(socket, "ERR try-later\n")
-    :idle => _ = Net.write(socket, "ERR timed-out\n")
-    :too_long => _ = Net.write(socket, "ERR line-too-long\n")
+    :full => _ = Net.write(socket, "{replies.try_later}\n")
+    :idle => _ = Net.write(socket, "{replies.timed_out}\n")
+    :too_long => _ = Net.write(socket, "{replies.line_too_long}\n")
     :draining | :stopped(_) | :closed | :aborted => {}
   }
 }
