@@ -20,15 +20,18 @@ pub type Request = from_station(Station, StationMessage) | from_panel(PanelMessa
 pub fn serve(roster: Roster) {
   // Each request gets the reply that was worked out for it.
   claim before Inbox.answer(number, reply) {
-    last inbox.next_request returned some((asker, turn)) and asker == number and match turn {
-      some(request) => last reply_to(_, request) returned answer and answer == reply
-      none => reply == "ERR try-later"
-    }
+    last inbox.next_request returned some(turn)
+      and turn.number == number
+      and if turn.may_run {
+        last reply_to(_, turn.arrival.request) returned answer and answer == reply
+      } else {
+        reply == "ERR try-later"
+      }
   }
 
-  while inbox.next_request() is some((number, turn)) {
-    reply = if turn is some(request) { reply_to(roster, request) } else { replies.try_later }
-    Inbox.answer(number, reply)
+  while inbox.next_request() is some(turn) {
+    reply = if turn.may_run { reply_to(roster, turn.arrival.request) } else { replies.try_later }
+    Inbox.answer(turn.number, reply)
   }
 }
 

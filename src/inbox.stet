@@ -1,6 +1,7 @@
-// The requests that are waiting for the desk, in the order that they were read, and its replies to
-// them. Unlike with server/mailbox, a connection can add a request while its last one is still
-// waiting, so a request that arrived later can't get ahead of it.
+// The requests that are waiting for the desk, and its replies to them. They go in the order that
+// they were read, except that an ENTER or an ENERGIZE lets the reports that it waits for go first.
+// Unlike with server/mailbox, a connection can add a request while its last one is still waiting,
+// so each takes its place as soon as it's read.
 must only panic explicitly
 
 import tasks
@@ -47,33 +48,37 @@ pub fn Requests.add(edit self, take stage: Stage) -> Size {
   number
 }
 
-// Starts the request whose turn it is, and returns it with its number. An ENTER or an ENERGIZE has
-// its turn after the reports that it waits for, once its roll call has finished. It's returned
-// without its request if it has to be turned away.
-pub fn Requests.start_next(edit self, finished: Call, is_closing: Bool) -> (Size, Request?)? {
+// A request whose turn has come. It's turned away unless it may run.
+pub data Turn { number: Size, arrival: Arrival, may_run: Bool = true }
+
+// Starts the request whose turn it is. An ENTER or an ENERGIZE has its turn after the reports that
+// it waits for, once its roll call has finished.
+pub fn Requests.start_next(edit self, finished: Call, is_closing: Bool) -> Turn? {
   spec was = old self
 
   // It starts one request that was waiting, as it was added, and won't start it again.
-  claim if result is some((number, request)) {
-    was.waiting(number) is some(arrival)
-      and @stages.get(number) == some(:started(arrival.sender))
-      and (request == arrival.request or (request is none and arrival.call is not none))
+  claim if result is some(turn) {
+    was.waiting(turn.number) == turn.arrival
+      and @stages.get(turn.number) == some(:started(turn.arrival.sender))
   }
 
-  claim every n: Size {
-    (result is some((number, _)) and n == number) or @stages.get(n) == was.stages.get(n)
-  }
+  claim every n: Size { result?.number == n or @stages.get(n) == was.stages.get(n) }
+
+  // Only a request for permission is ever turned away.
+  claim if result is some(turn) { turn.may_run or turn.arrival.call is not none }
 
   // A connection's requests keep their order.
-  claim if result is some((number, _)) { was.is_first_from_its_sender(number) }
+  claim if result is some(turn) { was.is_first_from_its_sender(turn.number) }
 
   // Nobody gets permission while a report that may have come first is unread, or is still waiting.
-  claim if result is some((number, some(_))) { was.is_behind_earlier_reports(number, finished) }
+  claim if result is some(turn) and turn.may_run {
+    was.is_behind_earlier_reports(turn.number, finished)
+  }
 
   // Unless it asks for permission, the oldest request goes first.
   claim every n: Size {
     if was.is_oldest(n) and was.waiting(n) is some(arrival) and arrival.call is none {
-      result == some((n, some(arrival.request)))
+      result == Turn { number: n, arrival, may_run: true }
     }
   }
 
@@ -85,7 +90,7 @@ pub fn Requests.start_next(edit self, finished: Call, is_closing: Bool) -> (Size
   while @oldest < @count and @stages.get(@oldest) is not some(:waiting(_)) { @oldest += 1 }
   turn = try @choose(finished, is_closing)
   @stages[turn.number] = :started(turn.arrival.sender)
-  (turn.number, if turn.may_run { turn.arrival.request } else { none })
+  turn
 }
 
 spec fn Requests.waiting(self, number: Size) -> Arrival? {
@@ -115,8 +120,6 @@ spec fn Requests.is_behind_earlier_reports(self, number: Size, finished: Call) -
     }
   }
 }
-
-data Turn { number: Size, arrival: Arrival, may_run: Bool = true }
 
 // It begins at the oldest request, and follows what each is waiting for.
 fn Requests.choose(self, finished: Call, is_closing: Bool) -> Turn? {
@@ -241,7 +244,7 @@ pub fn Ticket.redeem(take self) -> Text {
 }
 
 // Waits for what start_next returns, or returns none once this task is canceled.
-pub fn next_request() -> (Size, Request?)? {
+pub fn next_request() -> Turn? {
   claim result is none or (last Inbox.start_next returned started and started == result)
   claim before Inbox.start_next(given, _) {
     last Roll.last_finished returned call and call == given
