@@ -15,11 +15,10 @@ import ./talk
 
 // The machines only change by a station's report or a panel's request, whose rules are proved. The
 // known points only change at startup.
-claim never uses saved_state.Database.change except [desk.save_report, desk.save_grant, save_points]
+claim never uses saved_state.Database.change except [desk.save, save_points]
 claim never uses State.set_known_points except [save_points]
 claim never uses talk.serve except [serve]
-claim never uses desk.save_report except [desk.reply_to]
-claim never uses desk.save_grant except [desk.reply_to]
+claim never uses desk.save except [desk.reply_to]
 
 data Options is cli.Cli {
   listen: net.Address,  // where stations and panels connect

@@ -27,13 +27,8 @@ const options: listener.Options = listener.Options {
 
 // Serves until the process is told to stop. Returns false if it can't listen.
 pub fn serve(address: net.Address, roster: Roster) -> Bool {
-  // Apart from these two changes, serving only reads the store.
-  claim never uses saved_state.Store except [
-    desk.save_report,
-    desk.save_grant,
-    saved_state.Database.state,
-  ]
-
+  // Apart from what the desk saves, serving only reads the store.
+  claim never uses saved_state.Store except [desk.save, saved_state.Database.state]
   claim never uses Inbox.answer except [desk.serve]
 
   _serving = serving.begin()
