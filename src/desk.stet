@@ -22,9 +22,9 @@ type Change = report(Station, StationMessage) | grant(machine: Name, point: Name
 // is on disk.
 pub fn serve(roster: Roster) {
   // Each request gets the reply that was worked out for it.
-  claim before Inbox.answer(number, reply) {
+  claim before Inbox.answer(line, reply) {
     last inbox.next_request returned some(turn)
-      and turn.number == number
+      and turn.line == line
       and if turn.may_run {
         last reply_to(_, turn.arrival.request) returned answer and answer == reply
       } else {
@@ -34,7 +34,7 @@ pub fn serve(roster: Roster) {
 
   while inbox.next_request() is some(turn) {
     reply = if turn.may_run { reply_to(roster, turn.arrival.request) } else { replies.try_later }
-    Inbox.answer(turn.number, reply)
+    Inbox.answer(turn.line, reply)
   }
 }
 

@@ -2,8 +2,8 @@
 // call as it's read. A connection answers once it has put all of its lines so far in the inbox.
 // When every one has, the call is finished, and no report that arrived before it is still unread.
 //
-// The listening socket, or door, is on the roll too. It answers once nobody is waiting to be
-// accepted.
+// Each connection has a seat on the roll, and so does the listening socket, or door, which answers
+// once nobody is waiting to be accepted.
 must only panic explicitly
 
 import net
@@ -13,7 +13,9 @@ import tasks
 // and this many accepts more than the door can.
 const max_reads_per_call = 65_536
 
-pub const door_number = 0
+pub type SeatId = Size
+
+pub const door_seat: SeatId = 0
 
 const news = tasks.Notify.new()
 
@@ -23,10 +25,11 @@ pub const progress = tasks.Notify.new()
 // Calls are numbered from 1, and an answer to one is an answer to all that were made before it.
 pub type Call = Size
 
-pub shared port Roll = Members {
-  admit,
-  seat,
-  list_unseated,
+pub shared port Roll = Seats {
+  reserve,
+  take_reserved,
+  cancel_reservation,
+  reservations,
   leave,
   call,
   latest_call,
@@ -38,140 +41,153 @@ pub shared port Roll = Members {
   last_finished,
 }
 
-pub type Member {
+pub type SeatState {
   answered: Call,
   is_excused: Bool = false,
   reading_for: Call = 0,
   reads: Size = 0,  // How many it has made since that call.
 }
 
-pub type Members {
-  members: Map<Size, Member>,
-  unseated: Map<Size, net.ConnId> = Map(),  // Those that are accepted, but have no task yet.
-  count: Size = 0,
+pub type Seats {
+  seats: Map<SeatId, SeatState>,
+  reserved: Map<SeatId, net.ConnId> = Map(),  // For those that are accepted, but have no task yet.
+  last_id: SeatId = door_seat,
   latest: Call = 0,
   finished: Call = 0,
 }
   claim @finished <= @latest
-  claim every n: Size {
-    if @members.get(n) is some(member) { @finished <= member.answered }
+  claim every id: SeatId {
+    if @seats.get(id) is some(seat) { @finished <= seat.answered }
   }
 
-pub fn new() -> Members {
-  Members { members: Map.of_pairs([(door_number, Member { answered: 0 })]) }
+pub fn new() -> Seats {
+  Seats { seats: Map.of_pairs([(door_seat, SeatState { answered: 0 })]) }
 }
 
-// What the connection with this seat number waits on. It's woken by a call, or by a reply.
-pub fn news_for(number: Size) -> tasks.Notify { news.derive(number) }
+// What the connection in this seat waits on. It's woken by a call, or by a reply.
+pub fn news_for(id: SeatId) -> tasks.Notify { news.derive(id) }
+
+// ## Joining and leaving
 
 // A new connection may have been waiting during any call that the door hasn't answered.
-pub fn Members.admit(edit self, socket: net.ConnId) {
-  answered = @last_answered(door_number)
-  @count += 1
-  @members[@count] = Member { answered }
-  @unseated[@count] = socket
+pub fn Seats.reserve(edit self, socket: net.ConnId) {
+  answered = @last_answered(door_seat)
+  @last_id += 1
+  @seats[@last_id] = SeatState { answered }
+  @reserved[@last_id] = socket
 }
 
-// Returns the connection's number, unless it has been given a seat already.
-pub fn Members.seat(edit self, socket: net.ConnId) -> Size? {
-  number = try @unseated.keys().first_where(number => @unseated[number] == socket)
-  @unseated.swap_remove(number)
-  number
+// Returns none if the connection has no reservation.
+pub fn Seats.take_reserved(edit self, socket: net.ConnId) -> SeatId? {
+  id = try @reserved_for(socket)
+  @reserved.swap_remove(id)
+  id
 }
 
-pub fn Members.list_unseated(self) -> Map<Size, net.ConnId> { @unseated }
+// Takes the connection off the roll, if it never took its seat.
+pub fn Seats.cancel_reservation(edit self, socket: net.ConnId) {
+  if @reserved_for(socket) is some(id) { @leave(id) }
+}
 
-pub fn Members.leave(edit self, number: Size) {
-  @members.swap_remove(number)
-  @unseated.swap_remove(number)
+fn Seats.reserved_for(self, socket: net.ConnId) -> SeatId? {
+  @reserved.keys().first_where(id => @reserved[id] == socket)
+}
+
+pub fn Seats.reservations(self) -> Map<SeatId, net.ConnId> { @reserved }
+
+pub fn Seats.leave(edit self, id: SeatId) {
+  @seats.swap_remove(id)
+  @reserved.swap_remove(id)
   progress.wake_all()
 }
 
-pub fn Members.call(edit self) -> Call {
+// ## Calls
+
+pub fn Seats.call(edit self) -> Call {
   claim result == old @latest + 1 and @latest == result
 
   @latest += 1
-  for number, edit member in @members {
-    if member.is_excused {
-      member.answered = @latest
-    } else if member.answered == @latest - 1 {
-      news_for(number).wake_all()
+  for id, edit seat in @seats {
+    if seat.is_excused {
+      seat.answered = @latest
+    } else if seat.answered == @latest - 1 {
+      news_for(id).wake_all()
     }
   }
 
   @latest
 }
 
-pub fn Members.latest_call(self) -> Call { @latest }
+pub fn Seats.latest_call(self) -> Call { @latest }
 
-pub fn Members.last_answered(self, number: Size) -> Call {
-  claim if @members.get(number) is some(member) { result == member.answered }
+pub fn Seats.last_answered(self, id: SeatId) -> Call {
+  claim if @seats.get(id) is some(seat) { result == seat.answered }
 
-  @members.get(number)?.answered else @latest
+  @seats.get(id)?.answered else @latest
 }
 
-pub fn Members.is_called(self, number: Size) -> Bool { @last_answered(number) < @latest }
+pub fn Seats.is_called(self, id: SeatId) -> Bool { @last_answered(id) < @latest }
 
-pub fn Members.answer(edit self, number: Size, call: Call) {
-  edit member = @members.get(number) else return
-  member.answered = max(member.answered, call)
+pub fn Seats.answer(edit self, id: SeatId, call: Call) {
+  edit seat = @seats.get(id) else return
+  seat.answered = max(seat.answered, call)
   progress.wake_all()
 }
 
-// Returns how many it has counted since the member began on this call.
-pub fn Members.count_read(edit self, number: Size) -> Size {
-  edit member = @members.get(number) else return 0
-  if member.reading_for <= member.answered {
-    member.reading_for = @latest
-    member.reads = 0
+// Returns how many it has counted since the seat began on this call.
+pub fn Seats.count_read(edit self, id: SeatId) -> Size {
+  edit seat = @seats.get(id) else return 0
+  if seat.reading_for <= seat.answered {
+    seat.reading_for = @latest
+    seat.reads = 0
   }
 
-  if member.reads < max_reads_per_call {
-    member.reads += 1
+  if seat.reads < max_reads_per_call {
+    seat.reads += 1
   } else {
-    member.answered = member.reading_for
+    seat.answered = seat.reading_for
     progress.wake_all()
   }
 
-  member.reads
+  seat.reads
 }
 
-pub fn Members.set_excused(edit self, number: Size, is_excused: Bool) {
-  @answer(number, @latest)
-  if edit @members.get(number) is some(member) { member.is_excused = is_excused }
+pub fn Seats.set_excused(edit self, id: SeatId, is_excused: Bool) {
+  @answer(id, @latest)
+  if edit @seats.get(id) is some(seat) { seat.is_excused = is_excused }
 }
 
-pub fn Members.last_finished(edit self) -> Call {
+pub fn Seats.last_finished(edit self) -> Call {
   // Everyone on the roll has answered it, and someone hasn't answered the next, if there is one.
-  claim every n: Size {
-    if @members.get(n) is some(member) { result <= member.answered }
+  claim every id: SeatId {
+    if @seats.get(id) is some(seat) { result <= seat.answered }
   }
 
-  claim result == @latest or any n: Size { @members.get(n)?.answered == result }
+  claim result == @latest or any id: SeatId { @seats.get(id)?.answered == result }
 
   if @finished == @latest { return @finished }
   var finished = @latest
-  for _, member in @members { finished = min(finished, member.answered) }
+  for _, seat in @seats { finished = min(finished, seat.answered) }
 
   @finished = finished
   finished
 }
 
 // A connection's place on the roll. Calls wait for it until it leaves or is dropped.
-pub unique type Seat { pub readonly number: Size } cleanup Roll.leave(number)
+pub unique type Seat { pub readonly id: SeatId } cleanup Roll.leave(id)
 
 pub fn take_seat(socket: net.ConnId) -> Seat {
-  Seat { number: Roll.seat(socket) else panic("every connection comes in by the door") }
+  Seat { id: Roll.take_reserved(socket) else panic("every connection comes in by the door") }
 }
 
 // For a connection that has no more reports to give.
-pub fn Seat.leave(self) { Roll.leave(@number) }
+pub fn Seat.leave(self) { Roll.leave(@id) }
 
-pub fn Seat.news(self) -> tasks.Notify { news_for(@number) }
+pub fn Seat.news(self) -> tasks.Notify { news_for(@id) }
 
-pub fn Seat.is_called(self) -> Bool { Roll.is_called(@number) }
+pub fn Seat.is_called(self) -> Bool { Roll.is_called(@id) }
 
-pub fn Seat.answer(self) { Roll.answer(@number, Roll.latest_call()) }
+pub fn Seat.answer(self) { Roll.answer(@id, Roll.latest_call()) }
 
 // Answers if the socket has nothing to read, and otherwise returns true, and the caller has to read
 // it. Every whole line that the caller has already read has to be in the inbox.
@@ -181,14 +197,14 @@ pub fn Seat.must_read(self, socket: net.Conn) -> Bool {
     return false
   }
 
-  _ = Roll.count_read(@number)
+  _ = Roll.count_read(@id)
   true
 }
 
 // Until this is dropped, calls don't wait for the connection, whose lines count as arriving later.
-pub unique type Excuse { number: Size } cleanup Roll.set_excused(number, false)
+pub unique type Excuse { id: SeatId } cleanup Roll.set_excused(id, false)
 
 pub fn Seat.excuse(self) -> Excuse {
-  Roll.set_excused(@number, true)
-  Excuse { number: @number }
+  Roll.set_excused(@id, true)
+  Excuse { id: @id }
 }

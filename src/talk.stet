@@ -82,7 +82,7 @@ fn converse(edit connection: listener.Connection, roster: Roster) {
 fn answer_lines(edit connection: listener.Connection, seat: Seat, client: Client) {
   // The nth reply is the one that the inbox holds for the nth line, and nothing else is sent.
   claim before Ticket.redeem(ticket) {
-    numbers_given().get(Ticket.redeem.calls.size) == ticket.number
+    numbers_given().get(Ticket.redeem.calls.size) == ticket.line
   }
 
   claim never uses Ticket.redeem except [send_ready_replies]
@@ -114,7 +114,7 @@ fn answer_lines(edit connection: listener.Connection, seat: Seat, client: Client
 // The inbox's number for each line that this call has read, in order. Adding one can't fail.
 spec fn numbers_given() -> [Int] { Inbox.add.calls.map(call => call.result else 0) }
 
-spec fn numbers_in(owed: Deque<Ticket>) -> [Int] { owed.map(ticket => ticket.number) }
+spec fn numbers_in(owed: Deque<Ticket>) -> [Int] { owed.map(ticket => ticket.line) }
 
 // The tickets in `was` come first, and then this call's own. `now` is all of those, in order, apart
 // from the oldest few that it has redeemed.
@@ -125,7 +125,7 @@ spec fn is_still_owed(was: Deque<Ticket>, now: Deque<Ticket>) -> Bool {
 
 // Whether `ticket` is the oldest of those that hasn't been redeemed.
 spec fn is_next(was: Deque<Ticket>, ticket: Ticket) -> Bool {
-  (numbers_in(was) + numbers_given()).get(Ticket.redeem.calls.size) == ticket.number
+  (numbers_in(was) + numbers_given()).get(Ticket.redeem.calls.size) == ticket.line
 }
 
 // It goes on reading while the desk works, so that each line joins the inbox as it arrives. It
@@ -359,7 +359,7 @@ fn submit(client: Client, seat: Seat, line: [u8]) -> Ticket {
   }
 
   // Its ticket is for the one place that it takes in the inbox.
-  claim numbers_given() == [result.number]
+  claim numbers_given() == [result.line]
 
   // The desk is asked just what the line says, and a station only speaks for its own point.
   claim before inbox.ask(request, _) {
@@ -394,7 +394,7 @@ fn parse_request(client: Client, line: [u8]) -> desk.Request {
 
 // The listener calls this when a connection ends, unless handle_connection returned normally.
 fn send_goodbye(socket: net.Conn, reason: listener.EndReason) {
-  door.strike_off(socket.id())
+  Roll.cancel_reservation(socket.id())
   match reason {
     :full => _ = Net.write(socket, "{replies.try_later}\n")
     :idle => _ = Net.write(socket, "{replies.timed_out}\n")
