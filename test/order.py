@@ -98,18 +98,26 @@ class OrderTest(ServerTest):
         self.expect(air, ["OK station press air", "OK"])
         self.expect(self.panel, [ANNS_LOCK_BLOCKS])
 
+    def check_lock_behind(self, panels):
+        *_, air, _ = self.server.paused(
+            lambda: self.panel.write("ENERGIZE"),
+            lambda: [panel.write(" ") for panel in panels],
+            lambda: self.connect("air", "LOCK red ann"),
+            lambda: self.panel.send(" press air"),
+            gap=0.02,
+        )
+        self.expect(self.panel, [ANNS_LOCK_BLOCKS])
+        self.expect(air, ["OK station press air", "OK"])
+        air.report("UNLOCK red ann")
+        air.close()
+
     def test_a_new_connection_is_noticed_behind_many_busy_ones(self):
         for count in [70, 300]:
             panels = [self.sign_in("sue") for _ in range(count)]
-            *_, air, _ = self.server.paused(
-                lambda: self.panel.write("ENERGIZE"),
-                lambda: [panel.write(" ") for panel in panels],
-                lambda: self.connect("air", "LOCK red ann"),
-                lambda: self.panel.send(" press air"),
-            )
-            self.expect(self.panel, [ANNS_LOCK_BLOCKS])
-            self.expect(air, ["OK station press air", "OK"])
-            air.report("UNLOCK red ann")
+            # The first round follows an accept that found somebody, and the others one that didn't.
+            # Whether a server that doesn't look is caught depends on timing, so there are several.
+            for _ in range(10):
+                self.check_lock_behind(panels)
 
     def test_a_shutdown_does_not_let_a_panel_past_a_new_connection(self):
         self.server.paused(
