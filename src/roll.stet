@@ -8,6 +8,7 @@ must only panic explicitly
 
 import net
 import tasks
+import server/listener
 
 // Input that never pauses mustn't hold up a call. This many reads take more than a socket can hold,
 // and this many accepts more than the door can.
@@ -36,7 +37,9 @@ pub shared port Roll = Seats {
   last_answered,
   is_called,
   answer,
+  is_first_read,
   count_read,
+  answer_if_out_of_reads,
   set_excused,
   last_finished,
 }
@@ -134,24 +137,7 @@ pub fn Seats.answer(edit self, id: SeatId, call: Call) {
   progress.wake_all()
 }
 
-// Returns how many it has counted since the seat began on this call.
-pub fn Seats.count_read(edit self, id: SeatId) -> Size {
-  edit seat = @seats.get(id) else return 0
-  if seat.reading_for <= seat.answered {
-    seat.reading_for = @latest
-    seat.reads = 0
-  }
-
-  if seat.reads < max_reads_per_call {
-    seat.reads += 1
-  } else {
-    seat.answered = seat.reading_for
-    progress.wake_all()
-  }
-
-  seat.reads
-}
-
+// An excused seat answers each call as it's made.
 pub fn Seats.set_excused(edit self, id: SeatId, is_excused: Bool) {
   @answer(id, @latest)
   if edit @seats.get(id) is some(seat) { seat.is_excused = is_excused }
@@ -173,6 +159,31 @@ pub fn Seats.last_finished(edit self) -> Call {
   finished
 }
 
+// ## The limit on reads
+// These are for a seat that's called. The door's reads are its accepts.
+
+// Whether its next read is the first for a call.
+pub fn Seats.is_first_read(self, id: SeatId) -> Bool {
+  @seats.get(id) is some(seat) and seat.reading_for <= seat.answered
+}
+
+pub fn Seats.count_read(edit self, id: SeatId) {
+  is_first = @is_first_read(id)
+  edit seat = @seats.get(id) else return
+  if is_first {
+    seat.reading_for = @latest
+    seat.reads = 0
+  }
+
+  seat.reads += 1
+}
+
+pub fn Seats.answer_if_out_of_reads(edit self, id: SeatId) {
+  if @seats.get(id) is some(seat) and seat.reads > max_reads_per_call {
+    @answer(id, seat.reading_for)
+  }
+}
+
 // A connection's place on the roll. Calls wait for it until it leaves or is dropped.
 pub unique type Seat { pub readonly id: SeatId } cleanup Roll.leave(id)
 
@@ -189,16 +200,13 @@ pub fn Seat.is_called(self) -> Bool { Roll.is_called(@id) }
 
 pub fn Seat.answer(self) { Roll.answer(@id, Roll.latest_call()) }
 
-// Answers if the socket has nothing to read, and otherwise returns true, and the caller has to read
-// it. Every whole line that the caller has already read has to be in the inbox.
-pub fn Seat.must_read(self, socket: net.Conn) -> Bool {
-  if Net.peek(socket) is :quiet {
-    @answer()
-    return false
-  }
-
-  _ = Roll.count_read(@id)
-  true
+// Reads more if the socket has more, and otherwise answers. Every whole line that has already been
+// read has to be in the inbox.
+pub fn Seat.read_or_answer(self, edit connection: listener.Connection) {
+  if Net.peek(connection.socket) is :quiet { return @answer() }
+  Roll.count_read(@id)
+  Roll.answer_if_out_of_reads(@id)
+  connection.fill_buffer()
 }
 
 // Until this is dropped, calls don't wait for the connection, whose lines count as arriving later.

@@ -180,7 +180,7 @@ fn wait_for_line(
   }
 
   if seat.is_called() {
-    if seat.must_read(connection.socket) { connection.fill_buffer() }
+    seat.read_or_answer(edit connection)
     return none
   }
 
@@ -224,7 +224,7 @@ fn skip_long_line(edit connection: listener.Connection, seat: Seat, edit owed: D
 
     connection.skip(connection.buffered_size())
     if seat.is_called() {
-      if seat.must_read(connection.socket) { connection.fill_buffer() }
+      seat.read_or_answer(edit connection)
       continue
     }
 
