@@ -261,6 +261,6 @@ short races, of one station against a panel or another station, are checked at e
 every single fault that the simulator has for the network and the disk. A longer shift, of four
 stations and two panels, is checked at every step too, but only under about a hundred of its ten
 thousand single faults. Nobody goes in or hands a lock over during that shift.
-`stet test src/talk.tests --for 10m` tries more. slow/largest.sh tries the largest machine allowed.
+`stet test src/service.tests --for 10m` tries more. slow/largest.sh tries the largest machine allowed.
 
 Which worker is at a station is up to that station, as by reading a badge. The server can't check it.

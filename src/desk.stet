@@ -20,7 +20,7 @@ type Change = report(Station, StationMessage) | grant(machine: Name, point: Name
 
 // Answers requests until it's canceled. A reply that confirms a change comes only once the change
 // is on disk.
-pub fn serve(roster: Roster) {
+pub fn answer_requests(roster: Roster) {
   // Each request gets the reply that was worked out for it.
   claim before Inbox.answer(line, reply) {
     last inbox.next_request returned some(turn)

@@ -10,14 +10,14 @@ import server/rules
 import server/saved_state
 import ./desk
 import ./roster { Roster, Station }
+import ./service
 import ./state { State, database }
-import ./talk
 
 // The machines only change by a station's report or a panel's request, whose rules are proved. The
 // known points only change at startup.
 claim never uses saved_state.Database.change except [desk.save, save_points]
 claim never uses State.set_known_points except [save_points]
-claim never uses talk.serve except [serve]
+claim never uses service.serve except [save_points_and_serve]
 claim never uses desk.save except [desk.reply_to]
 
 data Options is cli.Cli {
@@ -79,8 +79,8 @@ fn save_points(points: [Station]) {
 }
 
 // The points are saved before any client can connect, and put back if none ever could.
-fn serve(address: net.Address, clients: Roster) {
-  claim before talk.serve(_, served) {
+fn save_points_and_serve(address: net.Address, clients: Roster) {
+  claim before service.serve(_, served) {
     identical(served, clients)
       and last save_points(points) returned _
       and every station: Station { points.has(station) == clients.has(station) }
@@ -88,7 +88,7 @@ fn serve(address: net.Address, clients: Roster) {
 
   known = database.state().known_points
   save_points(clients.stations())
-  if not talk.serve(address, clients) {
+  if not service.serve(address, clients) {
     save_points(known)
     tasks.quit(1)
   }
@@ -96,11 +96,11 @@ fn serve(address: net.Address, clients: Roster) {
 
 pub fn main() {
   // It only serves the stations that it has checked for.
-  claim before serve(_, served) {
+  claim before save_points_and_serve(_, served) {
     any check_workers(checked) returned _ { identical(checked, served) }
   }
 
-  claim before serve(_, served) {
+  claim before save_points_and_serve(_, served) {
     any check_points(checked, _) returned _ { identical(checked, served) }
   }
 
@@ -113,6 +113,6 @@ pub fn main() {
     check_workers(clients)
     check_stations(clients)
     check_points(clients, retired)
-    database.upkeep().run(() => serve(options.listen, clients))
+    database.upkeep().run(() => save_points_and_serve(options.listen, clients))
   }
 }

@@ -1,59 +1,23 @@
-// Listens for clients. On each connection, it signs the client in and then answers each line.
-import net { LocalPort }
-import serving
+// On each connection, signs the client in and then answers each line.
 import tasks
 import server/auth_throttle
 import server/listener
 import server/saved_state
 import ./desk
-import ./door
 import ./grammar
 import ./inbox { Inbox, Ticket }
 import ./protocol
 import ./replies
-import ./roll { Roll, Seat }
+import ./roll { Seat }
 import ./roster { Client, Roster }
 
 const max_line_size = 256
-const line_timeout = 30s
+pub const line_timeout = 30s
 
 // Enough to swap every lock on a full point without waiting for a reply.
 const max_unanswered_reports = 256
 
-const options: listener.Options = listener.Options {
-  request_read_timeout: line_timeout,
-  shutdown_timeout: 4s,
-}
-
-// Serves until the process is told to stop. Returns false if it can't listen.
-pub fn serve(address: net.Address, roster: Roster) -> Bool {
-  // Apart from what the desk saves, serving only reads the store.
-  claim never uses saved_state.Store except [desk.save, saved_state.Database.state]
-  claim never uses Inbox.answer except [desk.serve]
-
-  _serving = serving.begin()
-  socket = net.listen(address.host, address.port) catch e {
-    Log.line("{e}")
-    return false
-  }
-
-  port = LocalPort.of_conn(socket) else panic("it's listening on a TCP port")
-  Console.line("listening on {address.line_with_port(port)}")
-  with Inbox = inbox.new(), Roll = roll.new() {
-    listener.serve_on(
-      socket,
-      options,
-      () => door.accept(socket),
-      connection => handle_connection(edit connection, roster),
-      send_goodbye,
-      background: () => desk.serve(roster),
-    )
-  }
-
-  true
-}
-
-fn handle_connection(edit connection: listener.Connection, roster: Roster) {
+pub fn handle_connection(edit connection: listener.Connection, roster: Roster) {
   converse(edit connection, roster) catch reason {
     // A line that was cut off mustn't run, since the start of one name can be another name.
     if reason is not :closed or connection.buffered_size() == 0 { fail reason }
@@ -389,16 +353,5 @@ fn parse_request(client: Client, line: [u8]) -> desk.Request {
   match client {
     :station(station) => :from_station(station, protocol.parse_station_message(line))
     :panel(_) => :from_panel(protocol.parse_panel_message(line))
-  }
-}
-
-// The listener calls this when a connection ends, unless handle_connection returned normally.
-fn send_goodbye(socket: net.Conn, reason: listener.EndReason) {
-  Roll.cancel_reservation(socket.id())
-  match reason {
-    :full => _ = Net.write(socket, "{replies.try_later}\n")
-    :idle => _ = Net.write(socket, "{replies.timed_out}\n")
-    :too_long => _ = Net.write(socket, "{replies.line_too_long}\n")
-    :draining | :stopped(_) | :closed | :aborted => {}
   }
 }

@@ -9,6 +9,7 @@ import server/rules
 import server/saved_state
 import ./machine { Lock }
 import ./names { Name }
+import ./protocol
 import ./roster { Station }
 import ./state { database }
 
