@@ -201,6 +201,10 @@ pub fn Requests.remove(edit self, line: LineNumber) -> Stage? {
 // A line's place in the inbox. If it's dropped before the desk has started on it, it's never run.
 pub unique type Ticket { pub readonly line: LineNumber } cleanup Inbox.remove(line)
 
+// The inbox's number for each line that the calling function has added, in order. Adding one can't
+// fail.
+pub spec fn lines_added() -> [Int] { Inbox.add.calls.map(call => call.result else 0) }
+
 pub fn ask(request: Request, seat: Seat) -> Ticket {
   claim Inbox.add.calls.size == 1
   claim any Inbox.add(stage) returned line {

@@ -1,12 +1,10 @@
 // On each connection, signs the client in and then answers each line.
-import tasks
 import server/auth_throttle
 import server/listener
 import server/saved_state
-import ./desk
-import ./grammar
 import ./inbox { Inbox, Ticket }
-import ./protocol
+import ./intake
+import ./outbox
 import ./replies
 import ./roll { Seat }
 import ./roster { Client, Roster }
@@ -36,7 +34,7 @@ fn converse(edit connection: listener.Connection, roster: Roster) {
   seat = roll.take_seat(connection.socket)
   client = sign_in(edit connection, seat, roster) else return
   if client is :panel(_) { seat.leave() }
-  send(edit connection, seat, "{replies.for_sign_in(client)}\n")
+  outbox.send(edit connection, seat, "{replies.for_sign_in(client)}\n")
 
   // A client can be silent for days. TCP keepalive drops one that's dead.
   connection.idle_timeout = forever
@@ -46,50 +44,33 @@ fn converse(edit connection: listener.Connection, roster: Roster) {
 fn answer_lines(edit connection: listener.Connection, seat: Seat, client: Client) {
   // The nth reply is the one that the inbox holds for the nth line, and nothing else is sent.
   claim before Ticket.redeem(ticket) {
-    numbers_given().get(Ticket.redeem.calls.size) == ticket.line
+    inbox.lines_added().get(Ticket.redeem.calls.size) == ticket.line
   }
 
-  claim never uses Ticket.redeem except [send_ready_replies]
-  claim never uses send except [send_ready_replies]
-  claim never uses listener.Connection.send except [send]
-  claim never uses Net.write_some except [send]
+  claim never uses Ticket.redeem except [outbox.send_ready_replies]
+  claim never uses outbox.send except [outbox.send_ready_replies]
+  claim never uses listener.Connection.send except [outbox.send]
+  claim never uses Net.write_some except [outbox.send]
 
   // A panel's replies can be large, and no lock is missed if its requests have to wait.
   max_unanswered = if client is :station(_) { max_unanswered_reports } else { 1 }
   var owed = Deque<Ticket>()
   loop {
-    invariant numbers_in(owed) == numbers_given()[Ticket.redeem.calls.size..]
+    invariant outbox.lines_of(owed) == inbox.lines_added()[Ticket.redeem.calls.size..]
 
     // Replies are held back during a roll call, so that it waits for this many lines at most.
     if owed.size >= max_unanswered { seat.answer() }
     if not seat.is_called() {
-      send_replies(edit connection, seat, edit owed, leave: max_unanswered - 1)
+      outbox.send_replies(edit connection, seat, edit owed, max_owed: max_unanswered - 1)
     }
 
     read_next_line(edit connection, seat, client, edit owed) catch reason {
       seat.leave()
-      send_replies(edit connection, seat, edit owed, leave: 0)
+      outbox.send_replies(edit connection, seat, edit owed, max_owed: 0)
       connection.mark_idle()  // Or the listener would reset the connection, and lose those replies.
       fail reason
     }
   }
-}
-
-// The inbox's number for each line that this call has read, in order. Adding one can't fail.
-spec fn numbers_given() -> [Int] { Inbox.add.calls.map(call => call.result else 0) }
-
-spec fn numbers_in(owed: Deque<Ticket>) -> [Int] { owed.map(ticket => ticket.line) }
-
-// The tickets in `was` come first, and then this call's own. `now` is all of those, in order, apart
-// from the oldest few that it has redeemed.
-spec fn is_still_owed(was: Deque<Ticket>, now: Deque<Ticket>) -> Bool {
-  lines = numbers_in(was) + numbers_given()
-  Ticket.redeem.calls.size <= lines.size and numbers_in(now) == lines[Ticket.redeem.calls.size..]
-}
-
-// Whether `ticket` is the oldest of those that hasn't been redeemed.
-spec fn is_next(was: Deque<Ticket>, ticket: Ticket) -> Bool {
-  (numbers_in(was) + numbers_given()).get(Ticket.redeem.calls.size) == ticket.line
 }
 
 // It goes on reading while the desk works, so that each line joins the inbox as it arrives. It
@@ -100,27 +81,27 @@ fn read_next_line(
   client: Client,
   edit owed: Deque<Ticket>,
 ) {
-  claim never uses Inbox.add except [submit, inbox.refuse]
+  claim never uses Inbox.add except [intake.submit, inbox.refuse]
 
   // It reads at most one line. If that's whole, it's submitted once, as it was read.
   claim wait_for_line.calls.size == 1
-  claim submit.calls.size == if wait_for_line returned some(_) { 1 } else { 0 }
-  claim before submit(sender, _, line) {
+  claim intake.submit.calls.size == if wait_for_line returned some(_) { 1 } else { 0 }
+  claim before intake.submit(sender, _, line) {
     sender == client and last wait_for_line returned some(whole) and whole == line
   }
 
   // A line that's whole or too long gets one ticket, which goes behind those that were owed.
   claim Inbox.add.calls.size
     == if wait_for_line returned some(_) or wait_for_line failed :too_long { 1 } else { 0 }
-  claim is_still_owed(old owed, owed)
-  claim before Ticket.redeem(ticket) { is_next(old owed, ticket) }
+  claim outbox.is_still_owed(old owed, owed)
+  claim before Ticket.redeem(ticket) { outbox.is_next(old owed, ticket) }
 
   line = wait_for_line(edit connection, seat, owed) catch :too_long {
     owed.push_back(inbox.refuse(replies.line_too_long))
     return skip_long_line(edit connection, seat, edit owed)
   }
 
-  if line is some(whole) { owed.push_back(submit(client, seat, whole)) }
+  if line is some(whole) { owed.push_back(intake.submit(client, seat, whole)) }
 }
 
 fn wait_for_line(
@@ -179,12 +160,12 @@ fn take_buffered_line(edit connection: listener.Connection) -> List<u8>? {
 
 // The line may never end, so replies are sent and roll calls are answered in the meantime.
 fn skip_long_line(edit connection: listener.Connection, seat: Seat, edit owed: Deque<Ticket>) {
-  claim is_still_owed(old owed, owed)
-  claim before Ticket.redeem(ticket) { is_next(old owed, ticket) }
+  claim outbox.is_still_owed(old owed, owed)
+  claim before Ticket.redeem(ticket) { outbox.is_next(old owed, ticket) }
 
   deadline = Clock.monotonic() + line_timeout
   while not connection.buffered().has('\n') {
-    invariant is_still_owed(old owed, owed)
+    invariant outbox.is_still_owed(old owed, owed)
 
     connection.skip(connection.buffered_size())
     if seat.is_called() {
@@ -192,7 +173,7 @@ fn skip_long_line(edit connection: listener.Connection, seat: Seat, edit owed: D
       continue
     }
 
-    send_ready_replies(edit connection, seat, edit owed)
+    outbox.send_ready_replies(edit connection, seat, edit owed)
     time_left = max(deadline - Clock.monotonic(), 1ms)
     if connection.wait_for_input_or(seat.news(), time_left, () => has_news(seat, owed))
         is :timed_out {
@@ -201,75 +182,6 @@ fn skip_long_line(edit connection: listener.Connection, seat: Seat, edit owed: D
   }
 
   connection.skip(connection.buffered().find_or_end('\n') + 1)
-}
-
-// Sends the replies that are ready, and waits for more until at most `leave` are owed.
-fn send_replies(
-  edit connection: listener.Connection,
-  seat: Seat,
-  edit owed: Deque<Ticket>,
-  leave: Int,
-) {
-  claim is_still_owed(old owed, owed)
-  claim before Ticket.redeem(ticket) { is_next(old owed, ticket) }
-
-  loop {
-    invariant is_still_owed(old owed, owed)
-
-    send_ready_replies(edit connection, seat, edit owed)
-    if owed.size <= leave { return }
-    _excuse = seat.excuse()
-    _ = seat.news().wait_until(() => owed[0].is_answered())
-  }
-}
-
-// When a shutdown runs out of time, there's only one more write, so every line is answered in it.
-fn send_ready_replies(edit connection: listener.Connection, seat: Seat, edit owed: Deque<Ticket>) {
-  // It sends every reply that it redeems, as it is, once and in order.
-  claim before send(_, _, bytes) { bytes == lines_redeemed() }
-  claim before Ticket.redeem(_) { send never called }
-  claim send.calls.size == if Ticket.redeem called { 1 } else { 0 }
-
-  claim is_still_owed(old owed, owed)
-  claim before Ticket.redeem(ticket) { is_next(old owed, ticket) }
-
-  var text = ""
-  while owed.first() is some(oldest) and (oldest.is_answered() or tasks.is_canceled()) {
-    invariant is_still_owed(old owed, owed)
-
-    ticket = owed.pop_front() else panic("it has a first ticket")
-    text.add("{ticket.redeem()}\n")
-  }
-
-  if not text.is_empty() { send(edit connection, seat, text) }
-}
-
-// If the client has gone, the bytes are dropped. Its lines are still run, until a read fails.
-fn send(edit connection: listener.Connection, seat: Seat, bytes: [u8]) {
-  // It sends the bytes as they are, and once.
-  claim Net.write_some called
-  claim before Net.write_some(_, written) { written == bytes }
-  claim before listener.Connection.send(_, rest) {
-    last Net.write_some returned :sent(size) and rest == bytes[size..]
-  }
-
-  claim listener.Connection.send.calls.size <= 1
-
-  :sent(size) = Net.write_some(connection.socket, bytes) else return
-  if size == bytes.size { return }
-
-  // The client has left no room for more, and only then do roll calls stop waiting for it.
-  _excuse = seat.excuse()
-  {
-    connection.send(bytes[size..])
-    connection.flush()
-  } catch _ {
-    Net.shutdown(connection.socket)  // Or a later reply could pass for the one that was lost.
-  }
-}
-
-spec fn lines_redeemed() -> [u8] {
-  Ticket.redeem.calls.flat_map(call => (call.result else "") + "\n")
 }
 
 // Returns none once it has told the client why not. The connection then has to close, since the
@@ -306,52 +218,5 @@ fn sign_in(edit connection: listener.Connection, seat: Seat, roster: Roster) -> 
 fn first_line(edit connection: listener.Connection, seat: Seat) -> List<u8> {
   loop {
     if wait_for_line(edit connection, seat, Deque()) is some(line) { return line }
-  }
-}
-
-fn submit(client: Client, seat: Seat, line: [u8]) -> Ticket {
-  claim never uses Inbox.add except [inbox.ask, inbox.refuse]
-
-  // A line that doesn't parse never reaches the desk, and gets the error for its fault. Any other
-  // gets the desk's answer.
-  claim if fault_in(client, line) is some(fault) {
-    inbox.ask never called
-      and inbox.refuse.calls.size == 1
-      and inbox.refuse(replies.for_fault(fault)) called
-  } else {
-    inbox.ask.calls.size == 1 and inbox.refuse never called
-  }
-
-  // Its ticket is for the one place that it takes in the inbox.
-  claim numbers_given() == [result.line]
-
-  // The desk is asked just what the line says, and a station only speaks for its own point.
-  claim before inbox.ask(request, _) {
-    match request {
-      :from_station(station, message) =>
-        client == :station(station) and line.word_list() == grammar.station_words(message)
-      :from_panel(message) =>
-        client is :panel(_) and line.word_list() == grammar.panel_words(message)
-    }
-  }
-
-  request = parse_request(client, line) catch fault {
-    return inbox.refuse(replies.for_fault(fault))
-  }
-
-  inbox.ask(request, seat)
-}
-
-spec fn fault_in(client: Client, line: [u8]) -> protocol.Fault? {
-  match client {
-    :station(_) => grammar.station_fault(line)
-    :panel(_) => grammar.panel_fault(line)
-  }
-}
-
-fn parse_request(client: Client, line: [u8]) -> desk.Request {
-  match client {
-    :station(station) => :from_station(station, protocol.parse_station_message(line))
-    :panel(_) => :from_panel(protocol.parse_panel_message(line))
   }
 }
