@@ -6,13 +6,14 @@ import server/saved_state
 import ./desk
 import ./door
 import ./inbox { Inbox }
+import ./input
 import ./replies
 import ./roll { Roll }
 import ./roster { Roster }
 import ./talk
 
 const options: listener.Options = listener.Options {
-  request_read_timeout: talk.line_timeout,
+  request_read_timeout: input.line_timeout,
   shutdown_timeout: 4s,
 }
 
