@@ -1,7 +1,8 @@
 // What the server can tell about when a request arrived, and so which requests have to go before
 // it.
+import ./attendance { Seat }
 import ./desk { Request }
-import ./roll { Call, Roll, Seat, SeatId }
+import ./roll { Call, Roll, SeatId }
 
 pub data Arrival {
   request: Request,

@@ -2,9 +2,9 @@
 import server/auth_throttle
 import server/listener
 import server/saved_state
+import ./attendance { Seat }
 import ./input
 import ./replies
-import ./roll { Seat }
 import ./roster { Client, Roster }
 
 // Returns none once it has told the client why not. The connection then has to close, since the

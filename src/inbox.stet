@@ -7,10 +7,11 @@ must only panic explicitly
 import tasks
 import server/listener
 import ./arrival as arrivals { Arrival }
+import ./attendance { Seat }
 import ./desk { Request }
 import ./door
 import ./replies
-import ./roll { Call, Roll, Seat, SeatId }
+import ./roll { Call, Roll, SeatId }
 
 pub shared port Inbox = Requests { add, start_next, answer, is_answered, remove }
 

@@ -1,8 +1,8 @@
 // Splits what a client sends into lines.
 import server/listener
+import ./attendance { Seat }
 import ./inbox { Ticket }
 import ./outbox
-import ./roll { Seat }
 
 const max_line_size = 256
 pub const line_timeout = 30s
@@ -28,16 +28,7 @@ pub fn wait_for_line(
     return take_buffered_line(edit connection) else fail listener.EndReason.too_long
   }
 
-  if seat.is_called() {
-    seat.read_or_answer(edit connection)
-    return none
-  }
-
-  connection.read_line_or(max_line_size, seat.news(), () => has_news(seat, owed))
-}
-
-fn has_news(seat: Seat, owed: Deque<Ticket>) -> Bool {
-  seat.is_called() or (owed.first() is some(oldest) and oldest.is_answered())
+  seat.read_line(edit connection, max_line_size, owed)
 }
 
 // The listener's reads fail once one of its writes has, even for a line that it has buffered. They
@@ -72,17 +63,8 @@ pub fn skip_long_line(edit connection: listener.Connection, seat: Seat, edit owe
     invariant outbox.is_still_owed(old owed, owed)
 
     connection.skip(connection.buffered_size())
-    if seat.is_called() {
-      seat.read_or_answer(edit connection)
-      continue
-    }
-
-    outbox.send_ready_replies(edit connection, seat, edit owed)
-    time_left = max(deadline - Clock.monotonic(), 1ms)
-    if connection.wait_for_input_or(seat.news(), time_left, () => has_news(seat, owed))
-        is :timed_out {
-      fail listener.EndReason.idle
-    }
+    if seat.may_send_replies() { outbox.send_ready_replies(edit connection, seat, edit owed) }
+    seat.wait_for_input(edit connection, deadline, owed)
   }
 
   connection.skip(connection.buffered().find_or_end('\n') + 1)

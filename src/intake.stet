@@ -1,10 +1,10 @@
 // Parses a signed-in client's line, and gives it a place in the inbox.
+import ./attendance { Seat }
 import ./desk
 import ./grammar
 import ./inbox { Inbox, Ticket }
 import ./protocol
 import ./replies
-import ./roll { Seat }
 import ./roster { Client }
 
 pub fn submit(client: Client, seat: Seat, line: [u8]) -> Ticket {

@@ -2,8 +2,8 @@
 // hasn't had its reply, with the oldest first.
 import tasks
 import server/listener
+import ./attendance { Seat }
 import ./inbox { Ticket }
-import ./roll { Seat }
 
 pub spec fn lines_of(owed: Deque<Ticket>) -> [Int] { owed.map(ticket => ticket.line) }
 
@@ -34,8 +34,7 @@ pub fn send_replies(
 
     send_ready_replies(edit connection, seat, edit owed)
     if owed.size <= max_owed { return }
-    _excuse = seat.excuse()
-    _ = seat.news().wait_until(() => owed[0].is_answered())
+    seat.wait_for_desk(owed[0])
   }
 }
 
@@ -77,13 +76,7 @@ pub fn send(edit connection: listener.Connection, seat: Seat, bytes: [u8]) {
 
   :sent(size) = Net.write_some(connection.socket, bytes) else return
   if size == bytes.size { return }
-
-  // The client has left no room for more, and only then do roll calls stop waiting for it.
-  _excuse = seat.excuse()
-  {
-    connection.send(bytes[size..])
-    connection.flush()
-  } catch _ {
+  seat.send_when_there_is_room(edit connection, bytes[size..]) catch _ {
     Net.shutdown(connection.socket)  // Or a later reply could pass for the one that was lost.
   }
 }

@@ -3,12 +3,12 @@
 // When every one has, the call is finished, and no report that arrived before it is still unread.
 //
 // Each connection has a seat on the roll, and so does the listening socket, or door, which answers
-// once nobody is waiting to be accepted.
+// once nobody is waiting to be accepted. attendance.stet has a connection's part, and door.stet the
+// door's.
 must only panic explicitly
 
 import net
 import tasks
-import server/listener
 
 // Input that never pauses mustn't hold up a call. This many reads take more than a socket can hold,
 // and this many accepts more than the door can.
@@ -182,37 +182,4 @@ pub fn Seats.answer_if_out_of_reads(edit self, id: SeatId) {
   if @seats.get(id) is some(seat) and seat.reads > max_reads_per_call {
     @answer(id, seat.reading_for)
   }
-}
-
-// A connection's place on the roll. Calls wait for it until it leaves or is dropped.
-pub unique type Seat { pub readonly id: SeatId } cleanup Roll.leave(id)
-
-pub fn take_seat(socket: net.ConnId) -> Seat {
-  Seat { id: Roll.take_reserved(socket) else panic("every connection comes in by the door") }
-}
-
-// For a connection that has no more reports to give.
-pub fn Seat.leave(self) { Roll.leave(@id) }
-
-pub fn Seat.news(self) -> tasks.Notify { news_for(@id) }
-
-pub fn Seat.is_called(self) -> Bool { Roll.is_called(@id) }
-
-pub fn Seat.answer(self) { Roll.answer(@id, Roll.latest_call()) }
-
-// Reads more if the socket has more, and otherwise answers. Every whole line that has already been
-// read has to be in the inbox.
-pub fn Seat.read_or_answer(self, edit connection: listener.Connection) {
-  if Net.peek(connection.socket) is :quiet { return @answer() }
-  Roll.count_read(@id)
-  Roll.answer_if_out_of_reads(@id)
-  connection.fill_buffer()
-}
-
-// Until this is dropped, calls don't wait for the connection, whose lines count as arriving later.
-pub unique type Excuse { id: SeatId } cleanup Roll.set_excused(id, false)
-
-pub fn Seat.excuse(self) -> Excuse {
-  Roll.set_excused(@id, true)
-  Excuse { id: @id }
 }

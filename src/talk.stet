@@ -1,12 +1,12 @@
 // On each connection, signs the client in and then answers each line.
 import server/listener
+import ./attendance { Seat }
 import ./greeting
 import ./inbox { Inbox, Ticket }
-import ./input
+import ./input { skip_long_line, wait_for_line }
 import ./intake
 import ./outbox
 import ./replies
-import ./roll { Seat }
 import ./roster { Client, Roster }
 
 // Enough to swap every lock on a full point without waiting for a reply.
@@ -28,9 +28,9 @@ fn converse(edit connection: listener.Connection, roster: Roster) {
     last greeting.sign_in returned signed_in and signed_in == some(client)
   }
 
-  seat = roll.take_seat(connection.socket)
+  seat = attendance.take_seat(connection.socket)
   client = greeting.sign_in(edit connection, seat, roster) else return
-  if client is :panel(_) { seat.leave() }
+  seat.leave_if_panel(client)
   outbox.send(edit connection, seat, "{replies.for_sign_in(client)}\n")
 
   // A client can be silent for days. TCP keepalive drops one that's dead.
@@ -55,14 +55,13 @@ fn answer_lines(edit connection: listener.Connection, seat: Seat, client: Client
   loop {
     invariant outbox.lines_of(owed) == inbox.lines_added()[Ticket.redeem.calls.size..]
 
-    // Replies are held back during a roll call, so that it waits for this many lines at most.
-    if owed.size >= max_unanswered { seat.answer() }
-    if not seat.is_called() {
+    seat.answer_if_full(owed, max_unanswered)
+    if seat.may_send_replies() {
       outbox.send_replies(edit connection, seat, edit owed, max_owed: max_unanswered - 1)
     }
 
     read_next_line(edit connection, seat, client, edit owed) catch reason {
-      seat.leave()
+      seat.leave_after_last_line()
       outbox.send_replies(edit connection, seat, edit owed, max_owed: 0)
       connection.mark_idle()  // Or the listener would reset the connection, and lose those replies.
       fail reason
@@ -81,26 +80,21 @@ fn read_next_line(
   claim never uses Inbox.add except [intake.submit, inbox.refuse]
 
   // It reads at most one line. If that's whole, it's submitted once, as it was read.
-  claim input.wait_for_line.calls.size == 1
-  claim intake.submit.calls.size == if input.wait_for_line returned some(_) { 1 } else { 0 }
+  claim wait_for_line.calls.size == 1
+  claim intake.submit.calls.size == if wait_for_line returned some(_) { 1 } else { 0 }
   claim before intake.submit(sender, _, line) {
-    sender == client and last input.wait_for_line returned some(whole) and whole == line
+    sender == client and last wait_for_line returned some(whole) and whole == line
   }
 
   // A line that's whole or too long gets one ticket, which goes behind those that were owed.
   claim Inbox.add.calls.size
-    == if input.wait_for_line returned some(_) or input.wait_for_line failed :too_long {
-      1
-    } else {
-      0
-    }
-
+    == if wait_for_line returned some(_) or wait_for_line failed :too_long { 1 } else { 0 }
   claim outbox.is_still_owed(old owed, owed)
   claim before Ticket.redeem(ticket) { outbox.is_next(old owed, ticket) }
 
-  line = input.wait_for_line(edit connection, seat, owed) catch :too_long {
+  line = wait_for_line(edit connection, seat, owed) catch :too_long {
     owed.push_back(inbox.refuse(replies.line_too_long))
-    return input.skip_long_line(edit connection, seat, edit owed)
+    return skip_long_line(edit connection, seat, edit owed)
   }
 
   if line is some(whole) { owed.push_back(intake.submit(client, seat, whole)) }
