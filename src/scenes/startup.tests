@@ -129,6 +129,21 @@ test "a machine that nobody is inside can gain a point, which a worker then has 
   })
 }
 
+test "of several faults in its settings, the server names the one that matters most" {
+  with_server(() => {
+    sign_in(["motor", "air"])
+    report([("motor", "ISOLATE"), ("motor", "LOCK 1 ann"), ("motor", "ENTER ann")])
+    report([("air", "ISOLATE")])
+
+    (without_both, without_oil) = (tokens_without(["air", "oil"]), tokens_without(["oil"]))
+    with_blade = "{without_both},station/saw/blade:blade-secret-token"
+    expect refused_start(with_blade, "press/power").contains("can't add the point blade")
+    expect refused_start(without_both, "press/power").contains("TOKENS must keep its station")
+    expect refused_start(without_oil, "press/power").contains("but so does TOKENS")
+    expect refused_start(without_oil).contains("TOKENS lacks press/oil")
+  })
+}
+
 // ## The points that count
 
 test "the server doesn't start without a point that it has started with, even an energized one" {
