@@ -7,6 +7,7 @@ import ./names { Name }
 
 const max_points_per_machine = 100
 
+// A point of a machine. Each has one station, so this also says who a report is from.
 pub data Station { machine: Name, point: Name }
 pub Station is Bytes
 

@@ -247,8 +247,8 @@ pub fn State.release(edit self, name: Name, point: Name) {
   @machines.put(name, changed)
 }
 
-// Returns an isolated point that has no station in the roster, if there is one.
-pub fn State.missing_station(self, roster: Roster) -> Station? {
+// Returns an isolated or released point that has no station in the roster, if there is one.
+pub fn State.stranded_lockout(self, roster: Roster) -> Station? {
   claim if result is some(station) {
     @machine(station.machine).is_isolated(station.point) and not roster.has(station)
   } else {
@@ -267,11 +267,11 @@ pub fn State.missing_station(self, roster: Roster) -> Station? {
   none
 }
 
-// Returns a point in the roster that lacks the lock of a worker who is inside its machine, with
-// that worker, if there is one.
-pub fn State.unlocked_station(self, roster: Roster) -> (Station, Name)? {
+// Returns a worker who is inside a machine, and a point that the roster gives it which lacks their
+// lock, if there are any.
+pub fn State.exposed_worker(self, roster: Roster) -> (Name, Station)? {
   claim (result is none) == @protects_workers(roster)
-  claim if result is some((station, worker)) {
+  claim if result is some((worker, station)) {
     roster.has(station)
       and @machine(station.machine).inside.has(worker)
       and not @machine(station.machine).is_locked_by(station.point, worker)
@@ -282,7 +282,7 @@ pub fn State.unlocked_station(self, roster: Roster) -> (Station, Name)? {
     points = roster.points_of(row.key()) else []
     for worker in machine.inside {
       if points.first_where(point => machine.gap_at(point, worker) is not none) is some(point) {
-        return (Station { machine: row.key(), point }, worker)
+        return (worker, Station { machine: row.key(), point })
       }
     }
   }
