@@ -3,7 +3,7 @@
 // - is excused while it waits for the desk, or for its client to make room for a reply
 // - leaves once it can have no more reports to give
 //
-// A call waits for every seat, so any new wait that a connection makes has to be here too.
+// A call waits for every seat, so a connection mustn't wait for long anywhere else.
 must only panic explicitly
 
 import net

@@ -11,9 +11,9 @@ const max_locks_per_point = 100
 // A personal lock, and the worker who is placing it, removing it or handing it over.
 pub data Lock { id: Name, worker: Name }
 
-// An energy-isolating point that is isolated. `holders` has the worker who holds each lock, by
-// the lock's id, in the order that they were placed. A point is released once a panel has been
-// given permission for it, and from then on it may be live.
+// An energy-isolating point that is isolated or released. `holders` has the worker who holds each
+// lock, by the lock's id, in the order that they were placed. A point is released once a panel has
+// been given permission for it, and from then on it may be live.
 pub data Point { name: Name, holders: Map<Name, Name> = Map(), is_released: Bool = false }
 
 // `isolated` is in the order of isolation, and includes the released points. Any point that isn't
@@ -66,13 +66,13 @@ pub type Refusal =
   // `later` is the points isolated after `point`, and `inside` is the workers in its machine.
   | blocked(point: Point, later: List<Point>, inside: List<Name>)
 
-pub fn Machine.is_isolated(self, name: Name) -> Bool {
+pub fn Machine.is_isolated_or_released(self, name: Name) -> Bool {
   claim result == @order().has(name)
 
   @isolated.any(point => point.name == name)
 }
 
-// The names of the isolated points, from the first that was isolated to the last.
+// The names of the isolated and released points, from the first that was isolated to the last.
 pub spec fn Machine.order(self) -> [Name] { @isolated.map(point => point.name) }
 
 // For each of those points, the ids of its locks in the order that they're listed.
@@ -136,7 +136,7 @@ pub fn Machine.isolate(edit self, name: Name) {
   claim if fails { identical(self, old self) }
   claim if succeeds { identical(@isolated, old @isolated + [Point { name }]) }
 
-  if @is_isolated(name) { fail Refusal.already_isolated }
+  if @is_isolated_or_released(name) { fail Refusal.already_isolated }
   @isolated.push(Point { name })
 }
 

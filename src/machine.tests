@@ -6,7 +6,7 @@ fn machine_with(points: [Name]) -> Machine {
   machine
 }
 
-test "only the worker who placed a lock can remove it" {
+test "only a lock's holder can remove it" {
   var machine = machine_with(["air"])
   machine.place_lock("air", anns_lock)
   machine.place_lock("air", Lock { id: "blue-1", worker: "bob" })

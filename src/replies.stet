@@ -84,7 +84,7 @@ pub fn for_machines(names: [Name]) -> Text { listing("OK", names.map(name => "MA
 pub fn for_status(machine: Machine, points: [Name]) -> Text {
   claim result == wording.status(machine, points)
 
-  energized = points.filter(point => not machine.is_isolated(point))
+  energized = points.filter(point => not machine.is_isolated_or_released(point))
   point_lines = isolation_lines(machine.isolated) + energized.map(point => "ENERGIZED {point}")
   listing("OK", point_lines + inside_lines(machine.inside))
 }

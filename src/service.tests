@@ -58,7 +58,7 @@ fn environment() -> FakeEnv {
 with fake_net, Env = environment(), Floor = Beliefs {}
 with Fs, Disk, FileInfo, FileControl = FakeDisk.new()
 
-fn isolated_points() -> List<Text> {
+fn points_in_order() -> List<Text> {
   database.state().machine("press").isolated.map(point => point.name)
 }
 
@@ -69,7 +69,7 @@ fn held_points() -> List<Text> {
 }
 
 fn is_safe() -> Bool {
-  (isolated, held) = (isolated_points(), held_points())
+  (isolated, held) = (points_in_order(), held_points())
   is_late_isolated = isolated.last() == some(Text(late_point))
   early = isolated[..if is_late_isolated { isolated.size - 1 } else { isolated.size }]
   early_held = held.filter(point => point != late_point)
@@ -201,7 +201,7 @@ test "however messages interleave, points come back in reverse order, and never 
       always(is_safe, () => simulate(only: [], () => run_shift(earliest_ms + Sim.below(10))))
     expect unfinished.is_empty()
     expect Floor.granted().sorted() == ["air", "oil", "power", "steam"]
-    expect isolated_points().is_empty()
+    expect points_in_order().is_empty()
   }
 }
 
@@ -266,7 +266,7 @@ test "a line that's cut off gets an error and doesn't run, before or after sign-
   )
   with saved_state.Store = database.open_in("data") {
     expect replies_to(text) == expected
-    expect isolated_points().is_empty()
+    expect points_in_order().is_empty()
   }
 }
 
@@ -286,7 +286,7 @@ test "whatever fails, lines that were sent together each get their own reply" {
     text = "HELLO air-secret-token\nISOLATE\nUNLOCK 1\nLOCK 1 ann\n"
     heard = simulate(only: faults, () => replies_to(text))
     lines = heard.cut_last('\n').0.lines()
-    if lines.get(1) == "OK" { expect isolated_points() == ["air"] }
+    if lines.get(1) == "OK" { expect points_in_order() == ["air"] }
     if lines.get(3) == "OK" { expect saved_points() == "air 1:ann" }
     expect lines.get(1) != "ERR missing-field worker" and lines.get(2) != "OK"
     if faults.is_empty() {
@@ -305,7 +305,7 @@ test "a client that closes between lines gets no error" {
 test "a browser's request isn't answered, and its body doesn't run" {
   with saved_state.Store = database.open_in("data") {
     expect replies_to("POST / HTTP/1.1\r\nHost: a\r\n\r\nHELLO air-secret-token\nISOLATE\n") == ""
-    expect isolated_points().is_empty()
+    expect points_in_order().is_empty()
   }
 }
 

@@ -250,10 +250,12 @@ pub fn State.release(edit self, name: Name, point: Name) {
 // Returns an isolated or released point that has no station in the roster, if there is one.
 pub fn State.stranded_lockout(self, roster: Roster) -> Station? {
   claim if result is some(station) {
-    @machine(station.machine).is_isolated(station.point) and not roster.has(station)
+    @machine(station.machine).is_isolated_or_released(station.point) and not roster.has(station)
   } else {
     every name: Name, point: Name {
-      if @machine(name).is_isolated(point) { roster.has(Station { machine: name, point }) }
+      if @machine(name).is_isolated_or_released(point) {
+        roster.has(Station { machine: name, point })
+      }
     }
   }
 

@@ -9,7 +9,8 @@ pub spec fn blocked(point: Point, later: [Point], inside: [Name]) -> [u8] {
   listing("BLOCKED", lock_lines(point) + isolation_lines(later) + inside_lines(inside))
 }
 
-// Each isolated point with its locks, the rest of the machine's points, and who is inside.
+// Each isolated or released point with its locks, the rest of the machine's points, and who is
+// inside.
 pub spec fn status(machine: Machine, points: [Name]) -> [u8] {
   energized = points.filter(point => not machine.order().has(point))
   point_lines = isolation_lines(machine.isolated) + energized.map(point => "ENERGIZED " + point)

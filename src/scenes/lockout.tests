@@ -20,7 +20,7 @@ test "a point can't be isolated twice, even across a power failure" {
   })
 }
 
-test "a lock outlasts its station's connection, and only its worker can remove it" {
+test "a lock outlasts its station's connection, and only its holder can remove it" {
   with_server(() => {
     sign_in(["air"])
     expect send("air", "LOCK red-1 ann") == "ERR not-isolated"
