@@ -1,32 +1,25 @@
 # Lock Station Line Server
 
-A TCP server for lockout stations and supervisors' panels. Stations report isolations and personal
-locks. A panel gets permission to re-energize a point only when no lock remains on it, and every
-point that was isolated after it is back. A point is back only when its station says so. A worker
-is cleared to go into a machine only with a lock on every one of its points, and keeps one on each
-until they're out. A lock can be handed to the next shift without coming off. Everything is saved to
-disk before it's confirmed.
+This TCP server keeps a machine from being re-energized while someone is working on it. Before
+maintenance, a crew isolates each *point* where energy enters the machine, and every worker hangs a
+personal lock on it. A *station* at each point reports those steps to the server. Afterward, a
+supervisor's *panel* asks the server for permission to re-energize each point.
 
-## Running it
-Build it with `stet build`, and start it:
+The server gives permission only when no lock remains on the point, and every point that was
+isolated after it is back. A point is back only when its station says so. A worker is cleared to go
+into a machine only with a lock on every one of its points, and keeps one on each until they're out.
+A lock can be handed to the next shift without coming off. Everything is saved to disk before it's
+confirmed.
 
+## Running a job
+Build the server, and start it for a press that has two points and one panel:
+
+    stet build
     export TOKENS=station/press/power:demo-power-token,station/press/air:demo-air-token-1,panel/sue:demo-panel-token
     tmp/main --listen 127.0.0.1:9000 --data data
 
-TOKENS has a `station/MACHINE/POINT:token` for each point, and a `panel/NAME:token` for each panel.
-A token with a colon in it means that a comma is missing, so the server exits with 2. For real use,
-make each token with `openssl rand -hex 16`. After the first start, set `DATA_THERE=1`, so that the
-server refuses to start if its data is missing, and doesn't start with no locks. There's no
-encryption, so keep it on a network that you trust.
-
-The server remembers every point that it has started with, and exits with 2 if TOKENS lacks one. To
-remove or rename points on purpose, take them out of TOKENS and list them, as in
-`RETIRED=press/air,saw/motor`. They're then forgotten. It exits with 2 if it can't read that list, or
-if a listed point is isolated, released or still in TOKENS. It ignores one that it doesn't know. A
-start that's refused changes nothing.
-
-Then try a whole job from another bash shell. The replies are on the right, with a slash between
-their lines:
+Then paste this whole job into another bash shell. The replies are on the right, with a slash
+between their lines:
 
     say() { exec 3<>/dev/tcp/127.0.0.1/9000; printf '%s\n' "$@" >&3; timeout 1 cat <&3 | tail -n +2; exec 3>&-; }
     power() { say 'HELLO demo-power-token' "$*"; }
@@ -68,7 +61,24 @@ their lines:
     power RESTORED              # OK
     panel STATUS press          # OK 2 / ENERGIZED air / ENERGIZED power
 
-Before you rely on it, know that:
+## Settings
+TOKENS has a `station/MACHINE/POINT:token` for each point, and a `panel/NAME:token` for each panel.
+A token with a colon in it means that a comma is missing, so the server exits with 2. For real use,
+make each token with `openssl rand -hex 16`. After the first start, set `DATA_THERE=1`, so that the
+server refuses to start if its data is missing, and doesn't start with no locks.
+
+The server remembers every point that it has started with, and exits with 2 if TOKENS lacks one. To
+remove or rename points on purpose, take them out of TOKENS and list them, as in
+`RETIRED=press/air,saw/motor`. They're then forgotten. It exits with 2 if it can't read that list, or
+if a listed point is isolated, released or still in TOKENS. It ignores one that it doesn't know. A
+start that's refused changes nothing.
+
+## Before you rely on it
+- **There's no encryption,** so keep the server on a network that you trust.
+- **The server can't check which worker is at a station.** That's up to the station, as by reading a
+  badge.
+- **A worker is protected only from the points that they have locked.** Only `ENTER` checks that
+  they have locked every one.
 - **A journal that's cut short after a crash, as by a bad copy, can lose locks and who is
   inside.** The server starts without them, and may not even log it.
 - **One token can take every connection,** and so shut out the other stations and panels.
@@ -152,115 +162,35 @@ would lose it again. While the disk is failing, `STATUS` and `WORKER` leave out 
 change, which may yet appear after a restart.
 
 ## What's proved
-`stet prove --list-claims` lists the claims. They assume that the store, which is the library that
-saves the data, works as its authors say.
-
-Requests wait in one queue, and one task, the *desk*, decides them in turn. The rules say what it
-decides, given what's saved by then. A bad disk can still turn a valid request away. A shutdown or a
-lost connection can cut off a reply, and a shutdown can drop a line before it's run.
-
-**The rules** (src/machine.stet, src/state.stet)
-- A point gets permission exactly when it has no locks and is the last in its machine's order. That
-  releases it, and changes nothing else.
-- A point stays released, with no locks, until its own station sends `RESTORED`. That's accepted
-  exactly when the point is released, and is the only way out of the order. The other points keep
-  their order and their locks.
-- A point can be isolated exactly when it's neither isolated nor released, and then goes to the end
-  of the order. `LOCK`, `UNLOCK`, `HANDOVER`, `ENTER` and `LEAVE` leave the order alone.
-- A lock is accepted exactly when its point is isolated and not released, no other worker has a lock
-  with that id there, and the point has room or already has that lock. It's recorded on its
-  station's point, and no lock appears that wasn't reported.
-- A lock stays its holder's until its point's station sends `UNLOCK` or `HANDOVER` in their name.
-  That `UNLOCK` takes it off, unless they're inside and it's their last lock on that point.
-- A handover is accepted exactly when its holder could remove the lock, or is handing it to
-  themselves. The lock is then the successor's alone, and every other keeps its holder. No handover
-  takes a lock off, adds one or moves one in the listings.
-- `ENTER` is accepted exactly when the worker has a lock on every point that TOKENS gives the
-  machine, and `LEAVE` exactly when they're inside it. Nothing else puts a worker in or takes them
-  out, and those who are inside keep the order that they went in.
-- If everyone who is inside a machine has a lock on every one of its points, that's still so after
-  any request. Those points are then all isolated, and none has permission.
-- A request leaves every other machine alone, and a refused one changes nothing.
-
-**Every change to the store,** including any that's added later (src/changes.stet)
-- No change reorders a machine's points, or drops one that isn't released.
-- None releases a point that has a lock, or that has a point after it in the order. None locks a
-  released point, or makes it isolated again without its leaving the order.
-- None takes two workers' locks off a machine, or lets two workers out of it. One that hands a lock
-  over does nothing else to that machine's points or locks.
-- None leaves a worker who is inside without a lock on a point where they had one.
-- Only a station's report or a panel's `ENERGIZE` changes a machine.
-
-These don't check who asked for the change. That's proved only for today's messages, by the rules
-above.
-
-**Lines and replies** (src/talk.stet, src/protocol.stet, src/inbox.stet, src/desk.stet,
-src/replies.stet)
-- After sign-in, a line is accepted exactly when it fits the grammar in src/grammar.stet. Any other
-  changes nothing, and gets an `ERR` line for its first fault. The words after `ERR` are only tested,
-  and so are lines that are too long or never end.
-- After sign-in, a connection's nth reply is the answer to its nth line, and is never sent twice. If
-  a shutdown answers a line early, it says `try-later`, or `unconfirmed` if the desk had started on
-  it. The connection, the queue and the desk are each proved to do their part. That they work
-  together is only tested.
-- What's saved is just what the line says, for the station that signed in. The desk answers a station
-  with `OK`, and a panel with `GRANTED`, exactly when the store has confirmed that change.
-- A `BLOCKED` reply has a line for each lock on the point, each later point, each lock on those and
-  each worker who is inside, and no others. src/wording.stet spells them out.
-- An `UNSAFE` reply has a line for each point that lacks the worker's lock, with its state, in order
-  of name, and no others.
-- The listings for `STATUS` and `WORKER` are exact too, given the machines and the worker. That a
-  panel is sent the one that it asked for, and the order of the machines, are only tested.
-- A client is only signed in once the server library has accepted its token. A wrong token, or a
-  line that isn't `HELLO`, gets only a fixed error.
-
-**Whose turn it is** (src/inbox.stet, src/arrival.stet, src/roll.stet)
-
-As the server reads an `ENERGIZE` or an `ENTER`, it makes a *roll call*. Each connection answers once
-it has queued all that has reached it, and so does the listening socket, once nobody is waiting there.
-- Every `ENERGIZE` and `ENTER` makes a call. It isn't decided until all who are on the roll have
-  answered or been excused, and every report that another connection queued before it answered has
-  been decided. The exception is that one `ENTER` only waits for another that's known to be earlier.
-- A connection's requests are decided in the order that they were read. The oldest request in the
-  queue goes first, unless it's an `ENERGIZE` or an `ENTER`.
-- Only those two are ever turned away by the queue, and they're then told `try-later` and not run.
-  The queue only holds requests back while a call is unanswered.
-
-**That a connection only answers when it has really read everything is only tested,** and so is that
-every connection is on the roll, that the right ones are excused, that a call always finishes, and
-that a request is only turned away for good reason. So it's tested, and not proved, that nobody
-overtakes a report that's still unread. test/order.py pauses the built server to try that.
-
-**At startup** (src/main.stet, src/state.stet)
-- One check finds any point in TOKENS that lacks the lock of a worker who is inside its machine. The
-  server doesn't serve unless that finds none.
-- Another finds any isolated or released point that has no station in TOKENS. That the server then
-  stops is only tested.
-- A third finds any remembered point that's in neither TOKENS nor RETIRED. The server doesn't serve
-  unless that finds none.
-- None of them raises a false alarm. That they're given the saved data, and the exit code and
-  messages, are only tested. So is remembering the points, though it's proved that no request changes
-  which are remembered.
+`stet prove` proves these for every input, assuming that the library which saves the data works as
+its authors say. `stet prove --list-claims` lists the exact claims. The first five are about how a
+request is decided, given what's saved by then. A bad disk or a shutdown can still turn one away.
+- A point gets permission exactly when it has no locks and is the last in its machine's order.
+- A point can't be isolated again until its station has reported it back, and it takes no lock while
+  it's released.
+- A lock stays on, and stays its holder's, until its point's station removes it or hands it over in
+  their name. A handover never takes it off.
+- A worker is cleared to go in exactly when they have a lock on every point that TOKENS gives the
+  machine. No request takes their last lock off a point until they're reported out.
+- A refused request changes nothing, and no request changes another machine.
+- After sign-in, a line that isn't in the protocol's grammar changes nothing, and gets an `ERR`.
+- The server only makes the reply `OK` to a report, or `GRANTED`, once that change is saved.
+- `BLOCKED` lists exactly what's blocking, and `UNSAFE` exactly the points that lack the lock.
 
 ## What's only tested
-Besides the jobs named above:
-- Reading RETIRED and TOKENS, and so which station a token stands for and which points a machine has. That no
-  token is logged or saved.
-- Which error a refused report gets, and the holder that it names.
-- The `MACHINES` listing, the reply to `HELLO`, and the limit of 100 locks. That `LOCK` and `UNLOCK`
-  keep a point's locks in the order that they were placed.
-- That requests join the queue as soon as they arrive, and that replies are sent promptly. That a
-  station's lines are still run once it has gone.
-- That a line that's too long is skipped to its end and no further, and the error that a closing
-  connection is sent.
-- That what was confirmed survives a crash, a power failure or a shutdown, and that older data opens.
-  That a crash during a handover leaves the lock on, as one worker's or the other's.
+- A reply reaches the line that it's for. Each step on the way is proved, but not the whole trip.
+- No `ENERGIZE` or `ENTER` overtakes a report that came first, and neither waits forever. The choice
+  among the requests that have been read is proved, but not that every earlier one has been read.
+- What was confirmed survives a crash, a power failure or a shutdown, and older data opens.
+- TOKENS and RETIRED are read correctly, points are remembered, and a bad start is refused. The
+  searches for a point that was dropped or wrongly added are proved, but not the data they're given.
+- A token signs in the right client, and is never logged or saved.
+- Each error has the right words, and a panel gets the listing that it asked for, in the right order.
+- The limits and timeouts hold, lines that are too long or cut off aren't run, and a station's whole
+  lines are run even after it has gone.
 
-The tests compare the server with a plain model of two machines, also with lines piling up. Eight
-short races, of one station against a panel or another station, are checked at every step under
-every single fault that the simulator has for the network and the disk. A longer shift, of four
-stations and two panels, is checked at every step too, but only under about a hundred of its ten
-thousand single faults. Nobody goes in or hands a lock over during that shift.
-`stet test src/service.tests --for 10m` tries more. slow/largest.sh tries the largest machine allowed.
-
-Which worker is at a station is up to that station, as by reading a badge. The server can't check it.
+`stet test --thorough --scripts` runs the tests. They compare the server with a plain model of two
+machines, and pause the built server while lines arrive. Eight short races are checked under every
+single fault that the simulator has for the network and the disk. A longer shift, in which nobody
+goes in or hands a lock over, gets only about a hundred of its ten thousand faults.
+`stet test src/service.tests --for 10m` tries more, and slow/largest.sh tries the largest machine.
