@@ -1,5 +1,5 @@
 // One connection's part in roll calls (see roll.stet). All of it is here. A connection:
-// - answers when its socket has nothing more to read, or it has as many lines unanswered as it may
+// - answers when its socket has nothing more to read, or it reaches its limit of reads or of lines
 // - is excused while it waits for the desk, or for its client to make room for a reply
 // - leaves once it can have no more reports to give
 //
@@ -61,7 +61,7 @@ fn Seat.attend_call(self, edit connection: listener.Connection) -> Bool {
     @answer()
   } else {
     Roll.count_read(@id)
-    Roll.answer_if_out_of_reads(@id)
+    if Roll.overdue_call(@id) is some(overdue) { Roll.answer(@id, overdue) }
     connection.fill_buffer()
   }
 

@@ -30,7 +30,7 @@ fn accept_or_answer(door: net.Conn) -> Net.accept? {
   call = Roll.latest_call()
   is_first_try = Roll.is_first_read(door_seat)
   Roll.count_read(door_seat)
-  Roll.answer_if_out_of_reads(door_seat)
+  if Roll.overdue_call(door_seat) is some(overdue) { Roll.answer(door_seat, overdue) }
 
   outcome = accept_if_anyone_is_there(door, is_first_try)
   if outcome is none { Roll.answer(door_seat, call) }

@@ -39,7 +39,7 @@ pub shared port Roll = Seats {
   answer,
   is_first_read,
   count_read,
-  answer_if_out_of_reads,
+  overdue_call,
   set_excused,
   last_finished,
 }
@@ -178,8 +178,8 @@ pub fn Seats.count_read(edit self, id: SeatId) {
   seat.reads += 1
 }
 
-pub fn Seats.answer_if_out_of_reads(edit self, id: SeatId) {
-  if @seats.get(id) is some(seat) and seat.reads > max_reads_per_call {
-    @answer(id, seat.reading_for)
-  }
+// The call that it has made too many reads for, and so has to answer though there's more to read.
+pub fn Seats.overdue_call(self, id: SeatId) -> Call? {
+  seat = try @seats.get(id)
+  if seat.reads > max_reads_per_call { seat.reading_for } else { none }
 }
